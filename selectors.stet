@@ -1,0 +1,1 @@
+// Finds short, durable selectors for chosen elements of a page.
