@@ -1,1 +1,3 @@
 // Finds short, durable selectors for chosen elements of a page.
+
+import ./src/css_text

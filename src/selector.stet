@@ -1,0 +1,39 @@
+// The structure of a selector, and what each part of it means.
+
+// The name of a tag, a class or an attribute.
+pub type Name = Text where it.size > 0, "can't be empty"
+
+// An element's place among its parent's child elements, where the first is 1.
+pub type Position = Int where it >= 1
+
+pub data Attribute { name: Name, value: Text }
+
+// One thing that's true of an element.
+pub type Clue =
+  // It has this tag, as in `button`.
+  | tag(Name)
+  // This is one of the words in its class attribute, as in `.primary`.
+  | class(Name)
+  // It has this attribute with exactly this value, as in `[name="email"]` or `#login`.
+  | attribute(Attribute)
+  // It has this attribute with any value, as in `[required]`.
+  | has_attribute(Name)
+  // It has no parent, as in `:root`.
+  | root
+  // It's at this position among its siblings, as in `:nth-child(2)`.
+  | position(Position)
+
+// Describes one element, of which all the clues are true.
+pub data Step {
+  clues: List<Clue>,
+  // Whether the element is a child of the previous step's, and not just any descendant. This is
+  // false in a path's first step.
+  is_child: Bool = false,
+}
+
+// Describes an element through its ancestors. The outermost comes first, and the last step is the
+// element that's matched.
+pub data Path { steps: List<Step> }
+
+// Matches each element that any of its paths matches.
+pub data Selector { paths: List<Path> }
