@@ -1,0 +1,93 @@
+// Pages for tests, with a plain matcher that shares nothing with the library's.
+
+import ./pages { Element, ElementId, Pages, SnapshotId, Target }
+import ./selector { Attribute, Clue, Selector, Step }
+
+// An element's id is its index in its snapshot.
+pub data FakePages { snapshots: List<List<Element>>, targets: List<Target> }
+
+// Reads a snapshot from each outline. A line is an element, indented one space more than its
+// parent, as in `button .primary #pay type=submit required`. The word `<-` chooses it.
+pub fn FakePages.new(outlines: [Str]) -> FakePages {
+  var pages = FakePages { snapshots: [], targets: [] }
+  for snapshot, outline in outlines {
+    var elements = List<Element>(), chosen = List<ElementId>(), open = List<ElementId>()
+    for at, line in outline.lines() {
+      open.truncate(line.size - line.trim_start().size)
+      parent: ElementId? = open.last()
+      words = line.words().filter(word => word != "<-")
+      position = elements.count(element => element.parent == parent) + 1
+      elements.push(Element { tag: words[0], attributes: attributes(words[1..]), parent, position })
+      open.push(ElementId(u64(at)))
+      if line.ends_with("<-") { chosen.push(ElementId(u64(at))) }
+    }
+
+    pages.snapshots.push(elements)
+    pages.targets.push(Target { snapshot: SnapshotId(u64(snapshot)), elements: chosen })
+  }
+
+  pages
+}
+
+fn attributes(words: [Str]) -> List<Attribute> {
+  var all = words.filter(word => not word.starts_with(".")).map(word => {
+    if word.strip_prefix("#") is some(id) { return Attribute { name: "id", value: id } }
+    (name, value) = word.cut('=')
+    Attribute { name, value: value else "" }
+  })
+
+  classes = words.filter_map(word => word.strip_prefix("."))
+  if not classes.is_empty() {
+    all.push(Attribute { name: "class", value: classes.join(" ") })
+  }
+
+  all
+}
+
+pub FakePages is Pages {
+  fn element(self, snapshot: SnapshotId, element: ElementId) -> Element? {
+    (try @snapshots.get(Int(u64(snapshot)))).get(Int(u64(element)))
+  }
+
+  fn matches(self, snapshot: SnapshotId, selector: Selector) -> List<ElementId> {
+    select_all(@snapshots[Int(u64(snapshot))], selector)
+  }
+}
+
+pub fn select_all(elements: [Element], selector: Selector) -> List<ElementId> {
+  var found = List<ElementId>()
+  for at, element in elements {
+    if selector.paths.any(path => ends_at(path.steps, element, elements)) {
+      found.push(ElementId(u64(at)))
+    }
+  }
+
+  found
+}
+
+fn ends_at(steps: [Step], element: Element, elements: [Element]) -> Bool {
+  last = steps[steps.size - 1]
+  if not last.clues.all(clue => is_true_of(clue, element)) { return false }
+  if steps.size == 1 { return true }
+
+  var next = element.parent
+  while next is some(id) {
+    ancestor = elements[Int(u64(id))]
+    if ends_at(steps[..steps.size - 1], ancestor, elements) { return true }
+    next = if last.is_child { none } else { ancestor.parent }
+  }
+
+  false
+}
+
+fn is_true_of(clue: Clue, element: Element) -> Bool {
+  match clue {
+    :tag(name) => element.tag == name
+    :class(name) =>
+      element.attributes.any(own => own.name == "class" and own.value.words().has(name))
+    :attribute(attribute) => element.attributes.has(attribute)
+    :has_attribute(name) => element.attributes.any(own => own.name == name)
+    :root => element.parent is none
+    :position(position) => element.position == position
+  }
+}

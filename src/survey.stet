@@ -1,0 +1,80 @@
+// Remembers what the caller has said about elements, so that each is asked about only once.
+
+import ./pages { Element, ElementId, PageError, Pages, Place }
+import ./selector { Clue }
+import ./unstable { Unstable }
+
+// A clue's number in a Survey. The search compares these, and not the text.
+pub type ClueId = distinct Int
+
+// The clues of an element, then those of its parent, and so on up to the root. An index into this
+// is called a level.
+pub type Lineage = List<Frozen<List<ClueId>>>
+
+type Node { clues: Frozen<List<ClueId>>, parent: ElementId? }
+
+// A forbidden clue never gets a number, so the search has no way to mention one.
+pub type Survey {
+  pub readonly unstable: Unstable,
+  clues: Set<Clue> = Set(),
+  nodes: Map<Place, Node> = Map(),
+}
+
+pub fn Survey.new(unstable: Unstable) -> Survey { Survey { unstable } }
+
+pub fn Survey.clue(self, id: ClueId) -> read Clue { @clues.key_at(Int(id)) }
+
+pub fn Survey.lineage(edit self, place: Place) -> Lineage {
+  var lineage = Lineage(), visited = Set<ElementId>(), next: ElementId? = place.element
+  while next is some(element) {
+    ancestor = Place { snapshot: place.snapshot, element }
+    if not visited.add(element) { fail PageError.parent_cycle(ancestor) }
+
+    node = @node(ancestor)
+    lineage.push(node.clues)
+    next = node.parent
+  }
+
+  lineage
+}
+
+fn Survey.node(edit self, place: Place) -> Node {
+  if @nodes.get(place) is some(known) { return known }
+
+  element = Pages.element(place.snapshot, place.element) else fail PageError.unknown_element(place)
+  var ids = Set<ClueId>()
+  for clue in clues_of(element) {
+    if @unstable.forbids(clue) { continue }
+    @clues.add(clue)
+    ids.add(ClueId(@clues.position(clue) else panic("the clue was just added")))
+  }
+
+  node = Node { clues: Frozen.of(ids.into_list()), parent: element.parent }
+  @nodes[place] = node
+  node
+}
+
+const html_spaces = ascii_set(" \t\n\r\u{c}")
+
+fn clues_of(element: Element) -> List<Clue> {
+  var clues: List<Clue> = [:tag(element.tag), :position(element.position)]
+  if element.parent is none { clues.push(:root) }
+
+  for attribute in element.attributes {
+    // CSS has no way to write a NUL.
+    if attribute.name.has(0) or attribute.value.has(0) { continue }
+
+    if attribute.name.equals_no_case_ascii("class") {
+      for name in attribute.value.split_in(html_spaces) {
+        if not name.is_empty() { clues.push(:class(name)) }
+      }
+    } else {
+      clues.push(:attribute(attribute))
+
+      // That an element has some id says nothing about what it is.
+      if attribute.name != "id" { clues.push(:has_attribute(attribute.name)) }
+    }
+  }
+
+  clues
+}

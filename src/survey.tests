@@ -1,0 +1,53 @@
+import ./fake_pages { FakePages }
+import ./pages { SnapshotId }
+import ./selector { Attribute }
+
+fn place(element: u64) -> Place {
+  Place { snapshot: SnapshotId(0), element: ElementId(element) }
+}
+
+fn Survey.clues_by_level(edit self, element: u64) -> List<List<Clue>> {
+  @lineage(place(element)).map(ids => ids.map(id => copy @clue(id)))
+}
+
+const form = """
+  form #login
+   input
+   button .big .big .x-1 type=submit data-row=7
+  """
+
+test "a lineage has each allowed clue once" with Pages = FakePages.new([form]) {
+  var survey = Survey.new(Unstable { attributes: ["data-*"], classes: ["x-*"] })
+  submit = Attribute { name: "type", value: "submit" }
+  login = Attribute { name: "id", value: "login" }
+  expect survey.clues_by_level(2) == [
+    [:tag("button"), :position(2), :attribute(submit), :has_attribute("type"), :class("big")],
+    [:tag("form"), :position(1), :root, :attribute(login)],
+  ]
+}
+
+test "an element is asked about only once" with Pages = FakePages.new([form]) {
+  var survey = Survey.new(Unstable {})
+  for element in [1, 2, 1] { _ = survey.lineage(place(u64(element))) }
+  expect Pages.element.calls.size == 3
+}
+
+test "an unknown element is reported" with Pages = FakePages.new([form]) {
+  var survey = Survey.new(Unstable {})
+  expect survey.lineage(place(9)) fails :unknown_element(_)
+}
+
+test "a cycle of parents is reported" {
+  var pages = FakePages.new([form]), survey = Survey.new(Unstable {})
+  pages.snapshots[0][0].parent = ElementId(2)
+  with Pages = pages { expect survey.lineage(place(1)) fails :parent_cycle(_) }
+}
+
+test "classes are split at any HTML space, and a value with a NUL is no clue" {
+  attributes: List<Attribute> = [
+    Attribute { name: "class", value: " a\n\tb\u{c}c\u{a0}d " },
+    Attribute { name: "title", value: "a\u{0}b" },
+  ]
+  clues = clues_of(Element { tag: "p", attributes, parent: ElementId(0), position: 1 })
+  expect clues[2..] == [:class("a"), :class("b"), :class("c\u{a0}d")]
+}

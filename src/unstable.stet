@@ -1,0 +1,27 @@
+// The attributes and classes that the caller has ruled out.
+
+import ./selector { Clue }
+
+// What a selector must never use. Each entry is a whole name, or the start of one followed by `*`,
+// as in `data-v-*`. The case of ASCII letters is ignored.
+pub data Unstable {
+  // Marking `id` or `class` rules out `#name` or `.name` too.
+  attributes: List<Text> = [],
+  classes: List<Text> = [],
+}
+
+pub fn Unstable.forbids(self, clue: Clue) -> Bool {
+  match clue {
+    :attribute(attribute) => is_marked(attribute.name, @attributes)
+    :has_attribute(name) => is_marked(name, @attributes)
+    :class(name) => is_marked("class", @attributes) or is_marked(name, @classes)
+    :tag(_) | :root | :position(_) => false
+  }
+}
+
+fn is_marked(name: Str, marks: [Text]) -> Bool { marks.any(mark => covers(mark, name)) }
+
+fn covers(mark: Str, name: Str) -> Bool {
+  prefix = mark.strip_suffix("*") else return name.equals_no_case_ascii(mark)
+  name.size >= prefix.size and name.bytes[..prefix.size].equals_no_case_ascii(prefix)
+}
