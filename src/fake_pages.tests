@@ -1,5 +1,6 @@
 // Pages for tests, with a plain matcher that shares nothing with the library's.
 
+import random
 import ./pages { Element, ElementId, Pages, SnapshotId, Target }
 import ./selector { Attribute, Clue, Selector, Step }
 
@@ -42,6 +43,22 @@ fn attributes(words: [Str]) -> List<Attribute> {
   }
 
   all
+}
+
+// Makes up an outline from so few words that its elements are often hard to tell apart.
+pub fn random_outline(edit rng: random.Rng, size: Int) -> Text {
+  var lines = List<Text>(), depth = 0
+  for at in 0..size {
+    depth = if at == 0 { 0 } else { max(1, depth + 1 - [0, 0, 1, 1, 2][rng.below(5)]) }
+    var line = " ".repeat(depth) + ["div", "p"][rng.below(2)]
+    for word in [" .a", " .b", " .active", " name=x"] {
+      if rng.below(4) == 0 { line.add(word) }
+    }
+
+    lines.push(line)
+  }
+
+  lines.join("\n")
 }
 
 pub FakePages is Pages {

@@ -1,0 +1,118 @@
+// The search's own form of a path, which is a set of facts about one element and its ancestors.
+// Adding a fact never makes a description match more, and the whole search rests on that.
+
+import ./selector { Clue, Path, Step }
+import ./survey { ClueId, Lineage, Survey }
+
+// `parent` says that the ancestor is directly above the one at the level below, as `>` does.
+pub type Detail = parent | clue(ClueId)
+
+// Something that's true of the element (level 0) or of an ancestor. Levels put a path's steps in
+// order, but only a `parent` fact fixes the distance between two of them.
+pub data Fact { level: Size, detail: Detail } where level > 0 or detail is :clue(_)
+
+fn Fact.order(self) -> (Int, Int) {
+  (@level, if @detail is :clue(id) { Int(id) } else { -1 })
+}
+
+// The lowest level that the fact mentions.
+fn Fact.lowest(self) -> Int {
+  if @detail is :parent { @level - 1 } else { @level }
+}
+
+// The facts are sorted by `Fact.order`, so equal sets are equal values.
+pub type Description { pub readonly facts: List<Fact> }
+
+pub Description is Equal
+
+pub fn Description.new() -> Description { Description { facts: [] } }
+
+pub fn Description.add(edit self, fact: Fact) {
+  at = @facts.partition_point(own => own.order() < fact.order())
+  if @facts.get(at) != fact { @facts.insert(at, fact) }
+}
+
+pub fn Description.remove(edit self, fact: Fact) { @facts.retain(own => own != fact) }
+
+pub fn Description.plus(self, fact: Fact) -> Description {
+  var longer = copy self
+  longer.add(fact)
+  longer
+}
+
+// Returns a level that has to be a step of the path but has no clue yet, and so would be a `*`.
+pub fn Description.unnamed_level(self) -> Int? {
+  if not @names(0) { return 0 }
+
+  for fact in @facts {
+    if not @names(fact.lowest()) { return fact.lowest() }
+    if not @names(fact.level) { return fact.level }
+  }
+
+  none
+}
+
+fn Description.names(self, level: Int) -> Bool {
+  @facts.any(fact => fact.level == level and fact.detail is :clue(_))
+}
+
+// Whether the path matches the element with this lineage.
+pub fn Description.fits(self, lineage: Lineage) -> Bool {
+  // Steps that are joined by `>` form a rigid run. Each run takes the lowest place that suits it,
+  // which leaves the most room for those above.
+  var start = 0, first_free = 1
+  while start < @facts.size {
+    var end = start + 1
+    while end < @facts.size and @facts[end].lowest() <= @facts[end - 1].level { end += 1 }
+
+    run = @facts[start..end]
+    bottom = place_run(run, lineage, first_free) else return false
+    first_free = bottom + height(run)
+    start = end
+  }
+
+  true
+}
+
+fn height(run: [Fact]) -> Int { run[run.size - 1].level - run[0].lowest() + 1 }
+
+// Returns the level of the lineage at which the run's lowest step goes.
+fn place_run(run: [Fact], lineage: Lineage, first_free: Int) -> Int? {
+  base = run[0].lowest()
+  (from, to) = if base == 0 { (0, 0) } else { (first_free, lineage.size) }
+  for bottom in from..=min(to, lineage.size - height(run)) {
+    holds = run.all(fact => match fact.detail {
+      :parent => true
+      :clue(id) => lineage[bottom + fact.level - base].has(id)
+    })
+
+    if holds { return bottom }
+  }
+
+  none
+}
+
+pub fn Description.path(self, survey: Survey) -> Path {
+  require @unnamed_level() is none
+
+  var steps = List<Step>(), is_child = false
+  for facts in reverse @facts.chunks_by(fact => fact.level).list() {
+    clues =
+      facts.filter_map(fact => if fact.detail is :clue(id) { copy survey.clue(id) } else { none })
+    steps.push(Step { clues, is_child })
+    is_child = facts[0].detail is :parent
+  }
+
+  Path { steps }
+}
+
+// Returns everything that's true of the element with this lineage.
+pub fn facts_of(lineage: Lineage) -> List<Fact> {
+  var facts = List<Fact>()
+  for level, clues in lineage {
+    if level > 0 { facts.push(Fact { level, detail: :parent }) }
+    for id in clues { facts.push(Fact { level, detail: :clue(id) }) }
+  }
+
+  facts
+}
