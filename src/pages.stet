@@ -19,10 +19,10 @@ pub data Element {
 // The caller's snapshots, which mustn't change during a search.
 pub port Pages {
   // Describes an element, or returns none if the snapshot has no such element.
-  element(snapshot: SnapshotId, element: ElementId) pure -> Element?
+  element(snapshot: SnapshotId, element: ElementId) readonly -> Element?
 
   // Lists every element that the selector matches. Any order works, but document order is fastest.
-  matches(snapshot: SnapshotId, selector: Selector) pure -> List<ElementId>
+  matches(snapshot: SnapshotId, selector: Selector) readonly -> List<ElementId>
 }
 
 // The elements to pick out in one snapshot. If there are none, nothing may match there.
@@ -30,20 +30,3 @@ pub data Target { snapshot: SnapshotId, elements: List<ElementId> }
 
 // One element of one snapshot.
 pub data Place { snapshot: SnapshotId, element: ElementId }
-
-pub type PageError =
-  // `Pages.element` doesn't know an element that was chosen, matched or named as a parent.
-  | unknown_element(Place)
-  // The element is its own ancestor.
-  | parent_cycle(Place)
-
-PageError is Shown {
-  fn text(self) -> Text {
-    match self {
-      :unknown_element(place) =>
-        "snapshot {u64(place.snapshot)} has no element {u64(place.element)}"
-      :parent_cycle(place) =>
-        "element {u64(place.element)} of snapshot {u64(place.snapshot)} is its own ancestor"
-    }
-  }
-}

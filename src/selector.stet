@@ -37,3 +37,7 @@ pub data Path { steps: List<Step> }
 
 // Matches each element that any of its paths matches.
 pub data Selector { paths: List<Path> }
+
+pub fn Selector.has_clue(self, is_wanted: fn(Clue) -> Bool) -> Bool {
+  @paths.any(path => path.steps.any(step => step.clues.any(is_wanted)))
+}

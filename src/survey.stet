@@ -1,6 +1,7 @@
 // Remembers what the caller has said about elements, so that each is asked about only once.
 
-import ./pages { Element, ElementId, PageError, Pages, Place }
+import ./pages { Element, ElementId, Pages, Place }
+import ./problem { Problem }
 import ./selector { Clue }
 import ./unstable { Unstable }
 
@@ -28,7 +29,7 @@ pub fn Survey.lineage(edit self, place: Place) -> Lineage {
   var lineage = Lineage(), visited = Set<ElementId>(), next: ElementId? = place.element
   while next is some(element) {
     ancestor = Place { snapshot: place.snapshot, element }
-    if not visited.add(element) { fail PageError.parent_cycle(ancestor) }
+    if not visited.add(element) { fail Problem.parent_cycle(ancestor) }
 
     node = @node(ancestor)
     lineage.push(node.clues)
@@ -41,7 +42,7 @@ pub fn Survey.lineage(edit self, place: Place) -> Lineage {
 fn Survey.node(edit self, place: Place) -> Node {
   if @nodes.get(place) is some(known) { return known }
 
-  element = Pages.element(place.snapshot, place.element) else fail PageError.unknown_element(place)
+  element = Pages.element(place.snapshot, place.element) else fail Problem.unknown_element(place)
   var ids = Set<ClueId>()
   for clue in clues_of(element) {
     if @unstable.forbids(clue) { continue }

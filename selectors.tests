@@ -1,0 +1,66 @@
+import ./src/fake_pages { FakePages }
+import ./src/pages { ElementId, SnapshotId }
+
+fn found(outlines: [Str], options: Options = Options {}) -> Found {
+  pages = FakePages.new(outlines)
+  with Pages = pages { find(pages.targets, options) }
+}
+
+fn best(outlines: [Str], options: Options = Options {}) -> (Text, Stability) {
+  choice = found(outlines, options).best
+  (choice.css, choice.stability)
+}
+
+test "a generated class loses to any stable clues" {
+  page = "body\n div .cart\n  a .css-1x9fq2 <-\n  p\n a"
+  expect best([page]) == (".cart a", :stable)
+}
+
+test "a fragile clue comes before position, and the result says which was used" {
+  page = "ul\n li\n li .css-1x9fq2 <-"
+  expect best([page]) == (".css-1x9fq2", :fragile)
+
+  options = Options { unstable: Unstable { classes: ["css-*"] } }
+  expect best([page], options) == (":nth-child(2)", :positional)
+}
+
+test "a marked attribute is left out, however good it looks" {
+  options = Options { unstable: Unstable { attributes: ["id", "data-*"] } }
+  expect best(["p\n a #pay data-testid=pay .pay <-\n a"], options) == (".pay", :stable)
+}
+
+test "a clue that changes between snapshots isn't used" {
+  expect best(["p\n a #one .pay <-\n a", "p\n a\n a #two .pay <-"]) == (".pay", :stable)
+}
+
+test "a look-alike in a later snapshot is excluded" {
+  before = "body\n main\n  a .pay <-"
+  expect best([before]).0 == ".pay"
+  expect best([before, "body\n main\n  div\n   a .pay <-\n a .pay"]).0 == "main .pay"
+}
+
+test "a snapshot with nothing chosen has no matches" {
+  expect best(["p\n a #pay .cart <-", "p\n a #pay"]).0 == ".cart"
+}
+
+test "several elements are picked out by what they share" {
+  expect best(["p\n a data-sku=a <-\n a data-sku=b <-\n a"]).0 == "[data-sku]"
+}
+
+test "snapshots that contradict each other have no selector" {
+  expect best(["ul\n li <-\n li", "ul\n li\n li <-"]) fails :no_selector
+}
+
+test "bad targets are refused" with Pages = FakePages.new(["p\n a"]) {
+  snapshot = SnapshotId(0)
+  link = Target { snapshot, elements: [ElementId(1)] }
+  expect find([], Options {}) fails :nothing_chosen
+  expect find([Target { snapshot, elements: [] }], Options {}) fails :nothing_chosen
+  expect find([link, link], Options {}) fails :repeated_snapshot(_)
+  expect find([Target { snapshot, elements: [ElementId(2)] }], Options {}) fails :unknown_element(_)
+}
+
+test "an element may be listed twice" with Pages = FakePages.new(["p\n a"]) {
+  twice = Target { snapshot: SnapshotId(0), elements: [ElementId(1), ElementId(1)] }
+  expect find([twice], Options {}).best.css == "a"
+}

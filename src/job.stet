@@ -1,0 +1,46 @@
+// The chosen elements, in the form that the search needs.
+
+import ./pages { Place, SnapshotId, Target }
+import ./problem { Problem }
+import ./survey { Lineage, Survey }
+
+pub data Chosen { place: Place, lineage: Lineage }
+
+pub type Job {
+  pub readonly snapshots: List<SnapshotId>,
+  pub readonly chosen: List<Chosen>,
+  places: Set<Place>,
+}
+
+pub fn Job.new(targets: [Target], edit survey: Survey) -> Job {
+  var chosen = List<Chosen>(), places = Set<Place>(), snapshots = Set<SnapshotId>()
+  for target in targets {
+    if not snapshots.add(target.snapshot) { fail Problem.repeated_snapshot(target.snapshot) }
+
+    for element in target.elements {
+      place = Place { snapshot: target.snapshot, element }
+      if places.add(place) {
+        chosen.push(Chosen { place, lineage: survey.lineage(place) })
+      }
+    }
+  }
+
+  if chosen.is_empty() { fail Problem.nothing_chosen }
+  Job { snapshots: snapshots.into_list(), chosen, places }
+}
+
+pub fn Job.wants(self, place: Place) -> Bool { @places.has(place) }
+
+// What one path has to match, apart from matching nothing unwanted. The numbers are indexes into
+// `Job.chosen`.
+pub data Goal {
+  // The element whose facts the path is made from.
+  seed: Int,
+  // The path has to match at least one element of each group.
+  groups: List<List<Int>>,
+}
+
+// The goal of a path that matches every chosen element.
+pub fn Job.whole_goal(self) -> Goal {
+  Goal { seed: 0, groups: List.filled_by(@chosen.size, at => [at]) }
+}

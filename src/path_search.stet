@@ -1,0 +1,188 @@
+// Searches for the cheapest path that meets a goal.
+//
+// A path is a set of the seed element's facts. When the caller says that one also matches an
+// unwanted element, a *rival*, the search works out a *conflict*: a few facts, at least one of
+// which any path needs in order to exclude that rival. It takes descriptions in cost order, and
+// only extends one by the facts of a conflict that it hasn't met yet. So the first description that
+// the caller confirms is the cheapest, and most never reach the caller at all.
+
+import ./description { Description, Fact, facts_of }
+import ./job { Goal, Job }
+import ./pages { ElementId, Pages, Place, SnapshotId }
+import ./scoring { Stability }
+import ./selector { Selector }
+import ./survey { Lineage, Survey }
+
+// Which clues a search may use.
+pub data Rules { stability: Stability }
+
+type Search {
+  job: read Job,
+  goal: read Goal,
+  // The facts that may be used, cheapest first.
+  costs: Map<Fact, Int>,
+  rivals: List<Lineage> = [],
+  conflicts: List<Set<Fact>> = [],
+}
+
+type Verdict =
+  | exact
+  // Any exact extension of the description has one of these facts.
+  | needs_one_of(List<Fact>)
+  // It misses an element that it has to match, and so would any extension.
+  | too_narrow
+  // No description can exclude one of the rivals.
+  | impossible
+
+type Candidate { description: Description, cost: Int, height: Int }
+
+// Among equal costs, nearer ancestors are better, since less of the page can come between.
+fn comes_first(a: Candidate, b: Candidate) -> Bool { (a.cost, a.height) < (b.cost, b.height) }
+
+pub fn find_path(job: Job, goal: Goal, rules: Rules, edit survey: Survey) -> Description? {
+  var search = Search { job, goal, costs: usable_facts(job, goal, rules, survey) }
+  search.cheapest(edit survey)
+}
+
+fn usable_facts(job: Job, goal: Goal, rules: Rules, survey: Survey) -> Map<Fact, Int> {
+  var priced = List<(Fact, Int)>()
+  for fact in facts_of(job.chosen[goal.seed].lineage) {
+    cost = fact_cost(fact, rules, survey) else continue
+    if is_wide_enough(Description().plus(fact), job, goal) { priced.push((fact, cost)) }
+  }
+
+  priced.sort_by(((_, cost)) => cost)
+  Map.of_pairs(priced)
+}
+
+// Returns none if the rules don't allow the fact.
+fn fact_cost(fact: Fact, rules: Rules, survey: Survey) -> Int? {
+  :clue(id) = fact.detail else return scoring.child_cost
+  clue = survey.clue(id)
+  if not rules.stability.allows(scoring.stability(clue)) { return none }
+  scoring.cost(clue) + if fact.level > 0 { scoring.ancestor_cost } else { 0 }
+}
+
+fn is_wide_enough(description: Description, job: Job, goal: Goal) -> Bool {
+  goal.groups.all(group => group.any(at => description.fits(job.chosen[at].lineage)))
+}
+
+fn Search.cheapest(edit self, edit survey: Survey) -> Description? {
+  var queue = Heap<Candidate>(), seen = Set<Description>()
+  queue.push(Candidate { description: Description(), cost: 0, height: 0 }, comes_first)
+  while queue.pop(comes_first) is some(candidate) {
+    match @examine(candidate.description, edit survey) {
+      :exact => return candidate.description
+      :impossible => return none
+      :too_narrow => {}
+      :needs_one_of(facts) => for fact in facts {
+        description = candidate.description.plus(fact)
+        if not seen.add(description) { continue }
+
+        cost = candidate.cost + (@costs.get(fact) else panic("a conflict has only usable facts"))
+        queue.push(
+          Candidate { description, cost, height: candidate.height + fact.level },
+          comes_first,
+        )
+      }
+    }
+  }
+
+  none
+}
+
+// Judges a description, and asks the caller only if what's already known doesn't rule it out.
+fn Search.examine(edit self, description: Description, edit survey: Survey) -> Verdict {
+  if not is_wide_enough(description, @job, @goal) { return :too_narrow }
+  if @smallest_unmet_conflict(description) is some(facts) { return :needs_one_of(facts) }
+
+  if description.unnamed_level() is some(level) {
+    return :needs_one_of(
+      @costs.keys().filter(fact => fact.level == level and fact.detail is :clue(_))
+    )
+  }
+
+  var rivals = List<Lineage>()
+  if @rivals.first_where(rival => description.fits(rival)) is some(known) {
+    rivals.push(known)
+  } else {
+    unwanted = @ask_caller(description, survey) else return :too_narrow
+    rivals = unwanted.map(place => survey.lineage(place))
+    @rivals.extend(rivals)
+  }
+
+  for rival in rivals {
+    conflict = @conflict(description, rival)
+    if conflict.is_empty() { return :impossible }
+    @conflicts.push(conflict)
+  }
+
+  :needs_one_of(@smallest_unmet_conflict(description) else return :exact)
+}
+
+fn Search.smallest_unmet_conflict(self, description: Description) -> List<Fact>? {
+  var smallest: read Set<Fact>? = none
+  for conflict in @conflicts {
+    if smallest is some(known) and known.size <= conflict.size { continue }
+    if not description.facts.any(fact => conflict.has(fact)) { smallest = conflict }
+  }
+
+  (try smallest).keys()
+}
+
+// Extends the description as far as it goes while still fitting the rival, and returns the facts
+// that are left over. A description with none of those is a part of that extension, so it fits too.
+//
+// If the caller matches more freely than `fits` does, as by ignoring case, every other fact is left
+// over. That's little guidance, but it's still true.
+fn Search.conflict(self, description: Description, rival: Lineage) -> Set<Fact> {
+  var widest = copy description, left_over = Set<Fact>()
+  for fact, _ in @costs {
+    if description.facts.has(fact) { continue }
+
+    widest.add(fact)
+    if not widest.fits(rival) {
+      widest.remove(fact)
+      left_over.add(fact)
+    }
+  }
+
+  left_over
+}
+
+// Returns a few unwanted matches, which are empty only if there are no others. Returns none if the
+// caller leaves out a chosen element that the description should match.
+fn Search.ask_caller(self, description: Description, survey: Survey) -> List<Place>? {
+  selector = Selector { paths: [description.path(survey)] }
+  expected = @job.chosen.filter(chosen => description.fits(chosen.lineage))
+  for snapshot in @job.snapshots {
+    places = Pages.matches(snapshot, selector).map(element => Place { snapshot, element })
+    unwanted = @nearest_unwanted(places)
+    if not unwanted.is_empty() { return unwanted }
+
+    matched = Set.of(places)
+    if expected.any(chosen => chosen.place.snapshot == snapshot and not matched.has(chosen.place)) {
+      return none
+    }
+  }
+
+  List<Place>()
+}
+
+// The unwanted matches on either side of a chosen element tend to be the most like it, so they give
+// the smallest conflicts.
+fn Search.nearest_unwanted(self, places: [Place]) -> List<Place> {
+  seed = @job.chosen[@goal.seed].place
+  middle = places.find(seed) else places.find_where(place => @job.wants(place)) else 0
+
+  var nearest = List<Place>()
+  if places[..middle].last_where(place => not @job.wants(place)) is some(before) {
+    nearest.push(before)
+  }
+
+  if places[middle..].first_where(place => not @job.wants(place)) is some(after) {
+    nearest.push(after)
+  }
+
+  nearest
+}

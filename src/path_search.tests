@@ -1,0 +1,126 @@
+import random
+import ./css_text { to_css }
+import ./fake_pages { FakePages, random_outline, select_all }
+import ./selector { Clue, Path, Step }
+import ./unstable { Unstable }
+
+fn search(pages: FakePages, stability: Stability = :stable) -> Path? {
+  var survey = Survey.new(Unstable {})
+  with Pages = pages {
+    job = Job.new(pages.targets, edit survey)
+    (try find_path(job, job.whole_goal(), Rules { stability }, edit survey)).path(survey)
+  }
+}
+
+fn css(outline: Str, stability: Stability = :stable) -> Text {
+  to_css(Selector { paths: [search(FakePages.new([outline]), stability) else return "none"] })
+}
+
+test "the most stable clue wins" {
+  expect css("body\n a .pay #pay data-testid=pay <-\n a") == `[data-testid="pay"]`
+  expect css("body\n a .pay #pay <-\n a") == "#pay"
+}
+
+test "clues are combined when none is enough alone" {
+  expect css("body\n a .big .red <-\n a .big\n a .red") == ".big.red"
+}
+
+test "the nearest of equally good ancestors is used" {
+  expect css("body\n div #outer\n  div #inner\n   a <-\n a") == "#inner a"
+}
+
+test "child steps exclude nested look-alikes" {
+  expect css("nav\n ul\n  li <-\n   ul\n    li") == "nav > ul > li"
+  expect css("div\n div <-\n  div") == ":root > div"
+}
+
+test "twins can only be told apart by position" {
+  expect css("ul\n li\n li <-", :fragile) == "none"
+  expect css("ul\n li\n li <-", :positional) == ":nth-child(2)"
+}
+
+test "unwanted matches guide the search past clues that don't help" {
+  card = " div .card .wide .flat\n  div .body .pad\n   a .buy .big type=button"
+  lines = List.filled_by(40, at => if at == 20 {
+    card.replace(".flat", ".flat lang=de") + " <-"
+  } else {
+    card
+  })
+
+  pages = FakePages.new(["main .shop\n" + lines.join("\n")])
+  var survey = Survey.new(Unstable {})
+  with Pages = pages {
+    job = Job.new(pages.targets, edit survey)
+    found = find_path(job, job.whole_goal(), Rules { stability: :stable }, edit survey)
+    expect found?.facts.size == 2
+    expect Pages.matches.calls.size == 2
+    expect Pages.element.calls.size <= 10
+  }
+}
+
+// The model: every path of stable clues through the element's ancestors, tried one by one.
+fn all_paths(pages: FakePages, element: ElementId) -> List<Path> {
+  own = pages.snapshots[0][Int(u64(element))]
+  var clues: List<Clue> = [:tag(own.tag)]
+  if own.parent is none { clues.push(:root) }
+  for attribute in own.attributes {
+    if attribute.name == "class" {
+      for name in attribute.value.words() {
+        if name != "active" { clues.push(:class(name)) }
+      }
+    } else {
+      clues.append([:attribute(attribute), :has_attribute(attribute.name)])
+    }
+  }
+
+  var subsets: List<List<Clue>> = [[]]
+  for clue in clues { subsets.append(subsets.map(subset => subset + [clue])) }
+
+  var paths = List<Path>()
+  for subset in subsets[1..] {
+    paths.push(Path { steps: [Step { clues: subset }] })
+    var next = own.parent
+    while next is some(ancestor) {
+      for above in all_paths(pages, ancestor) {
+        paths.push(Path { steps: above.steps + [Step { clues: subset }] })
+        if next == own.parent {
+          paths.push(Path { steps: above.steps + [Step { clues: subset, is_child: true }] })
+        }
+      }
+
+      next = pages.snapshots[0][Int(u64(ancestor))].parent
+    }
+  }
+
+  paths
+}
+
+fn model_cost(path: Path) -> Int {
+  path.steps.sum(step => step.clues.sum(scoring.cost))
+    + path.steps[..path.steps.size - 1].sum(step => step.clues.size) * scoring.ancestor_cost
+    + path.steps.count(step => step.is_child) * scoring.child_cost
+}
+
+fn is_exact(path: Path, pages: FakePages) -> Bool {
+  pages.targets.all(target => {
+    elements = pages.snapshots[Int(u64(target.snapshot))]
+    select_all(elements, Selector { paths: [path] }) == target.elements
+  })
+}
+
+test "it finds a path when one exists, and none is cheaper" (seed: u64) {
+  var rng = random.new(seed)
+  outlines = List.filled_by(1 + rng.below(2), _ => random_outline(edit rng, 7))
+  var pages = FakePages.new(outlines.map(outline => outline[..]))
+
+  // The first is near the root, since the model takes exponential time in its depth.
+  pages.targets[0].elements.push(ElementId(u64(rng.below(3))))
+  for edit target in pages.targets {
+    if rng.below(2) == 0 { target.elements.push(ElementId(u64(3 + rng.below(4)))) }
+  }
+
+  exact = all_paths(pages, pages.targets[0].elements[0]).filter(path => is_exact(path, pages))
+  found = search(pages)
+  expect found.map(model_cost) == exact.map(model_cost).min()
+  if found is some(path) { expect is_exact(path, pages) }
+}
