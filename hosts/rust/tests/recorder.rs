@@ -1,0 +1,60 @@
+use recorder::Recorder;
+use stet_selectors::stet::{BoxError, Error};
+use stet_selectors::*;
+
+const MONDAY: &str = include_str!("../pages/monday.html");
+const FRIDAY: &str = include_str!("../pages/friday.html");
+
+fn recorder(pages: &[&str]) -> Recorder {
+    let mut recorder = Recorder::default();
+    pages.iter().for_each(|page| recorder.record(page).unwrap());
+    recorder
+}
+
+#[test]
+fn a_selector_from_monday_survives_fridays_deploy() {
+    let best = recorder(&[MONDAY]).find(&Options::default()).unwrap().best;
+    assert_eq!((best.css.as_str(), best.stability), ("#checkout .primary", Stability::Stable));
+
+    let friday = recorder(&[FRIDAY]);
+    assert_eq!(friday.matches(SnapshotId(0), best.selector).unwrap(), friday.targets[0].elements);
+}
+
+#[test]
+fn the_selector_is_structured() {
+    let page = r#"<ul><li class="sale" data-chosen></li><li></li></ul>"#;
+    let selector = recorder(&[page]).find(&Options::default()).unwrap().best.selector;
+    let step = Step { clues: vec![Clue::Class("sale".into())], is_child: false };
+    assert_eq!(selector, Selector { paths: vec![Path { steps: vec![step] }] });
+    assert_eq!(to_css(&selector).unwrap(), ".sale");
+}
+
+#[test]
+fn a_failure_arrives_as_a_problem() {
+    let result = recorder(&["<p></p>"]).find(&Options::default());
+    assert!(matches!(result, Err(Error::Failed(Problem::NothingChosen))));
+}
+
+#[test]
+fn the_callers_own_error_comes_back() {
+    struct Closed;
+    impl Pages for Closed {
+        fn element(&self, _: SnapshotId, _: ElementId) -> Result<Option<Element>, BoxError> {
+            Err("the browser has closed".into())
+        }
+        fn matches(&self, _: SnapshotId, _: Selector) -> Result<Vec<ElementId>, BoxError> {
+            Err("the browser has closed".into())
+        }
+    }
+
+    let result = find(&recorder(&[MONDAY]).targets, &Options::default(), &Closed);
+    let Err(Error::Call(error)) = result else { panic!("{result:?}") };
+    assert_eq!(error.cause.unwrap().to_string(), "the browser has closed");
+}
+
+#[test]
+fn untidy_html_is_refused() {
+    for html in ["<p></div>", "</p>", "<p", "<p a=\"b>", "<p a=b>", "<!-- "] {
+        assert!(Recorder::default().record(html).is_err(), "{html}");
+    }
+}
