@@ -10,7 +10,12 @@ import ./src/scoring { Stability }
 import ./src/selector { Selector }
 import ./src/unstable { Unstable }
 
-pub data Options { unstable: Unstable = Unstable {} }
+pub data Options {
+  unstable: Unstable = Unstable {},
+  // How many combinations of clues the search for one path tries in cost order, before it settles
+  // for a greedy answer.
+  max_attempts: Size = 2_000,
+}
 
 // A selector that matches exactly the chosen elements in every snapshot.
 pub data Choice {
@@ -21,15 +26,20 @@ pub data Choice {
   stability: Stability,
 }
 
-pub data Found { best: Choice }
+pub data Found {
+  best: Choice,
+  // Whether a search reached `Options.max_attempts`. The selectors are still exact, but a higher
+  // limit may find cheaper or more stable ones.
+  was_cut_short: Bool,
+}
 
 // Finds a selector that matches each target's elements, and nothing else in its snapshot.
 export fn find(targets: [Target], options: Options) -> Found fails Problem {
-  var finder = Finder.new(targets, options.unstable)
+  var finder = Finder.new(targets, options.unstable, options.max_attempts)
   best = without_position(edit finder)
     else finder.search(Rules { stability: :positional })
-    else fail Problem.no_selector
-  Found { best: confirm(best, targets) }
+    else fail if finder.was_cut_short { Problem.gave_up } else { Problem.no_selector }
+  Found { best: confirm(best, targets), was_cut_short: finder.was_cut_short }
 }
 
 fn without_position(edit finder: Finder) -> Selector? {

@@ -64,3 +64,11 @@ test "an element may be listed twice" with Pages = FakePages.new(["p\n a"]) {
   twice = Target { snapshot: SnapshotId(0), elements: [ElementId(1), ElementId(1)] }
   expect find([twice], Options {}).best.css == "a"
 }
+
+test "the result says when a search was cut short" {
+  page = "p\n a .big .red <-\n a .big\n a .red"
+  expect not found([page]).was_cut_short
+
+  hurried = found([page], Options { max_attempts: 1 })
+  expect hurried.was_cut_short and hurried.best.css == ".big.red"
+}

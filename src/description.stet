@@ -16,7 +16,7 @@ fn Fact.order(self) -> (Int, Int) {
 }
 
 // The lowest level that the fact mentions.
-fn Fact.lowest(self) -> Int {
+pub fn Fact.lowest(self) -> Int {
   if @detail is :parent { @level - 1 } else { @level }
 }
 

@@ -5,6 +5,8 @@
 // which any path needs in order to exclude that rival. It takes descriptions in cost order, and
 // only extends one by the facts of a conflict that it hasn't met yet. So the first description that
 // the caller confirms is the cheapest, and most never reach the caller at all.
+//
+// That can take exponential time, so after a set number of attempts it settles for a greedy answer.
 
 import ./description { Description, Fact, facts_of }
 import ./job { Goal, Job }
@@ -15,6 +17,12 @@ import ./survey { Lineage, Survey }
 
 // Which clues a search may use.
 pub data Rules { stability: Stability }
+
+pub data Outcome {
+  description: Description?,
+  // Whether the attempts ran out, so that it may have missed a path, or a cheaper one.
+  was_cut_short: Bool = false,
+}
 
 type Search {
   job: read Job,
@@ -27,7 +35,7 @@ type Search {
 
 type Verdict =
   | exact
-  // Any exact extension of the description has one of these facts.
+  // Any exact extension of the description has one of these facts. The cheapest comes first.
   | needs_one_of(List<Fact>)
   // It misses an element that it has to match, and so would any extension.
   | too_narrow
@@ -39,9 +47,15 @@ type Candidate { description: Description, cost: Int, height: Int }
 // Among equal costs, nearer ancestors are better, since less of the page can come between.
 fn comes_first(a: Candidate, b: Candidate) -> Bool { (a.cost, a.height) < (b.cost, b.height) }
 
-pub fn find_path(job: Job, goal: Goal, rules: Rules, edit survey: Survey) -> Description? {
+pub fn find_path(
+  job: Job,
+  goal: Goal,
+  rules: Rules,
+  max_attempts: Size,
+  edit survey: Survey,
+) -> Outcome {
   var search = Search { job, goal, costs: usable_facts(job, goal, rules, survey) }
-  search.cheapest(edit survey)
+  search.cheapest(max_attempts, edit survey)
 }
 
 fn usable_facts(job: Job, goal: Goal, rules: Rules, survey: Survey) -> Map<Fact, Int> {
@@ -50,6 +64,15 @@ fn usable_facts(job: Job, goal: Goal, rules: Rules, survey: Survey) -> Map<Fact,
     cost = fact_cost(fact, rules, survey) else continue
     if is_wide_enough(Description().plus(fact), job, goal) { priced.push((fact, cost)) }
   }
+
+  // A child step needs a clue on each side.
+  named = Set.of(priced.filter_map(((fact, _)) => if fact.detail is :clue(_) {
+    fact.level
+  } else {
+    none
+  }))
+
+  priced.retain(((fact, _)) => named.has(fact.level) and named.has(fact.lowest()))
 
   priced.sort_by(((_, cost)) => cost)
   Map.of_pairs(priced)
@@ -67,19 +90,20 @@ fn is_wide_enough(description: Description, job: Job, goal: Goal) -> Bool {
   goal.groups.all(group => group.any(at => description.fits(job.chosen[at].lineage)))
 }
 
-fn Search.cheapest(edit self, edit survey: Survey) -> Description? {
+fn Search.cheapest(edit self, max_attempts: Size, edit survey: Survey) -> Outcome {
   var queue = Heap<Candidate>(), seen = Set<Description>()
   queue.push(Candidate { description: Description(), cost: 0, height: 0 }, comes_first)
-  while queue.pop(comes_first) is some(candidate) {
+  for _ in 0..max_attempts {
+    candidate = queue.pop(comes_first) else break
     match @examine(candidate.description, edit survey) {
-      :exact => return candidate.description
-      :impossible => return none
+      :exact => return Outcome { description: candidate.description }
+      :impossible => return Outcome { description: none }
       :too_narrow => {}
       :needs_one_of(facts) => for fact in facts {
         description = candidate.description.plus(fact)
         if not seen.add(description) { continue }
 
-        cost = candidate.cost + (@costs.get(fact) else panic("a conflict has only usable facts"))
+        cost = candidate.cost + @cost(fact)
         queue.push(
           Candidate { description, cost, height: candidate.height + fact.level },
           comes_first,
@@ -88,7 +112,46 @@ fn Search.cheapest(edit self, edit survey: Survey) -> Description? {
     }
   }
 
-  none
+  if queue.is_empty() { Outcome { description: none } } else { @greedy(edit survey) }
+}
+
+// Meets one conflict after another with its cheapest fact, and never goes back. When only one
+// element has to match, no fact can be a wrong turn, so this finds a path if there is one.
+fn Search.greedy(edit self, edit survey: Survey) -> Outcome {
+  var description = Description()
+  loop {
+    match @examine(description, edit survey) {
+      :exact => return Outcome { description: @trim(description, edit survey), was_cut_short: true }
+      :impossible => return Outcome { description: none }
+      :too_narrow => break
+      :needs_one_of(facts) => {
+        fact =
+          facts.first_where(fact => is_wide_enough(description.plus(fact), @job, @goal)) else break
+        description.add(fact)
+      }
+    }
+  }
+
+  Outcome { description: none, was_cut_short: true }
+}
+
+// Drops the facts that later ones made needless, costliest first.
+fn Search.trim(edit self, exact: Description, edit survey: Survey) -> Description {
+  var kept = copy exact, has_shrunk = true
+  while has_shrunk {
+    has_shrunk = false
+    for fact in reverse kept.facts.sorted_by(fact => @cost(fact)) {
+      var shorter = copy kept
+      shorter.remove(fact)
+      if @examine(shorter, edit survey) is :exact { (kept, has_shrunk) = (shorter, true) }
+    }
+  }
+
+  kept
+}
+
+fn Search.cost(self, fact: Fact) -> Int {
+  @costs.get(fact) else panic("only usable facts are added")
 }
 
 // Judges a description, and asks the caller only if what's already known doesn't rule it out.

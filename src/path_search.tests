@@ -4,11 +4,12 @@ import ./fake_pages { FakePages, random_outline, select_all }
 import ./selector { Clue, Path, Step }
 import ./unstable { Unstable }
 
-fn search(pages: FakePages, stability: Stability = :stable) -> Path? {
+fn search(pages: FakePages, stability: Stability = :stable, max_attempts: Size = 2_000) -> Path? {
   var survey = Survey.new(Unstable {})
   with Pages = pages {
     job = Job.new(pages.targets, edit survey)
-    (try find_path(job, job.whole_goal(), Rules { stability }, edit survey)).path(survey)
+    outcome = find_path(job, job.whole_goal(), Rules { stability }, max_attempts, edit survey)
+    (try outcome.description).path(survey)
   }
 }
 
@@ -51,8 +52,8 @@ test "unwanted matches guide the search past clues that don't help" {
   var survey = Survey.new(Unstable {})
   with Pages = pages {
     job = Job.new(pages.targets, edit survey)
-    found = find_path(job, job.whole_goal(), Rules { stability: :stable }, edit survey)
-    expect found?.facts.size == 2
+    found = find_path(job, job.whole_goal(), Rules { stability: :stable }, 20, edit survey)
+    expect found.description?.facts.size == 2 and not found.was_cut_short
     expect Pages.matches.calls.size == 2
     expect Pages.element.calls.size <= 10
   }
@@ -123,4 +124,22 @@ test "it finds a path when one exists, and none is cheaper" (seed: u64) {
   found = search(pages)
   expect found.map(model_cost) == exact.map(model_cost).min()
   if found is some(path) { expect is_exact(path, pages) }
+}
+
+test "for one element, the greedy search finds a path whenever the full one does" (seed: u64) {
+  var rng = random.new(seed)
+  var pages = FakePages.new([random_outline(edit rng, 20)])
+  pages.targets[0].elements.push(ElementId(u64(rng.below(20))))
+  stability = each(Stability.all)
+
+  greedy = search(pages, stability, max_attempts: 0)
+  expect (greedy is none) == (search(pages, stability) is none)
+  expect greedy is not none or stability != :positional
+  if greedy is some(path) { expect is_exact(path, pages) }
+}
+
+test "the greedy search drops the clues that it turns out not to need" {
+  pages = FakePages.new(["p\n a .x .y lang=de <-\n a .y\n a .x .y"])
+  path = search(pages, max_attempts: 0) else panic("there is a path")
+  expect to_css(Selector { paths: [path] }) == "[lang]"
 }

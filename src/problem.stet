@@ -12,6 +12,8 @@ pub type Problem =
   | parent_cycle(Place)
   // No selector that this library makes is exact in every snapshot, even with position.
   | no_selector
+  // None was found, but there may be one, since a search reached `Options.max_attempts`.
+  | gave_up
   // `Pages.matches` accepted the paths of a selector, and then gave another answer for the whole.
   | inconsistent_matches
 
@@ -25,6 +27,7 @@ Problem is Shown {
       :parent_cycle(place) =>
         "element {u64(place.element)} of snapshot {u64(place.snapshot)} is its own ancestor"
       :no_selector => "no selector picks out the chosen elements in every snapshot"
+      :gave_up => "no selector was found within max_attempts"
       :inconsistent_matches => "the caller's lists of matches contradict each other"
     }
   }
