@@ -72,3 +72,33 @@ test "the result says when a search was cut short" {
   hurried = found([page], Options { max_attempts: 1 })
   expect hurried.was_cut_short and hurried.best.css == ".big.red"
 }
+
+test "elements with nothing in common get a list of paths, and not position" {
+  expect best(["ul\n li #tea <-\n li #jam\n li #oil <-"]) == ("#tea, #oil", :stable)
+}
+
+test "a list prefers a path that matches several elements" {
+  page = "ul\n li #a .sale <-\n li #b .sale <-\n li #c .sale <-\n li #d\n li #e <-"
+  expect best([page]).0 == ".sale, #e"
+}
+
+test "a list has no path that the others make needless" {
+  page = "ul\n li data-testid=a .sale <-\n li .sale <-\n li\n li #e <-"
+  expect best([page]).0 == ".sale, #e"
+}
+
+test "in a list, only the elements that need position get it" {
+  page = "ul\n li .css-1x9fq2 <-\n li\n li <-"
+  expect best([page]) == (".css-1x9fq2, :nth-child(3)", :positional)
+}
+
+test "a list may have an element that some snapshots lack" {
+  expect best(["p\n a #tea <-\n a\n a #oil <-", "p\n a\n a #tea <-"]).0 == "#tea, #oil"
+}
+
+test "a list doesn't paper over an id that changes" {
+  expect best(["p\n a\n a #old <-", "p\n a\n a #new <-"]).1 == :positional
+
+  before = "p\n a #old .tea <-\n a\n a #oil <-"
+  expect best([before, before.replace("#old", "#new")]).0 == ".tea, #oil"
+}

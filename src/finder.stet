@@ -4,6 +4,7 @@ import ./description { Description }
 import ./job { Goal, Job }
 import ./pages { Target }
 import ./path_search { Rules, find_path }
+import ./scoring { Stability }
 import ./selector { Selector }
 import ./survey { Survey }
 import ./unstable { Unstable }
@@ -24,12 +25,65 @@ pub fn Finder.new(targets: [Target], unstable: Unstable, max_attempts: Size) -> 
 
 // Returns a selector for all the chosen elements that keeps to the rules, if it finds one.
 pub fn Finder.search(edit self, rules: Rules) -> Selector? {
-  description = try @path_for(@job.whole_goal(), rules)
-  Selector { paths: [description.path(@survey)] }
+  descriptions = try @descriptions(rules)
+  Selector { paths: descriptions.map(description => description.path(@survey)) }
+}
+
+// One path is better than a list, since it's likelier to fit the elements that are added later.
+fn Finder.descriptions(edit self, rules: Rules) -> List<Description>? {
+  if @path_for(@job.whole_goal(), rules) is some(description) { return [description] }
+  @list_of_paths(rules)
+}
+
+// Covers the chosen elements with several paths. Each has to match in all of the fullest snapshots.
+// Otherwise `#old, #new` would pass for an element whose id is known to change.
+fn Finder.list_of_paths(edit self, rules: Rules) -> List<Description>? {
+  by_snapshot = @job.chosen_by_snapshot()
+  most = by_snapshot[by_snapshot.size - 1].size
+  if most == 1 { return none }
+
+  groups = by_snapshot.filter(group => group.size == most)
+  var goal = Goal { groups, pending: by_snapshot.flat_map(group => group) }
+  var descriptions = List<Description>()
+  while not goal.pending.is_empty() {
+    description = try @most_stable_path_for(goal, rules)
+    goal.pending.retain(at => not description.fits(@job.chosen[at].lineage))
+    descriptions.push(description)
+  }
+
+  without_redundant(descriptions, @job)
+}
+
+// That one element needs position is no reason to use it for the others.
+fn Finder.most_stable_path_for(edit self, goal: Goal, rules: Rules) -> Description? {
+  for stability in Stability.all {
+    if not rules.stability.allows(stability) { break }
+    if @path_for(goal, Rules { ..rules, stability }) is some(description) { return description }
+  }
+
+  none
 }
 
 fn Finder.path_for(edit self, goal: Goal, rules: Rules) -> Description? {
   outcome = find_path(@job, goal, rules, @max_attempts, edit @survey)
   if outcome.was_cut_short { @was_cut_short = true }
   outcome.description
+}
+
+// Drops each path whose elements are all matched by the others.
+fn without_redundant(descriptions: [Description], job: Job) -> List<Description> {
+  var matches = job.chosen.map(chosen => descriptions.count(each => each.fits(chosen.lineage)))
+  var kept = List<Description>()
+  for description in descriptions {
+    own = List
+      .filled_by(job.chosen.size, at => at)
+      .filter(at => description.fits(job.chosen[at].lineage))
+    if own.any(at => matches[at] == 1) {
+      kept.push(description)
+    } else {
+      for at in own { matches[at] -= 1 }
+    }
+  }
+
+  kept
 }

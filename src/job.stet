@@ -34,13 +34,23 @@ pub fn Job.wants(self, place: Place) -> Bool { @places.has(place) }
 // What one path has to match, apart from matching nothing unwanted. The numbers are indexes into
 // `Job.chosen`.
 pub data Goal {
-  // The element whose facts the path is made from.
-  seed: Int,
   // The path has to match at least one element of each group.
   groups: List<List<Int>>,
+  // The best path is the one with the lowest cost for each of these that it matches.
+  pending: List<Int>,
 }
+
+// The element whose facts the path is made from.
+pub fn Goal.seed(self) -> Int { @pending[0] }
 
 // The goal of a path that matches every chosen element.
 pub fn Job.whole_goal(self) -> Goal {
-  Goal { seed: 0, groups: List.filled_by(@chosen.size, at => [at]) }
+  Goal { groups: List.filled_by(@chosen.size, at => [at]), pending: [0] }
+}
+
+// Returns the chosen elements of each snapshot that has any, from the fewest to the most.
+pub fn Job.chosen_by_snapshot(self) -> List<List<Int>> {
+  var groups = Map<SnapshotId, List<Int>>()
+  for at, chosen in @chosen { groups.get_or_insert(chosen.place.snapshot, []).push(at) }
+  groups.values().sorted_by(group => group.size)
 }

@@ -42,10 +42,20 @@ type Verdict =
   // No description can exclude one of the rivals.
   | impossible
 
-type Candidate { description: Description, cost: Int, height: Int }
+type Candidate {
+  description: Description,
+  cost: Int,
+  // How many pending elements it matches. Until it's first taken from the queue, this is the count
+  // of the description that it extends, which can't be lower.
+  gain: Int,
+  // The sum of its facts' levels.
+  height: Int,
+}
 
 // Among equal costs, nearer ancestors are better, since less of the page can come between.
-fn comes_first(a: Candidate, b: Candidate) -> Bool { (a.cost, a.height) < (b.cost, b.height) }
+fn comes_first(a: Candidate, b: Candidate) -> Bool {
+  (a.cost * b.gain, a.height) < (b.cost * a.gain, b.height)
+}
 
 pub fn find_path(
   job: Job,
@@ -60,7 +70,7 @@ pub fn find_path(
 
 fn usable_facts(job: Job, goal: Goal, rules: Rules, survey: Survey) -> Map<Fact, Int> {
   var priced = List<(Fact, Int)>()
-  for fact in facts_of(job.chosen[goal.seed].lineage) {
+  for fact in facts_of(job.chosen[goal.seed()].lineage) {
     cost = fact_cost(fact, rules, survey) else continue
     if is_wide_enough(Description().plus(fact), job, goal) { priced.push((fact, cost)) }
   }
@@ -92,9 +102,16 @@ fn is_wide_enough(description: Description, job: Job, goal: Goal) -> Bool {
 
 fn Search.cheapest(edit self, max_attempts: Size, edit survey: Survey) -> Outcome {
   var queue = Heap<Candidate>(), seen = Set<Description>()
-  queue.push(Candidate { description: Description(), cost: 0, height: 0 }, comes_first)
+  start = Candidate { description: Description(), cost: 0, gain: @goal.pending.size, height: 0 }
+  queue.push(start, comes_first)
   for _ in 0..max_attempts {
     candidate = queue.pop(comes_first) else break
+    gain = @goal.pending.count(at => candidate.description.fits(@job.chosen[at].lineage))
+    if gain < candidate.gain {
+      queue.push(Candidate { ..candidate, gain }, comes_first)
+      continue
+    }
+
     match @examine(candidate.description, edit survey) {
       :exact => return Outcome { description: candidate.description }
       :impossible => return Outcome { description: none }
@@ -105,7 +122,7 @@ fn Search.cheapest(edit self, max_attempts: Size, edit survey: Survey) -> Outcom
 
         cost = candidate.cost + @cost(fact)
         queue.push(
-          Candidate { description, cost, height: candidate.height + fact.level },
+          Candidate { description, cost, gain, height: candidate.height + fact.level },
           comes_first,
         )
       }
@@ -235,7 +252,7 @@ fn Search.ask_caller(self, description: Description, survey: Survey) -> List<Pla
 // The unwanted matches on either side of a chosen element tend to be the most like it, so they give
 // the smallest conflicts.
 fn Search.nearest_unwanted(self, places: [Place]) -> List<Place> {
-  seed = @job.chosen[@goal.seed].place
+  seed = @job.chosen[@goal.seed()].place
   middle = places.find(seed) else places.find_where(place => @job.wants(place)) else 0
 
   var nearest = List<Place>()
