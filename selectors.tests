@@ -21,7 +21,7 @@ test "a fragile clue comes before position, and the result says which was used" 
   expect best([page]) == (".css-1x9fq2", :fragile)
 
   options = Options { unstable: Unstable { classes: ["css-*"] } }
-  expect best([page], options) == (":nth-child(2)", :positional)
+  expect best([page], options) == ("li:nth-child(2)", :positional)
 }
 
 test "a marked attribute is left out, however good it looks" {
@@ -89,7 +89,7 @@ test "a list has no path that the others make needless" {
 
 test "in a list, only the elements that need position get it" {
   page = "ul\n li .css-1x9fq2 <-\n li\n li <-"
-  expect best([page]) == (".css-1x9fq2, :nth-child(3)", :positional)
+  expect best([page]) == (".css-1x9fq2, li:nth-child(3)", :positional)
 }
 
 test "a list may have an element that some snapshots lack" {

@@ -15,6 +15,11 @@ fn Fact.order(self) -> (Int, Int) {
   (@level, if @detail is :clue(id) { Int(id) } else { -1 })
 }
 
+pub fn Fact.clue(self, survey: Survey) -> read Clue? {
+  :clue(id) = @detail else return none
+  survey.clue(id)
+}
+
 // The lowest level that the fact mentions.
 pub fn Fact.lowest(self) -> Int {
   if @detail is :parent { @level - 1 } else { @level }
@@ -97,8 +102,7 @@ pub fn Description.path(self, survey: Survey) -> Path {
 
   var steps = List<Step>(), is_child = false
   for facts in reverse @facts.chunks_by(fact => fact.level).list() {
-    clues =
-      facts.filter_map(fact => if fact.detail is :clue(id) { copy survey.clue(id) } else { none })
+    clues = facts.filter_map(fact => copy fact.clue(survey))
     steps.push(Step { clues, is_child })
     is_child = facts[0].detail is :parent
   }

@@ -65,7 +65,12 @@ pub fn find_path(
   edit survey: Survey,
 ) -> Outcome {
   var search = Search { job, goal, costs: usable_facts(job, goal, rules, survey) }
-  search.cheapest(max_attempts, edit survey)
+  var outcome = search.cheapest(max_attempts, edit survey)
+  if edit outcome.description is some(description) {
+    search.tag_positions(edit description, survey)
+  }
+
+  outcome
 }
 
 fn usable_facts(job: Job, goal: Goal, rules: Rules, survey: Survey) -> Map<Fact, Int> {
@@ -90,8 +95,7 @@ fn usable_facts(job: Job, goal: Goal, rules: Rules, survey: Survey) -> Map<Fact,
 
 // Returns none if the rules don't allow the fact.
 fn fact_cost(fact: Fact, rules: Rules, survey: Survey) -> Int? {
-  :clue(id) = fact.detail else return scoring.child_cost
-  clue = survey.clue(id)
+  clue = fact.clue(survey) else return scoring.child_cost
   if not rules.stability.allows(scoring.stability(clue)) { return none }
   scoring.cost(clue) + if fact.level > 0 { scoring.ancestor_cost } else { 0 }
 }
@@ -165,6 +169,18 @@ fn Search.trim(edit self, exact: Description, edit survey: Survey) -> Descriptio
   }
 
   kept
+}
+
+// Turns `:nth-child(2)` into `li:nth-child(2)`. It's easier to read, and if another kind of element
+// takes that place, the test finds nothing and doesn't act on the wrong one.
+fn Search.tag_positions(self, edit description: Description, survey: Survey) {
+  levels = description.facts
+    .filter(fact => fact.clue(survey) is some(:position(_)))
+    .map(fact => fact.level)
+  for fact, _ in @costs {
+    is_tag = levels.has(fact.level) and fact.clue(survey) is some(:tag(_))
+    if is_tag and is_wide_enough(description.plus(fact), @job, @goal) { description.add(fact) }
+  }
 }
 
 fn Search.cost(self, fact: Fact) -> Int {

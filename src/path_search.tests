@@ -37,7 +37,11 @@ test "child steps exclude nested look-alikes" {
 
 test "twins can only be told apart by position" {
   expect css("ul\n li\n li <-", :fragile) == "none"
-  expect css("ul\n li\n li <-", :positional) == ":nth-child(2)"
+  expect css("ul\n li\n li <-", :positional) == "li:nth-child(2)"
+}
+
+test "a position goes without a tag only if the tag differs" {
+  expect css("main\n ul\n  li\n  li <-\n ul\n  p\n  p <-", :positional) == "ul :nth-child(2)"
 }
 
 test "unwanted matches guide the search past clues that don't help" {
