@@ -7,11 +7,12 @@ import ./src/pages { Pages, Target }
 import ./src/path_search { Rules }
 import ./src/problem { Problem }
 import ./src/scoring { Stability }
-import ./src/selector { Selector }
+import ./src/selector { Clue, Selector }
 import ./src/unstable { Unstable }
 
 pub data Options {
   unstable: Unstable = Unstable {},
+  max_backups: Size = 2,
   // How many combinations of clues the search for one path tries in cost order, before it settles
   // for a greedy answer.
   max_attempts: Size = 2_000,
@@ -28,6 +29,8 @@ pub data Choice {
 
 pub data Found {
   best: Choice,
+  // In order of preference. None shares a clue with `best` or with another, or uses position.
+  backups: List<Choice>,
   // Whether a search reached `Options.max_attempts`. The selectors are still exact, but a higher
   // limit may find cheaper or more stable ones.
   was_cut_short: Bool,
@@ -36,14 +39,31 @@ pub data Found {
 // Finds a selector that matches each target's elements, and nothing else in its snapshot.
 export fn find(targets: [Target], options: Options) -> Found fails Problem {
   var finder = Finder.new(targets, options.unstable, options.max_attempts)
-  best = without_position(edit finder)
+  selector = without_position(edit finder, [])
     else finder.search(Rules { stability: :positional })
     else fail if finder.was_cut_short { Problem.gave_up } else { Problem.no_selector }
-  Found { best: confirm(best, targets), was_cut_short: finder.was_cut_short }
+  best = confirm(selector, targets)
+
+  // If the best needed position, there's nothing else for a backup to use.
+  count = if best.stability is :positional { 0 } else { options.max_backups }
+  backups = find_backups(edit finder, best.selector, count).map(backup => confirm(backup, targets))
+  Found { best, backups, was_cut_short: finder.was_cut_short }
 }
 
-fn without_position(edit finder: Finder) -> Selector? {
-  finder.search(Rules { stability: :stable }) else finder.search(Rules { stability: :fragile })
+fn without_position(edit finder: Finder, spent: [Clue]) -> Selector? {
+  finder.search(Rules { stability: :stable, spent })
+    else finder.search(Rules { stability: :fragile, spent })
+}
+
+fn find_backups(edit finder: Finder, best: Selector, count: Size) -> List<Selector> {
+  var backups = List<Selector>(), spent = best.clues()
+  for _ in 0..count {
+    backup = without_position(edit finder, spent) else break
+    spent.append(backup.clues())
+    backups.push(backup)
+  }
+
+  backups
 }
 
 // The caller has the last word on what a selector matches, so nothing is returned without it.

@@ -1,4 +1,5 @@
-import ./src/fake_pages { FakePages }
+import random
+import ./src/fake_pages { FakePages, random_outline, select_all }
 import ./src/pages { ElementId, SnapshotId }
 
 fn found(outlines: [Str], options: Options = Options {}) -> Found {
@@ -101,4 +102,63 @@ test "a list doesn't paper over an id that changes" {
 
   before = "p\n a #old .tea <-\n a\n a #oil <-"
   expect best([before, before.replace("#old", "#new")]).0 == ".tea, #oil"
+}
+
+fn all_css(outline: Str, options: Options = Options {}) -> List<Text> {
+  result = found([outline], options)
+  ([result.best] + result.backups).map(choice => choice.css)
+}
+
+test "backups rely on other clues, up to the number asked for" {
+  page = "p\n a #pay .pay name=pay <-\n a name=back"
+  expect all_css(page) == ["#pay", `[name="pay"]`, ".pay"]
+  expect all_css(page, Options { max_backups: 0 }) == ["#pay"]
+  expect all_css(page, Options { max_backups: 1_000_000 }).size == 3
+}
+
+test "a backup doesn't reuse an ancestor's clue, or a tag" {
+  page = "body\n div #cart .basket\n  a href=/pay <-\n  p\n a href=/pay"
+  expect all_css(page) == ["#cart a", `.basket [href="/pay"]`]
+}
+
+test "a backup doesn't use an attribute whose value is already relied on" {
+  expect all_css("p\n a name=pay <-\n a") == [`[name="pay"]`]
+}
+
+test "a backup may be fragile, but never uses position" {
+  backups = found(["ul\n li\n li #tea .active <-"]).backups
+  expect backups.map(choice => (choice.css, choice.stability)) == [(".active", :fragile)]
+}
+
+// Snapshots of one made-up page, which loses some classes in the second.
+fn random_pages(seed: u64) -> FakePages {
+  var rng = random.new(seed)
+  outline = random_outline(edit rng, 14)
+  later =
+    outline.lines().map(line => line.replace(if rng.below(4) == 0 { " .a " } else { "!" }, " "))
+  var pages = FakePages.new([outline[..], later.join("\n")[..]][..1 + rng.below(2)])
+  chosen = Set.of(List.filled_by(1 + rng.below(3), _ => u64(rng.below(14)))).keys().sorted()
+  for edit target in pages.targets { target.elements = chosen.map(id => ElementId(id)) }
+  pages
+}
+
+test "every rule holds on made-up pages" (seed: u64, marks_name: Bool, is_hurried: Bool) {
+  pages = random_pages(seed)
+  unstable = Unstable { attributes: if marks_name { ["name"] } else { [] }, classes: ["b"] }
+  options = Options { unstable, max_attempts: if is_hurried { 3 } else { 2_000 } }
+  result = with Pages = pages { find(pages.targets, options) }
+
+  var used = Set<Clue>()
+  for choice in [result.best] + result.backups {
+    for at, target in pages.targets {
+      expect select_all(pages.snapshots[at], choice.selector) == target.elements
+    }
+
+    expect not choice.css.contains(".b") and not (marks_name and choice.css.contains("[name"))
+    expect (choice.stability == :positional) == choice.css.contains(":nth-child")
+    expect not choice.selector.clues().any(clue => used.has(clue))
+    used.extend(choice.selector.clues())
+  }
+
+  expect result.backups.all(backup => backup.stability != :positional)
 }

@@ -41,3 +41,16 @@ pub data Selector { paths: List<Path> }
 pub fn Selector.has_clue(self, is_wanted: fn(Clue) -> Bool) -> Bool {
   @paths.any(path => path.steps.any(step => step.clues.any(is_wanted)))
 }
+
+pub fn Selector.clues(self) -> List<Clue> {
+  @paths.flat_map(path => path.steps.flat_map(step => step.clues))
+}
+
+// Whether two clues rely on the same thing. `[name]` and `[name="card"]` both do on one attribute.
+pub fn overlap(a: Clue, b: Clue) -> Bool {
+  match (a, b) {
+    (:has_attribute(name), :attribute(attribute)) => name == attribute.name
+    (:attribute(attribute), :has_attribute(name)) => name == attribute.name
+    else => a == b
+  }
+}

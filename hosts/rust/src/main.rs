@@ -24,6 +24,12 @@ fn run() -> Result<(), Box<dyn Error>> {
 
     let found = recorder.find(&options)?;
     println!("best    {}  ({})", found.best.css, found.best.stability.as_ref());
+    for backup in &found.backups {
+        println!("backup  {}  ({})", backup.css, backup.stability.as_ref());
+    }
+    if found.was_cut_short {
+        println!("The search was cut short, so there may be better selectors.");
+    }
     Ok(())
 }
 

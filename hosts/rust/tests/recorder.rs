@@ -21,6 +21,16 @@ fn a_selector_from_monday_survives_fridays_deploy() {
 }
 
 #[test]
+fn a_backup_still_works_when_the_best_breaks() {
+    let found = recorder(&[MONDAY, FRIDAY]).find(&Options::default()).unwrap();
+    let renamed = recorder(&[&FRIDAY.replace("checkout", "payment")]);
+    let matches =
+        |choice: &Choice| renamed.matches(SnapshotId(0), choice.selector.clone()).unwrap();
+    assert_eq!(matches(&found.best), []);
+    assert_eq!(matches(&found.backups[0]), renamed.targets[0].elements);
+}
+
+#[test]
 fn the_selector_is_structured() {
     let page = r#"<ul><li class="sale" data-chosen></li><li></li></ul>"#;
     let selector = recorder(&[page]).find(&Options::default()).unwrap().best.selector;
