@@ -1,0 +1,98 @@
+//! Pages as large and as awkward as real ones get. Add `-- --nocapture` to see the times.
+use recorder::Recorder;
+use std::time::Instant;
+use stet_selectors::*;
+
+/// Finds selectors, and checks each against every snapshot.
+fn find_exact(name: &str, pages: &[String]) -> Found {
+    let mut recorder = Recorder::default();
+    pages.iter().for_each(|page| recorder.record(page).unwrap());
+    let start = Instant::now();
+    let found = recorder.find(&Options::default()).unwrap();
+    println!("{name}: {:.1?}, {:.80}", start.elapsed(), found.best.css);
+
+    for choice in found.backups.iter().chain([&found.best]) {
+        for target in &recorder.targets {
+            let matched = recorder.matches(target.snapshot, choice.selector.clone()).unwrap();
+            assert_eq!(matched, target.elements);
+        }
+    }
+    found
+}
+
+fn mark(is_chosen: bool) -> &'static str {
+    ["", " data-chosen"][usize::from(is_chosen)]
+}
+
+/// Wraps HTML in layers that each have a dozen layout classes.
+fn wrap(html: &str, depth: usize) -> String {
+    (0..depth).fold(html.to_string(), |inner, level| {
+        let classes: Vec<_> =
+            (0..12).map(|at| format!("m-{}", (level * 7 + at * 3) % 40)).collect();
+        format!("<div class=\"{}\">{inner}</div>", classes.join(" "))
+    })
+}
+
+/// A shop of 10,000 cards, which is about 100,000 elements.
+fn shop(depth: usize, card_attribute: fn(usize) -> String, is_chosen: fn(usize) -> bool) -> String {
+    let cards = (0..10_000).map(|at| {
+        let buttons = format!("<a class=\"save\"></a><a class=\"buy\"{}></a>", mark(is_chosen(at)));
+        format!("<li class=\"card\" {}>{}</li>", card_attribute(at), wrap(&buttons, 7))
+    });
+    wrap(&format!("<ul>{}</ul>", cards.collect::<String>()), depth)
+}
+
+/// Spells a number in letters, so that it doesn't look generated.
+fn word(number: usize) -> String {
+    number.to_string().bytes().map(|digit| char::from(digit - b'0' + b'a')).collect()
+}
+
+#[test]
+fn one_button_in_three_large_snapshots() {
+    let sku = |at| format!("data-sku=\"{}\"", word(at));
+    let pages = [15, 16, 18].map(|depth| shop(depth, sku, |at| at == 7_000));
+    let found = find_exact("one button", &pages);
+    assert_eq!(found.best.css, "[data-sku=\"haaa\"] .buy");
+    assert!(!found.was_cut_short);
+}
+
+#[test]
+fn one_of_many_identical_buttons() {
+    let pages = [15, 16, 18].map(|depth| shop(depth, |_| String::new(), |at| at == 7_000));
+    let found = find_exact("identical buttons", &pages);
+    assert_eq!(found.best.css, "li:nth-child(7001) .buy");
+    assert!(!found.was_cut_short);
+}
+
+#[test]
+fn ten_thousand_chosen_buttons() {
+    let found = find_exact("all buttons", &[shop(15, |_| String::new(), |_| true)]);
+    assert_eq!(found.best.css, ".buy");
+}
+
+#[test]
+fn five_hundred_unrelated_rows() {
+    let rows = (0..2_000).map(|at| format!("<tr id=\"{}\"{}></tr>", word(at), mark(at % 4 == 1)));
+    let page = wrap(&format!("<table>{}</table>", rows.collect::<String>()), 15);
+    let found = find_exact("unrelated rows", &[page]);
+    assert_eq!((found.best.selector.paths.len(), found.best.stability), (500, Stability::Stable));
+}
+
+#[test]
+fn an_element_that_only_its_depth_sets_apart() {
+    let open: String = (0..200).map(|at| format!("<div{}>", mark(at == 150))).collect();
+    let found = find_exact("deep nesting", &[open + &"</div>".repeat(200)]);
+    assert_eq!(found.best.stability, Stability::Stable);
+}
+
+#[test]
+fn too_many_combinations_still_need_no_position() {
+    // Each of 30 rivals lacks its own four classes, so there are 4^30 equally good answers.
+    let link = |lacks: usize| {
+        let classes: Vec<_> = (0..120).filter(|at| at / 4 != lacks).map(word).collect();
+        format!("<a class=\"{}\"{}></a>", classes.join(" "), mark(lacks == 30))
+    };
+    let found = find_exact("combinations", &[wrap(&(0..=30).map(link).collect::<String>(), 15)]);
+    assert_eq!(found.best.selector.paths[0].steps[0].clues.len(), 30);
+    assert!(found.was_cut_short && found.best.stability == Stability::Stable);
+}
