@@ -1,6 +1,7 @@
 import random
 import ./src/fake_pages { FakePages, random_outline, select_all }
-import ./src/pages { ElementId, SnapshotId }
+import ./src/pages { Element, ElementId, SnapshotId }
+import ./src/selector { Path, Step }
 
 fn found(outlines: [Str], options: Options = Options {}) -> Found {
   pages = FakePages.new(outlines)
@@ -161,4 +162,79 @@ test "every rule holds on made-up pages" (seed: u64, marks_name: Bool, is_hurrie
   }
 
   expect result.backups.all(backup => backup.stability != :positional)
+}
+
+// The model: all that can be said of an element and its ancestors without position.
+fn full_path(elements: [Element], id: ElementId) -> Path {
+  element = elements[Int(u64(id))]
+  var clues: List<Clue> = [:tag(element.tag)]
+  for attribute in element.attributes {
+    if attribute.name == "class" {
+      clues.append(attribute.value.words().map(name => Clue.class(name)))
+    } else {
+      clues.push(:attribute(attribute))
+    }
+  }
+
+  parent = element.parent else return Path { steps: [Step { clues: clues + [Clue.root] }] }
+  Path { steps: full_path(elements, parent).steps + [Step { clues, is_child: true }] }
+}
+
+test "in one snapshot, position is used only if nothing else would do" (
+  seed: u64,
+  is_hurried: Bool,
+) {
+  var pages = random_pages(seed)
+  pages.targets.truncate(1)
+  (elements, chosen) = (pages.snapshots[0], pages.targets[0].elements)
+  fullest = Selector { paths: chosen.map(id => full_path(elements, id)) }
+
+  options = Options { max_attempts: if is_hurried { 0 } else { 2_000 } }
+  result = with Pages = pages { find(pages.targets, options) }
+  expect (result.best.stability == :positional) == (select_all(elements, fullest) != chosen)
+}
+
+test "giving up isn't reported as there being no selector" {
+  pages = ["ul\n li <-", "ul\n div\n  li\n div\n  li <-"]
+  expect found(pages) fails :no_selector
+  expect found(pages, Options { max_attempts: 0 }) fails :gave_up
+}
+
+// A caller whose matching isn't quite what its descriptions imply.
+type Quirk = ignores_case | hides_ids | breaks_lists
+type QuirkyPages { elements: List<Element>, quirk: Quirk }
+
+QuirkyPages is Pages {
+  fn element(self, _snapshot: SnapshotId, element: ElementId) -> Element? {
+    @elements.get(Int(u64(element)))
+  }
+
+  fn matches(self, _snapshot: SnapshotId, selector: Selector) -> List<ElementId> {
+    var elements = copy @elements
+    for edit element in elements {
+      if @quirk == :hides_ids {
+        element.attributes.retain(attribute => attribute.name != "id")
+      }
+
+      for edit attribute in element.attributes {
+        if @quirk == :ignores_case { attribute.value = attribute.value.lower_ascii() }
+      }
+    }
+
+    if @quirk == :breaks_lists and selector.paths.size > 1 { return [] }
+    select_all(elements, selector)
+  }
+}
+
+fn with_quirk(outline: Str, quirk: Quirk) -> Text {
+  pages = FakePages.new([outline])
+  with Pages = QuirkyPages { elements: pages.snapshots[0], quirk } {
+    find(pages.targets, Options {}).best.css
+  }
+}
+
+test "the caller's matching has the last word" {
+  expect with_quirk("p\n a type=go lang=de <-\n a type=GO", :ignores_case) == "[lang]"
+  expect with_quirk("p\n a #pay .pay <-\n a", :hides_ids) == ".pay"
+  expect with_quirk("p\n a #tea <-\n a\n a #oil <-", :breaks_lists) fails :inconsistent_matches
 }
