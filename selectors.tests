@@ -238,3 +238,12 @@ test "the caller's matching has the last word" {
   expect with_quirk("p\n a #pay .pay <-\n a", :hides_ids) == ".pay"
   expect with_quirk("p\n a #tea <-\n a\n a #oil <-", :breaks_lists) fails :inconsistent_matches
 }
+
+test "the greedy search recovers from a clue that's at different levels in two snapshots" {
+  pages = random_pages(17345937333606793432)
+  options = Options { unstable: Unstable { classes: ["b"] }, max_attempts: 3 }
+  best = with Pages = pages { find(pages.targets, options).best }
+  for at, target in pages.targets {
+    expect select_all(pages.snapshots[at], best.selector) == target.elements
+  }
+}

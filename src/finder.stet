@@ -58,7 +58,9 @@ fn Finder.list_of_paths(edit self, rules: Rules) -> List<Description>? {
 fn Finder.most_stable_path_for(edit self, goal: Goal, rules: Rules) -> Description? {
   for stability in Stability.all {
     if not rules.stability.allows(stability) { break }
-    if @path_for(goal, Rules { ..rules, stability }) is some(description) { return description }
+    if @path_for(goal, Rules { stability, spent: copy rules.spent }) is some(description) {
+      return description
+    }
   }
 
   none

@@ -138,12 +138,17 @@ fn Search.cheapest(edit self, max_attempts: Size, edit survey: Survey) -> Outcom
     }
   }
 
-  if queue.is_empty() { Outcome { description: none } } else { @greedy(edit survey) }
+  if queue.is_empty() { return Outcome { description: none } }
+
+  outcome = @greedy(Description(), edit survey)
+  if outcome.description is not none or not outcome.was_cut_short { return outcome }
+  @greedy(@shared_shape(survey), edit survey)
 }
 
-// Meets one conflict after another with its cheapest fact, and never goes back. When only one
-// element has to match, no fact can be a wrong turn, so this finds a path if there is one.
-fn Search.greedy(edit self, edit survey: Survey) -> Outcome {
+// Meets one conflict after another with its cheapest fact that's compatible with `frame`, and never
+// goes back. When only one element has to match, no fact can be a wrong turn, so this finds a path
+// if there is one.
+fn Search.greedy(edit self, take frame: Description, edit survey: Survey) -> Outcome {
   var description = Description()
   loop {
     match @examine(description, edit survey) {
@@ -151,14 +156,26 @@ fn Search.greedy(edit self, edit survey: Survey) -> Outcome {
       :impossible => return Outcome { description: none }
       :too_narrow => break
       :needs_one_of(facts) => {
-        fact =
-          facts.first_where(fact => is_wide_enough(description.plus(fact), @job, @goal)) else break
+        fact = facts.first_where(fact => is_wide_enough(frame.plus(fact), @job, @goal)) else break
+        frame.add(fact)
         description.add(fact)
       }
     }
   }
 
   Outcome { description: none, was_cut_short: true }
+}
+
+// Returns the child steps and positions that the goal's elements share. A clue that's at different
+// levels above those elements conflicts with these, and is the usual wrong turn.
+fn Search.shared_shape(self, survey: Survey) -> Description {
+  var shape = Description()
+  for fact, _ in @costs {
+    is_shape = fact.clue(survey) is none | some(:root | :position(_))
+    if is_shape and is_wide_enough(shape.plus(fact), @job, @goal) { shape.add(fact) }
+  }
+
+  shape
 }
 
 // Drops the facts that later ones made needless, costliest first.
