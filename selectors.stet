@@ -3,7 +3,7 @@
 
 import ./src/css_text { to_css }
 import ./src/finder { Finder }
-import ./src/pages { Pages, Target }
+import ./src/pages { ElementId, Pages, Target }
 import ./src/path_search { Rules }
 import ./src/problem { Problem }
 import ./src/scoring { Stability }
@@ -38,6 +38,26 @@ pub data Found {
 
 // Finds a selector that matches each target's elements, and nothing else in its snapshot.
 export fn find(targets: [Target], options: Options) -> Found fails Problem {
+  // **Exact.**
+  claim if succeeds {
+    every choice in result.choices() {
+      every target in targets {
+        any Pages.matches(snapshot, asked) returned matched {
+          snapshot == target.snapshot
+            and asked == choice.selector
+            and same_elements(matched, target.elements)
+        }
+      }
+    }
+  }
+
+  // **Position declared.**
+  claim if succeeds {
+    every choice in result.choices() {
+      (choice.stability is :positional) == uses_position(choice.selector)
+    }
+  }
+
   var finder = Finder.new(targets, options.unstable, options.max_attempts)
   selector = without_position(edit finder, [])
     else finder.search(Rules { stability: :positional })
@@ -46,7 +66,11 @@ export fn find(targets: [Target], options: Options) -> Found fails Problem {
 
   // If the best needed position, there's nothing else for a backup to use.
   count = if best.stability is :positional { 0 } else { options.max_backups }
-  backups = find_backups(edit finder, best.selector, count).map(backup => confirm(backup, targets))
+  var backups = List<Choice>()
+  for backup in find_backups(edit finder, best.selector, count) {
+    backups.push(confirm(backup, targets))
+  }
+
   Found { best, backups, was_cut_short: finder.was_cut_short }
 }
 
@@ -68,6 +92,21 @@ fn find_backups(edit finder: Finder, best: Selector, count: Size) -> List<Select
 
 // The caller has the last word on what a selector matches, so nothing is returned without it.
 fn confirm(take selector: Selector, targets: [Target]) -> Choice {
+  claim if succeeds {
+    result.selector == old selector
+      and (result.stability is :positional) == uses_position(result.selector)
+  }
+
+  claim if succeeds {
+    every target in targets {
+      any Pages.matches(snapshot, asked) returned matched {
+        snapshot == target.snapshot
+          and asked == result.selector
+          and same_elements(matched, target.elements)
+      }
+    }
+  }
+
   for target in targets {
     matched = Pages.matches(target.snapshot, selector)
     if Set.of(matched) != Set.of(target.elements) { fail Problem.inconsistent_matches }
@@ -79,4 +118,18 @@ fn confirm(take selector: Selector, targets: [Target]) -> Choice {
 fn stability_of(selector: Selector) -> Stability {
   if selector.has_clue(clue => clue is :position(_)) { return :positional }
   if selector.has_clue(clue => scoring.stability(clue) is :fragile) { :fragile } else { :stable }
+}
+
+spec fn Found.choices(self) -> [Choice] { [@best] + @backups }
+
+spec fn same_elements(a: [ElementId], b: [ElementId]) -> Bool {
+  (every element in a { b.has(element) }) and (every element in b { a.has(element) })
+}
+
+spec fn uses_position(selector: Selector) -> Bool {
+  any path in selector.paths {
+    any step in path.steps {
+      any clue in step.clues { clue is :position(_) }
+    }
+  }
 }
