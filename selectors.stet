@@ -51,6 +51,11 @@ export fn find(targets: [Target], options: Options) -> Found fails Problem {
     }
   }
 
+  // **Nothing unstable.**
+  claim if succeeds {
+    every choice in result.choices() { options.unstable.allows(choice.selector) }
+  }
+
   // **Position declared.**
   claim if succeeds {
     every choice in result.choices() {
@@ -75,11 +80,18 @@ export fn find(targets: [Target], options: Options) -> Found fails Problem {
 }
 
 fn without_position(edit finder: Finder, spent: [Clue]) -> Selector? {
+  claim finder.unstable() == old finder.unstable()
+  claim if succeeds and result is some(selector) { finder.unstable().allows(selector) }
+
   finder.search(Rules { stability: :stable, spent })
     else finder.search(Rules { stability: :fragile, spent })
 }
 
 fn find_backups(edit finder: Finder, best: Selector, count: Size) -> List<Selector> {
+  claim if succeeds {
+    every backup in result { (old finder.unstable()).allows(backup) }
+  }
+
   var backups = List<Selector>(), spent = best.clues()
   for _ in 0..count {
     backup = without_position(edit finder, spent) else break

@@ -18,13 +18,20 @@ pub type Finder {
 }
 
 pub fn Finder.new(targets: [Target], unstable: Unstable, max_attempts: Size) -> Finder {
+  claim if succeeds { result.unstable() == unstable }
+
   var survey = Survey.new(unstable)
   job = Job.new(targets, edit survey)
   Finder { job, survey, max_attempts }
 }
 
+pub spec fn Finder.unstable(self) -> Unstable { @survey.unstable }
+
 // Returns a selector for all the chosen elements that keeps to the rules, if it finds one.
 pub fn Finder.search(edit self, rules: Rules) -> Selector? {
+  claim @unstable() == old @unstable()
+  claim if succeeds and result is some(selector) { @unstable().allows(selector) }
+
   descriptions = try @descriptions(rules)
   Selector { paths: descriptions.map(description => description.path(@survey)) }
 }

@@ -20,10 +20,15 @@ pub type Survey {
   clues: Set<Clue> = Set(),
   nodes: Map<Place, Node> = Map(),
 }
+  claim every clue in @clues { not @unstable.forbids(clue) }
 
 pub fn Survey.new(unstable: Unstable) -> Survey { Survey { unstable } }
 
-pub fn Survey.clue(self, id: ClueId) -> read Clue { @clues.key_at(Int(id)) }
+pub fn Survey.clue(self, id: ClueId) -> read Clue {
+  claim not @unstable.forbids(result)
+
+  @clues.key_at(Int(id))
+}
 
 pub fn Survey.lineage(edit self, place: Place) -> Lineage {
   var lineage = Lineage(), visited = Set<ElementId>(), next: ElementId? = place.element

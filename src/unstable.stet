@@ -1,6 +1,6 @@
 // The attributes and classes that the caller has ruled out.
 
-import ./selector { Clue }
+import ./selector { Clue, Path, Selector }
 
 // What a selector must never use. Each entry is a whole name, or the start of one followed by `*`,
 // as in `data-v-*`. The case of ASCII letters is ignored.
@@ -17,6 +17,16 @@ pub fn Unstable.forbids(self, clue: Clue) -> Bool {
     :class(name) => is_marked("class", @attributes) or is_marked(name, @classes)
     :tag(_) | :root | :position(_) => false
   }
+}
+
+pub spec fn Unstable.allows_path(self, path: Path) -> Bool {
+  every step in path.steps {
+    every clue in step.clues { not @forbids(clue) }
+  }
+}
+
+pub spec fn Unstable.allows(self, selector: Selector) -> Bool {
+  every path in selector.paths { @allows_path(path) }
 }
 
 fn is_marked(name: Str, marks: [Text]) -> Bool { marks.any(mark => covers(mark, name)) }
