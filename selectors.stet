@@ -4,7 +4,7 @@
 import ./src/css_text { to_css }
 import ./src/finder { Finder }
 import ./src/pages { ElementId, Pages, Target }
-import ./src/path_search { Rules }
+import ./src/rules { Rules }
 import ./src/problem { Problem }
 import ./src/scoring { Stability }
 import ./src/selector { Clue, Selector }
@@ -56,10 +56,30 @@ export fn find(targets: [Target], options: Options) -> Found fails Problem {
     every choice in result.choices() { options.unstable.allows(choice.selector) }
   }
 
+  // **Position last.**
+  claim if succeeds and result.best.selector.uses_position() {
+    any Finder.search(_, rules) returned none {
+      rules.stability is :fragile and rules.spent.is_empty()
+    }
+  }
+
+  claim if succeeds {
+    every backup in result.backups { not backup.selector.uses_position() }
+  }
+
+  // **Independent backups.**
+  claim if succeeds {
+    every at, backup in result.backups {
+      are_independent(result.best.selector, backup.selector) and every earlier in 0..at {
+        are_independent(result.backups[earlier].selector, backup.selector)
+      }
+    }
+  }
+
   // **Position declared.**
   claim if succeeds {
     every choice in result.choices() {
-      (choice.stability is :positional) == uses_position(choice.selector)
+      (choice.stability is :positional) == choice.selector.uses_position()
     }
   }
 
@@ -72,7 +92,11 @@ export fn find(targets: [Target], options: Options) -> Found fails Problem {
   // If the best needed position, there's nothing else for a backup to use.
   count = if best.stability is :positional { 0 } else { options.max_backups }
   var backups = List<Choice>()
-  for backup in find_backups(edit finder, best.selector, count) {
+  selectors = find_backups(edit finder, best.selector, count)
+  for at, backup in selectors {
+    invariant backups.size == at
+      and every done in 0..at { backups[done].selector == selectors[done] }
+
     backups.push(confirm(backup, targets))
   }
 
@@ -81,7 +105,11 @@ export fn find(targets: [Target], options: Options) -> Found fails Problem {
 
 fn without_position(edit finder: Finder, spent: [Clue]) -> Selector? {
   claim finder.unstable() == old finder.unstable()
-  claim if succeeds and result is some(selector) { finder.unstable().allows(selector) }
+  claim if succeeds and result is some(selector) {
+    finder.unstable().allows(selector)
+      and not selector.uses_position()
+      and every clue in spent { not selector.mentions(clue) }
+  }
 
   finder.search(Rules { stability: :stable, spent })
     else finder.search(Rules { stability: :fragile, spent })
@@ -89,12 +117,23 @@ fn without_position(edit finder: Finder, spent: [Clue]) -> Selector? {
 
 fn find_backups(edit finder: Finder, best: Selector, count: Size) -> List<Selector> {
   claim if succeeds {
-    every backup in result { (old finder.unstable()).allows(backup) }
+    every at, backup in result {
+      (old finder.unstable()).allows(backup)
+        and not backup.uses_position()
+        and are_independent(best, backup)
+        and every earlier in 0..at { are_independent(result[earlier], backup) }
+    }
   }
 
   var backups = List<Selector>(), spent = best.clues()
   for _ in 0..count {
+    invariant every earlier in backups { is_within(earlier, spent) }
+    invariant every at, backup in backups {
+      every earlier in 0..at { are_independent(backups[earlier], backup) }
+    }
+
     backup = without_position(edit finder, spent) else break
+    prove every earlier in backups { are_independent(earlier, backup) }
     spent.append(backup.clues())
     backups.push(backup)
   }
@@ -106,7 +145,7 @@ fn find_backups(edit finder: Finder, best: Selector, count: Size) -> List<Select
 fn confirm(take selector: Selector, targets: [Target]) -> Choice {
   claim if succeeds {
     result.selector == old selector
-      and (result.stability is :positional) == uses_position(result.selector)
+      and (result.stability is :positional) == result.selector.uses_position()
   }
 
   claim if succeeds {
@@ -138,10 +177,12 @@ spec fn same_elements(a: [ElementId], b: [ElementId]) -> Bool {
   (every element in a { b.has(element) }) and (every element in b { a.has(element) })
 }
 
-spec fn uses_position(selector: Selector) -> Bool {
-  any path in selector.paths {
-    any step in path.steps {
-      any clue in step.clues { clue is :position(_) }
-    }
+spec fn are_independent(earlier: Selector, later: Selector) -> Bool {
+  every clue: Clue { not (earlier.mentions(clue) and later.mentions(clue)) }
+}
+
+spec fn is_within(selector: Selector, clues: [Clue]) -> Bool {
+  every clue: Clue {
+    if selector.mentions(clue) { clues.has(clue) }
   }
 }

@@ -3,7 +3,8 @@
 import ./description { Description }
 import ./job { Goal, Job }
 import ./pages { Target }
-import ./path_search { Rules, find_path }
+import ./path_search { find_path }
+import ./rules { Rules }
 import ./scoring { Stability }
 import ./selector { Selector }
 import ./survey { Survey }
@@ -30,10 +31,16 @@ pub spec fn Finder.unstable(self) -> Unstable { @survey.unstable }
 // Returns a selector for all the chosen elements that keeps to the rules, if it finds one.
 pub fn Finder.search(edit self, rules: Rules) -> Selector? {
   claim @unstable() == old @unstable()
-  claim if succeeds and result is some(selector) { @unstable().allows(selector) }
+  claim if succeeds and result is some(selector) {
+    @unstable().allows(selector)
+      and (rules.stability is :positional or not selector.uses_position())
+      and every clue in rules.spent { not selector.mentions(clue) }
+  }
 
   descriptions = try @descriptions(rules)
-  Selector { paths: descriptions.map(description => description.path(@survey)) }
+  selector = Selector { paths: descriptions.map(description => description.path(@survey)) }
+  if selector.has_clue(clue => not rules.allows(clue)) { panic("the search broke its rules") }
+  selector
 }
 
 // One path is better than a list, since it's likelier to fit the elements that are added later.

@@ -11,16 +11,10 @@
 import ./description { Description, Fact, facts_of }
 import ./job { Goal, Job }
 import ./pages { ElementId, Pages, Place, SnapshotId }
-import ./scoring { Stability }
-import ./selector { Clue, Selector, overlap }
+import ./rules { Rules }
+import ./scoring
+import ./selector { Selector }
 import ./survey { Lineage, Survey }
-
-// Which clues a search may use.
-pub data Rules {
-  stability: Stability,
-  // The clues that earlier selectors rely on.
-  spent: List<Clue> = [],
-}
 
 pub data Outcome {
   description: Description?,
@@ -100,8 +94,7 @@ fn usable_facts(job: Job, goal: Goal, rules: Rules, survey: Survey) -> Map<Fact,
 // Returns none if the rules don't allow the fact.
 fn fact_cost(fact: Fact, rules: Rules, survey: Survey) -> Int? {
   clue = fact.clue(survey) else return scoring.child_cost
-  if not rules.stability.allows(scoring.stability(clue)) { return none }
-  if rules.spent.any(spent => overlap(spent, clue)) { return none }
+  if not rules.allows(clue) { return none }
   scoring.cost(clue) + if fact.level > 0 { scoring.ancestor_cost } else { 0 }
 }
 

@@ -1,6 +1,7 @@
 import random
 import ./css_text { to_css }
 import ./fake_pages { FakePages, random_outline, select_all }
+import ./scoring { Stability }
 import ./selector { Clue, Path, Step }
 import ./unstable { Unstable }
 

@@ -42,7 +42,25 @@ pub fn Selector.has_clue(self, is_wanted: fn(Clue) -> Bool) -> Bool {
   @paths.any(path => path.steps.any(step => step.clues.any(is_wanted)))
 }
 
+pub spec fn Selector.mentions(self, clue: Clue) -> Bool {
+  any path in @paths {
+    any step in path.steps { step.clues.has(clue) }
+  }
+}
+
+pub spec fn Selector.uses_position(self) -> Bool {
+  any path in @paths {
+    any step in path.steps {
+      any clue in step.clues { clue is :position(_) }
+    }
+  }
+}
+
 pub fn Selector.clues(self) -> List<Clue> {
+  claim every clue: Clue {
+    if @mentions(clue) { result.has(clue) }
+  }
+
   @paths.flat_map(path => path.steps.flat_map(step => step.clues))
 }
 

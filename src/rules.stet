@@ -1,0 +1,16 @@
+import ./scoring { Stability }
+import ./selector { Clue, overlap }
+
+// Which clues one search may use.
+pub data Rules {
+  stability: Stability,
+  // The clues that earlier selectors rely on.
+  spent: List<Clue> = [],
+}
+
+pub fn Rules.allows(self, clue: Clue) -> Bool {
+  claim if result and clue is :position(_) { @stability is :positional }
+  claim if result { not @spent.has(clue) }
+
+  @stability.allows(scoring.stability(clue)) and not @spent.any(spent => overlap(spent, clue))
+}
