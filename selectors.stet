@@ -4,8 +4,8 @@
 import ./src/css_text { to_css }
 import ./src/finder { Finder }
 import ./src/pages { ElementId, Pages, Target }
-import ./src/rules { Rules }
 import ./src/problem { Problem }
+import ./src/rules { Rules }
 import ./src/scoring { Stability }
 import ./src/selector { Clue, Selector }
 import ./src/unstable { Unstable }

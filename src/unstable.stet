@@ -11,6 +11,12 @@ pub data Unstable {
 }
 
 pub fn Unstable.forbids(self, clue: Clue) -> Bool {
+  // The other claims trust this function, so these say what the plainest mark has to do.
+  claim if clue is :attribute(attribute) and @attributes.has(attribute.name) { result }
+  claim if clue is :has_attribute(name) and @attributes.has(name) { result }
+  claim if clue is :class(name) and (@classes.has(name) or @attributes.has("class")) { result }
+  claim if @attributes.is_empty() and @classes.is_empty() { not result }
+
   match clue {
     :attribute(attribute) => is_marked(attribute.name, @attributes)
     :has_attribute(name) => is_marked(name, @attributes)
