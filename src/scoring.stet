@@ -81,6 +81,7 @@ fn name_kind(name: Str) -> Kind {
     "name" | "for" | "role" | "aria-label" | "itemprop" => :identifying
     "type" | "href" | "action" | "alt" | "title" | "placeholder" | "rel" => :descriptive
     "style" | "checked" | "selected" | "disabled" | "hidden" | "open" | "data-state" => :fragile
+    "value" => :fragile  // It's often whatever was last typed.
     "aria-checked" | "aria-selected" | "aria-disabled" | "aria-hidden" => :fragile
     "aria-expanded" | "aria-pressed" | "aria-current" | "aria-busy" | "aria-invalid" => :fragile
     _ if looks_generated(name) => :fragile

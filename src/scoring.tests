@@ -59,6 +59,7 @@ test stability {
   :class("tab--selected")            => :fragile
   :class("is-open")                  => :fragile
   attribute("id", "ember123")        => :fragile
+  attribute("value", "Ann")          => :fragile
   attribute("STYLE", "color: red")   => :fragile
   attribute("aria-expanded", "true") => :fragile
   :has_attribute("data-v-7ba5bd90")  => :fragile
