@@ -11,3 +11,13 @@
 3. **Position last.** Position among siblings is used only after the search for other clues has failed.
 4. **Position declared.** A result that uses position says so, and one that doesn't never says so.
 5. **Independent backups.** No two of my selectors rely on the same clue.
+
+## Other rules
+- A tag counts as a clue, so a backup for `#cart a` can't use `a`. `[name]` and `[name="card"]` count as the same clue.
+- Clues come from an element and its ancestors. Text and the attributes of siblings aren't used.
+- Every step has a clue, so `*` never appears. A position is written with its tag, unless the chosen elements differ in it.
+- Among paths of equal cost, the one with nearer ancestors wins.
+- Marks ignore the case of ASCII letters. Marking `id` or `class` rules out `#name` or `.name` too.
+- An attribute with a NUL in it is no clue, since CSS can't write one.
+- An element that's listed twice counts once. A snapshot that's in two targets is refused.
+- Where the caller's matching differs from what its attributes imply, as by ignoring case, its matching decides.
