@@ -1,3 +1,4 @@
+import ./css_reader { is_same_selector, read_css }
 import ./selector { Attribute }
 
 test identifier {
@@ -40,4 +41,59 @@ test "steps and paths are joined as in CSS" {
 
   email = Path { steps: [Step { clues: [:attribute(Attribute { name: "name", value: "email" })] }] }
   expect to_css(Selector { paths: [menu, email] }) == `:root .menu > li, [name="email"]`
+}
+
+// Puts the text in each place where a selector can have text, with more of the selector after it.
+fn selector_with(text: Str) -> Selector {
+  var clues: List<Clue> = [id(text), :attribute(Attribute { name: "title", value: text })]
+  if not text.is_empty() {
+    named = Attribute { name: text, value: "a" }
+    clues.append([:tag(text), :class(text), :has_attribute(text), :attribute(named)])
+  }
+
+  steps = clues.map(clue => Step { clues: [clue] })
+  together = Path { steps: [Step { clues }, Step { clues: [:tag("a")], is_child: true }] }
+  Selector { paths: [Path { steps }, together] }
+}
+
+fn reads_back(selector: Selector) -> Bool { is_same_selector(read_css(to_css(selector)), selector) }
+
+test "the names that real pages have read back as themselves" {
+  name = each("md:flex", "user.email", "w-1/2", "2fa", "-1", "@click", ":r1:", "a[0]", "a, b", "")
+  expect reads_back(selector_with(name))
+}
+
+test "every character reads back, wherever it is in a name" {
+  // NUL is left out, since CSS can't write one and so it's never in a clue.
+  codes = List.filled_by(0xff, at => at + 1) + [0x2028, 0xfffd, 0x1f600]
+  (before, after) = (each("", "-", "--", "a"), each("", "1", "f", " "))
+  for code in codes {
+    char = Char.of(u32(code)) else panic("none is a surrogate")
+    expect reads_back(selector_with("{before}{char}{after}"))
+  }
+}
+
+test "any text reads back" (text: Text) {
+  expect reads_back(selector_with(text.replace("\u{0}", "")))
+}
+
+test "any path reads back" (links: List<(Bool, Bool, Clue)>) {
+  var steps: List<Step> = [Step { clues: [:tag("a")] }]
+  for (is_new_step, is_child, clue) in links {
+    if has_nul(clue) { continue }
+
+    // An element has one tag.
+    if is_new_step or clue is :tag(_) { steps.push(Step { clues: [], is_child }) }
+    steps[steps.size - 1].clues.push(clue)
+  }
+
+  expect reads_back(Selector { paths: [Path { steps }] })
+}
+
+fn has_nul(clue: Clue) -> Bool {
+  match clue {
+    :tag(name) | :class(name) | :has_attribute(name) => name.has(0)
+    :attribute(attribute) => attribute.name.has(0) or attribute.value.has(0)
+    :root | :position(_) => false
+  }
 }
