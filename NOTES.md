@@ -18,6 +18,6 @@
 - Every step has a clue, so `*` never appears. A position is written with its tag, unless the chosen elements differ in it.
 - Among paths of equal cost, the one with nearer ancestors wins.
 - Marks ignore the case of ASCII letters. Marking `id` or `class` rules out `#name` or `.name` too.
-- An attribute with a NUL in it is no clue, since CSS can't write one.
+- A tag or an attribute with a NUL in it is no clue, since CSS can't write one.
 - An element that's listed twice counts once. A snapshot that's in two targets is refused.
 - Where the caller's matching differs from what its attributes imply, as by ignoring case, its matching decides.

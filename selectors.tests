@@ -1,4 +1,5 @@
 import random
+import ./src/css_reader { read_css }
 import ./src/fake_pages { FakePages, random_outline, select_all }
 import ./src/pages { Element, ElementId, SnapshotId }
 import ./src/selector { Path, Step }
@@ -51,6 +52,18 @@ test "several elements are picked out by what they share" {
 
 test "snapshots that contradict each other have no selector" {
   expect best(["ul\n li <-\n li", "ul\n li\n li <-"]) fails :no_selector
+}
+
+test "names that CSS would misread are escaped" {
+  expect best(["p\n a .md:flex <-\n a"]).0 == `.md\:flex`
+  expect best(["p\n a #user.email <-\n a #user .email"]).0 == `#user\.email`
+  expect best(["p\n a @click=go <-\n a @click=stop"]).0 == `[\@click="go"]`
+}
+
+test "a tag that CSS can't write isn't used" {
+  pages = FakePages.new(["p\n a\u{0} <-\n a\u{fffd}"])
+  css = with Pages = pages { find(pages.targets, Options {}).best.css }
+  expect select_all(pages.snapshots[0], read_css(css)) == pages.targets[0].elements
 }
 
 test "bad targets are refused" with Pages = FakePages.new(["p\n a"]) {

@@ -62,12 +62,14 @@ fn Survey.node(edit self, place: Place) -> Node {
 
 const html_spaces = ascii_set(" \t\n\r\u{c}")
 
+// Leaves out whatever has a NUL in it, since CSS has no way to write one.
 fn clues_of(element: Element) -> List<Clue> {
-  var clues: List<Clue> = [:tag(element.tag), :position(element.position)]
+  var clues = List<Clue>()
+  if not element.tag.has(0) { clues.push(:tag(element.tag)) }
+  clues.push(:position(element.position))
   if element.parent is none { clues.push(:root) }
 
   for attribute in element.attributes {
-    // CSS has no way to write a NUL.
     if attribute.name.has(0) or attribute.value.has(0) { continue }
 
     if attribute.name.equals_no_case_ascii("class") {
