@@ -1,6 +1,8 @@
 import random
-import ./src/css_reader { read_css }
+import ./src/css_reader { is_same_selector, read_css }
 import ./src/fake_pages { FakePages, random_outline, select_all }
+import ./src/made_up_site { Site, made_up_site }
+import ./src/model
 import ./src/pages { Element, ElementId, SnapshotId }
 import ./src/selector { Path, Step }
 
@@ -259,4 +261,31 @@ test "the greedy search recovers from a clue that's at different levels in two s
   for at, target in pages.targets {
     expect select_all(pages.snapshots[at], best.selector) == target.elements
   }
+}
+
+fn find_in(site: Site, max_attempts: Size) -> Found {
+  options = Options { unstable: copy site.unstable, max_backups: 3, max_attempts }
+  with Pages = site.pages { find(site.pages.targets, options) }
+}
+
+test "the CSS text keeps every rule, as a made-up site changes" (seed: u64) {
+  site = made_up_site(seed, each(1..=4), 10)
+  result = find_in(site, each(2_000, 3)) catch :no_selector | :gave_up { return }
+
+  var used = List<Clue>()
+  for choice in [result.best] + result.backups {
+    selector = read_css(choice.css)
+    expect is_same_selector(selector, choice.selector)
+    for at, target in site.pages.targets {
+      expect select_all(site.pages.snapshots[at], selector) == target.elements
+    }
+
+    clues = model.clues_in(selector)
+    expect not clues.any(clue => model.is_marked(clue, site.unstable))
+    expect not clues.any(clue => used.any(earlier => model.is_same_clue(earlier, clue)))
+    expect (choice.stability == :positional) == clues.any(clue => clue is :position(_))
+    used.extend(clues)
+  }
+
+  expect result.backups.size <= 3 and result.backups.all(backup => backup.stability != :positional)
 }

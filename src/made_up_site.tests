@@ -1,0 +1,106 @@
+// Makes up a whole request: a few snapshots of one page as it changes, the chosen elements, and the
+// marks. It uses so few words that elements are often hard to tell apart.
+
+import random
+import ./fake_pages { FakePages }
+import ./unstable { Unstable }
+
+pub data Site { pages: FakePages, unstable: Unstable }
+
+type Line { depth: Int, tag: Text, words: List<Text>, is_chosen: Bool = false }
+
+const tags: List<Text> = ["div", "p", "p", "x:y"]
+
+// Several need escaping in CSS, and several are what the marks below are about.
+const words: List<Text> = [
+  ".a",
+  ".md:flex",
+  ".active",
+  ".css-1",
+  ".CSS-2",
+  "#user.email",
+  "#2",
+  "name=x",
+  `name="y\`,
+  "@click=go",
+  "data-v-1",
+  "DATA-V-2=x",
+]
+
+const attribute_marks: List<Text> = ["data-v-*", "data-v-*", "Data-V-1", "NAME", "id", "cl*"]
+const class_marks: List<Text> = ["css-*", "css-*", "css-2", "A", "md:*"]
+
+// The first snapshot has `size` elements, and each later one may have one more.
+pub fn made_up_site(seed: u64, snapshot_count: Int, size: Int) -> Site {
+  var rng = random.new(seed)
+  vocabulary = some_of(edit rng, words, one_in: 3)
+  var first = List<Line>(), depth = 0
+  for at in 0..size {
+    depth = if at == 0 { 0 } else { (depth + 1 - [0, 0, 1, 1, 2][rng.below(5)]).clamp(1, 3) }
+    first.push(new_line(edit rng, depth, vocabulary))
+  }
+
+  for _ in 0..=rng.below(3) { first[rng.below(size)].is_chosen = true }
+
+  var snapshots: List<List<Line>> = [first]
+  for _ in 1..snapshot_count { snapshots.push(changed(edit rng, first, vocabulary)) }
+  rng.shuffle(edit snapshots)
+
+  outlines = snapshots.map(lines => lines.map(line_text).join("\n"))
+  unstable = Unstable {
+    attributes: some_of(edit rng, attribute_marks, one_in: 6),
+    classes: some_of(edit rng, class_marks, one_in: 5),
+  }
+
+  Site { pages: FakePages.new(outlines.map(outline => outline[..])), unstable }
+}
+
+fn some_of(edit rng: random.Rng, all: [Text], one_in: Int) -> List<Text> {
+  var kept = List<Text>()
+  for item in all {
+    if rng.below(one_in) == 0 { kept.push(item) }
+  }
+
+  kept
+}
+
+fn new_line(edit rng: random.Rng, depth: Int, vocabulary: [Text]) -> Line {
+  var own = some_of(edit rng, vocabulary, one_in: 3)
+
+  // An element can't have two ids, or two names.
+  own.dedup_by(word => if word.starts_with("#") { "id" } else { Text(word.cut('=').0) })
+  Line { depth, tag: tags[rng.below(tags.size)], words: own }
+}
+
+// Returns the page after a deploy.
+fn changed(edit rng: random.Rng, take lines: List<Line>, vocabulary: [Text]) -> List<Line> {
+  for edit line in lines {
+    other = new_line(edit rng, line.depth, vocabulary)
+    if rng.below(8) == 0 { line.words = other.words }
+    if rng.below(20) == 0 { line.tag = other.tag }
+  }
+
+  at = 1 + rng.below(lines.size - 1)
+  added = new_line(edit rng, lines[at].depth, vocabulary)
+  below = lines[at + 1..].find_where(line => line.depth <= added.depth) else lines.size - at - 1
+  match rng.below(6) {
+    // A new sibling comes before an element.
+    0 => lines.insert(at, added)
+    // An element is wrapped in a new one.
+    1 => {
+      for edit line in lines[at..=at + below] { line.depth += 1 }
+      lines.insert(at, added)
+    }
+    // An element goes, with all that's in it.
+    2 | 3 => lines.remove_range(at, at + below + 1)
+    else => {}
+  }
+
+  lines
+}
+
+fn line_text(line: Line) -> Text {
+  " ".repeat(line.depth)
+    + ([line.tag] + line.words).join(" ")
+    + if line.is_chosen { " <-" } else { "" }
+}
