@@ -1,7 +1,7 @@
 import random
 import ./src/css_reader { is_same_selector, read_css }
 import ./src/fake_pages { FakePages, random_outline, select_all }
-import ./src/made_up_site { Site, made_up_site }
+import ./src/made_up_site { Site, made_up_site, stability_in_site }
 import ./src/model
 import ./src/pages { Element, ElementId, SnapshotId }
 import ./src/selector { Path, Step }
@@ -111,6 +111,18 @@ test "in a list, only the elements that need position get it" {
 
 test "a list may have an element that some snapshots lack" {
   expect best(["p\n a #tea <-\n a\n a #oil <-", "p\n a\n a #tea <-"]).0 == "#tea, #oil"
+}
+
+test "fragile clues and lists come before position, however many snapshots there are" {
+  count = each(1..=5)
+  for (page, expected) in [
+    ("ul\n li\n li .active <-", (".active", Stability.fragile)),
+    ("ul\n li\n li #tea <-\n li #oil <-", ("#tea, #oil", :stable)),
+    ("ul\n li\n li #tea <-\n li .active <-", ("#tea, .active", :fragile)),
+  ] {
+    (css, stability) = best(List.filled(count, page))
+    expect css == expected.0 and stability == expected.1
+  }
 }
 
 test "a list doesn't paper over an id that changes" {
@@ -288,4 +300,48 @@ test "the CSS text keeps every rule, as a made-up site changes" (seed: u64) {
   }
 
   expect result.backups.size <= 3 and result.backups.all(backup => backup.stability != :positional)
+}
+
+// The first round in which the model has a selector that's independent of the spent clues.
+fn first_round(site: Site, spent: [Clue]) -> Stability? {
+  Stability.all.first_where(round => model.has_selector(site.pages, clue => {
+    Int(stability_in_site(clue)) <= Int(round)
+      and not model.is_marked(clue, site.unstable)
+      and not spent.any(earlier => model.is_same_clue(earlier, clue))
+  }))
+}
+
+// Expects each selector to be as stable as any could be, and none to be missing.
+fn expect_nothing_missed(site: Site, result: Found) {
+  var spent = List<Clue>()
+  for choice in [result.best] + result.backups {
+    expect choice.stability == first_round(site, spent)
+    spent.extend(model.clues_in(choice.selector))
+  }
+
+  expect result.backups.size == 3 or first_round(site, spent) is none | some(:positional)
+}
+
+test "position, fragile clues and failure are each a last resort" (seed: u64) {
+  site = made_up_site(seed, each(1..=4), 10)
+  result = find_in(site, 1_000_000) catch :no_selector {
+    expect first_round(site, []) is none
+    return
+  }
+
+  expect not result.was_cut_short
+  expect_nothing_missed(site, result)
+}
+
+test "a hurried search misses nothing without saying so" (seed: u64) {
+  site = made_up_site(seed, each(1..=4), 10)
+  result = find_in(site, each(0, 3, 10)) catch e {
+    expect e == :gave_up or (e == :no_selector and first_round(site, []) is none)
+    expect site.pages.targets.size > 1
+    return
+  }
+
+  if not result.was_cut_short or site.pages.targets.size == 1 {
+    expect_nothing_missed(site, result)
+  }
 }

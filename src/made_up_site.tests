@@ -3,6 +3,8 @@
 
 import random
 import ./fake_pages { FakePages }
+import ./scoring { Stability }
+import ./selector { Clue }
 import ./unstable { Unstable }
 
 pub data Site { pages: FakePages, unstable: Unstable }
@@ -27,6 +29,17 @@ const words: List<Text> = [
   "DATA-V-2=x",
 ]
 
+// How far each clue of those words can be trusted.
+pub fn stability_in_site(clue: Clue) -> Stability {
+  match clue {
+    :position(_) => :positional
+    :class(name) if name is "active" | "css-1" => :fragile
+    :has_attribute(name) if name == "data-v-1" => :fragile
+    :attribute(attribute) if attribute.name == "data-v-1" => :fragile
+    else => :stable
+  }
+}
+
 const attribute_marks: List<Text> = ["data-v-*", "data-v-*", "Data-V-1", "NAME", "id", "cl*"]
 const class_marks: List<Text> = ["css-*", "css-*", "css-2", "A", "md:*"]
 
@@ -40,7 +53,13 @@ pub fn made_up_site(seed: u64, snapshot_count: Int, size: Int) -> Site {
     first.push(new_line(edit rng, depth, vocabulary))
   }
 
-  for _ in 0..=rng.below(3) { first[rng.below(size)].is_chosen = true }
+  for _ in 0..[1, 1, 2, 3][rng.below(4)] {
+    edit line = first[rng.below(size)]
+    line.is_chosen = true
+
+    // Words of its own give it fragile selectors and backups.
+    if rng.below(2) == 0 { line.words = new_line(edit rng, line.depth, words).words }
+  }
 
   var snapshots: List<List<Line>> = [first]
   for _ in 1..snapshot_count { snapshots.push(changed(edit rng, first, vocabulary)) }

@@ -1,6 +1,8 @@
 // The rules in NOTES.md, in the plainest form that a test can run. Nothing here calls the library.
 
-import ./selector { Clue, Selector }
+import ./fake_pages { FakePages, select_all }
+import ./pages { Element, Place }
+import ./selector { Clue, Path, Selector, Step }
 import ./unstable { Unstable }
 
 pub fn clues_in(selector: Selector) -> List<Clue> {
@@ -30,4 +32,87 @@ fn is_listed(name: Str, marks: [Text]) -> Bool {
 pub fn is_same_clue(a: Clue, b: Clue) -> Bool {
   is_presence = a is :has_attribute(_) or b is :has_attribute(_)
   a == b or (is_presence and attribute_name(a) == attribute_name(b))
+}
+
+// Whether some selector of the allowed clues is exact. That takes a path for each chosen element,
+// which matches nothing unwanted, and matches in each snapshot that has the most chosen elements.
+pub fn has_selector(pages: FakePages, is_allowed: fn(Clue) -> Bool) -> Bool {
+  chosen = chosen_places(pages)
+  most = chosen.map(places => places.size).max() else 0
+  chosen.flat_map(places => places).all(place => {
+    others = chosen.filter(places => places.size == most and not places.has(place))
+    combinations([[place]] + others).any(together => {
+      fullest_paths(pages, together, is_allowed).any(path => matches_only_chosen(pages, path))
+    })
+  })
+}
+
+pub fn chosen_places(pages: FakePages) -> List<List<Place>> {
+  pages.targets.map(target => {
+    target.elements.map(element => Place { snapshot: target.snapshot, element })
+  })
+}
+
+// Returns all that can be said of these elements together, for each way to pair up their ancestors.
+// Any other path that matches them all has only some of the clues of one of these.
+fn fullest_paths(pages: FakePages, places: [Place], is_allowed: fn(Clue) -> Bool) -> List<Path> {
+  clues = clues_at(pages, places[0]).filter(clue => {
+    is_allowed(clue) and places.all(place => clues_at(pages, place).has(clue))
+  })
+
+  if clues.is_empty() { return [] }
+
+  var paths: List<Path> = [Path { steps: [Step { clues }] }]
+  lineages = places.map(place => ancestors(pages, place))
+  for above in combinations(lineages) {
+    step = Step { clues, is_child: above == lineages.map(lineage => lineage[0]) }
+    for path in fullest_paths(pages, above, is_allowed) {
+      paths.push(Path { steps: path.steps + [step] })
+    }
+  }
+
+  paths
+}
+
+// Returns each way to pick one place from each list.
+fn combinations(lists: [List<Place>]) -> List<List<Place>> {
+  var picks: List<List<Place>> = [[]]
+  for list in lists {
+    picks = picks.flat_map(pick => list.map(place => pick + [place]))
+  }
+
+  picks
+}
+
+pub fn matches_only_chosen(pages: FakePages, path: Path) -> Bool {
+  selector = Selector { paths: [path] }
+  pages.targets.all(target => {
+    select_all(pages.snapshots[Int(u64(target.snapshot))], selector)
+      .all(id => { target.elements.has(id) })
+  })
+}
+
+fn element_at(pages: FakePages, place: Place) -> read Element {
+  pages.snapshots[Int(u64(place.snapshot))][Int(u64(place.element))]
+}
+
+// The nearest comes first.
+pub fn ancestors(pages: FakePages, place: Place) -> List<Place> {
+  parent = Place { ..place, element: element_at(pages, place).parent else return [] }
+  [parent] + ancestors(pages, parent)
+}
+
+pub fn clues_at(pages: FakePages, place: Place) -> List<Clue> {
+  element = element_at(pages, place)
+  var clues: List<Clue> = [:tag(element.tag), :position(element.position)]
+  if element.parent is none { clues.push(:root) }
+  for attribute in element.attributes {
+    match attribute.name {
+      "class" => clues.append(attribute.value.words().map(name => Clue.class(name)))
+      "id" => clues.push(:attribute(attribute))
+      else => clues.append([:attribute(attribute), :has_attribute(attribute.name)])
+    }
+  }
+
+  clues
 }
