@@ -20,12 +20,12 @@ pub type Survey {
   clues: Set<Clue> = Set(),
   nodes: Map<Place, Node> = Map(),
 }
-  claim every clue in @clues { not @unstable.forbids(clue) }
+  claim every clue in @clues { not @unstable.marks(clue) }
 
 pub fn Survey.new(unstable: Unstable) -> Survey { Survey { unstable } }
 
 pub fn Survey.clue(self, id: ClueId) -> read Clue {
-  claim not @unstable.forbids(result)
+  claim not @unstable.marks(result)
 
   @clues.key_at(Int(id))
 }

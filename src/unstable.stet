@@ -11,11 +11,13 @@ pub data Unstable {
 }
 
 pub fn Unstable.forbids(self, clue: Clue) -> Bool {
-  // The other claims trust this function, so these say what the plainest mark has to do.
   claim if clue is :attribute(attribute) and @attributes.has(attribute.name) { result }
   claim if clue is :has_attribute(name) and @attributes.has(name) { result }
   claim if clue is :class(name) and (@classes.has(name) or @attributes.has("class")) { result }
   claim if @attributes.is_empty() and @classes.is_empty() { not result }
+
+  // It mustn't forbid more than was marked either, or position would be used too soon.
+  claim result == @marks(clue)
 
   match clue {
     :attribute(attribute) => is_marked(attribute.name, @attributes)
@@ -25,9 +27,30 @@ pub fn Unstable.forbids(self, clue: Clue) -> Bool {
   }
 }
 
+// What the marks mean. Keep this apart from the code that it judges.
+pub spec fn Unstable.marks(self, clue: Clue) -> Bool {
+  match clue {
+    :attribute(attribute) => is_listed(attribute.name, @attributes)
+    :has_attribute(name) => is_listed(name, @attributes)
+    :class(name) => is_listed("class", @attributes) or is_listed(name, @classes)
+    :tag(_) | :root | :position(_) => false
+  }
+}
+
+spec fn is_listed(name: [u8], marks: [Text]) -> Bool {
+  any mark in marks { stands_for(mark, name) }
+}
+
+spec fn stands_for(mark: [u8], name: [u8]) -> Bool {
+  is_wildcard = mark.size > 0 and mark[mark.size - 1] == '*'
+  spelled = if is_wildcard { mark.size - 1 } else { mark.size }
+  (name.size == spelled or (is_wildcard and name.size > spelled))
+    and every at in 0..spelled { name[at].lower_ascii() == mark[at].lower_ascii() }
+}
+
 pub spec fn Unstable.allows_path(self, path: Path) -> Bool {
   every step in path.steps {
-    every clue in step.clues { not @forbids(clue) }
+    every clue in step.clues { not @marks(clue) }
   }
 }
 
@@ -38,6 +61,16 @@ pub spec fn Unstable.allows(self, selector: Selector) -> Bool {
 fn is_marked(name: Str, marks: [Text]) -> Bool { marks.any(mark => covers(mark, name)) }
 
 fn covers(mark: Str, name: Str) -> Bool {
+  claim result == stands_for(mark, name)
+
   prefix = mark.strip_suffix("*") else return name.equals_no_case_ascii(mark)
   name.size >= prefix.size and name.bytes[..prefix.size].equals_no_case_ascii(prefix)
+}
+
+// The marks in README.md's example do what it says, whatever else is marked.
+pub proof fn example_marks(unstable: Unstable, clue: Clue) {
+  require unstable.attributes.has("data-v-*") and unstable.classes.has("css-*")
+  claim if clue is :attribute(own) and own.name.starts_with("data-v-") { unstable.marks(clue) }
+  claim if clue is :has_attribute(name) and name.starts_with("data-v-") { unstable.marks(clue) }
+  claim if clue is :class(name) and name.starts_with("css-") { unstable.marks(clue) }
 }
