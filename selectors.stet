@@ -108,7 +108,7 @@ fn without_position(edit finder: Finder, spent: [Clue]) -> Selector? {
   claim if succeeds and result is some(selector) {
     finder.unstable().allows(selector)
       and not selector.uses_position()
-      and every clue in spent { not selector.mentions(clue) }
+      and every clue in spent { not selector.relies_on(clue) }
   }
 
   finder.search(Rules { stability: :stable, spent })
@@ -178,7 +178,7 @@ spec fn same_elements(a: [ElementId], b: [ElementId]) -> Bool {
 }
 
 spec fn are_independent(earlier: Selector, later: Selector) -> Bool {
-  every clue: Clue { not (earlier.mentions(clue) and later.mentions(clue)) }
+  every clue: Clue { not (earlier.mentions(clue) and later.relies_on(clue)) }
 }
 
 spec fn is_within(selector: Selector, clues: [Clue]) -> Bool {

@@ -153,6 +153,11 @@ test "a backup doesn't use an attribute whose value is already relied on" {
   expect all_css("p\n a name=pay <-\n a") == [`[name="pay"]`]
 }
 
+test "a backup doesn't use a value of an attribute that's already relied on" {
+  // `[name="a"], [name="b"]` is exact too.
+  expect all_css("p\n a name=a <-\n a name=b <-\n a") == ["[name]"]
+}
+
 test "a backup may be fragile, but never uses position" {
   backups = found(["ul\n li\n li #tea .active <-"]).backups
   expect backups.map(choice => (choice.css, choice.stability)) == [(".active", :fragile)]

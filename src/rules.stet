@@ -1,5 +1,5 @@
 import ./scoring { Stability }
-import ./selector { Clue, overlap }
+import ./selector { Clue, count_as_one, overlap }
 
 // Which clues one search may use.
 pub data Rules {
@@ -10,7 +10,9 @@ pub data Rules {
 
 pub fn Rules.allows(self, clue: Clue) -> Bool {
   claim if result and clue is :position(_) { @stability is :positional }
-  claim if result { not @spent.has(clue) }
+  claim if result {
+    every spent in @spent { not count_as_one(spent, clue) }
+  }
 
   @stability.allows(scoring.stability(clue)) and not @spent.any(spent => overlap(spent, clue))
 }

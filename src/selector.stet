@@ -66,9 +66,30 @@ pub fn Selector.clues(self) -> List<Clue> {
 
 // Whether two clues rely on the same thing. `[name]` and `[name="card"]` both do on one attribute.
 pub fn overlap(a: Clue, b: Clue) -> Bool {
+  claim result == count_as_one(a, b)
+
   match (a, b) {
     (:has_attribute(name), :attribute(attribute)) => name == attribute.name
     (:attribute(attribute), :has_attribute(name)) => name == attribute.name
     else => a == b
+  }
+}
+
+// What NOTES.md means by "the same clue". Keep this apart from `overlap`, which it judges.
+pub spec fn count_as_one(a: Clue, b: Clue) -> Bool {
+  a == b or gives_value(a, b) or gives_value(b, a)
+}
+
+// Whether `full` is the attribute that `bare` names, with a value.
+spec fn gives_value(full: Clue, bare: Clue) -> Bool {
+  full is :attribute(attribute) and bare is :has_attribute(name) and attribute.name == name
+}
+
+// Whether the selector relies on this clue, or on one that counts as the same.
+pub spec fn Selector.relies_on(self, clue: Clue) -> Bool {
+  any path in @paths {
+    any step in path.steps {
+      any own in step.clues { count_as_one(own, clue) }
+    }
   }
 }
