@@ -2,7 +2,7 @@
 // answers questions about them through `Pages`.
 
 import ./src/css_text { to_css }
-import ./src/finder { Finder }
+import ./src/finder { Finder, has_searched_in_vain }
 import ./src/pages { ElementId, Pages, Target }
 import ./src/problem { Problem }
 import ./src/rules { Rules }
@@ -63,6 +63,10 @@ export fn find(targets: [Target], options: Options) -> Found fails Problem {
     }
   }
 
+  claim if succeeds and result.best.selector.uses_position() {
+    has_searched_in_vain(:fragile, [], options.max_attempts)
+  }
+
   claim if succeeds {
     every backup in result.backups { not backup.selector.uses_position() }
   }
@@ -104,7 +108,8 @@ export fn find(targets: [Target], options: Options) -> Found fails Problem {
 }
 
 fn without_position(edit finder: Finder, spent: [Clue]) -> Selector? {
-  claim finder.unstable() == old finder.unstable()
+  claim finder.unstable() == old finder.unstable() and finder.limit() == old finder.limit()
+  claim if succeeds and result is none { has_searched_in_vain(:fragile, spent, finder.limit()) }
   claim if succeeds and result is some(selector) {
     finder.unstable().allows(selector)
       and not selector.uses_position()

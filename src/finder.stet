@@ -6,7 +6,7 @@ import ./pages { Target }
 import ./path_search { find_path }
 import ./rules { Rules }
 import ./scoring { Stability }
-import ./selector { Selector }
+import ./selector { Clue, Selector }
 import ./survey { Survey }
 import ./unstable { Unstable }
 
@@ -19,7 +19,9 @@ pub type Finder {
 }
 
 pub fn Finder.new(targets: [Target], unstable: Unstable, max_attempts: Size) -> Finder {
-  claim if succeeds { result.unstable() == unstable }
+  claim if succeeds {
+    result.unstable() == unstable and result.limit() == max_attempts
+  }
 
   var survey = Survey.new(unstable)
   job = Job.new(targets, edit survey)
@@ -28,9 +30,35 @@ pub fn Finder.new(targets: [Target], unstable: Unstable, max_attempts: Size) -> 
 
 pub spec fn Finder.unstable(self) -> Unstable { @survey.unstable }
 
+pub spec fn Finder.limit(self) -> Int { @max_attempts }
+
+// Whether `find_path` was given these rules and this limit, and came back with nothing, both for
+// one path to all the chosen elements and for a path of a list. It takes two elements to need a
+// list.
+pub spec fn has_searched_in_vain(stability: Stability, spent: [Clue], limit: Int) -> Bool {
+  (any find_path(job, goal, rules, attempts, _) returned outcome {
+    outcome.description is none
+      and rules.stability == stability
+      and rules.spent == spent
+      and attempts == limit
+      and goal.is_whole(job)
+  })
+    and (any find_path(job, goal, rules, attempts, _) returned outcome {
+      outcome.description is none
+        and rules.stability == stability
+        and rules.spent == spent
+        and attempts == limit
+        and (job.has_one_per_snapshot() or not goal.is_whole(job))
+    })
+}
+
 // Returns a selector for all the chosen elements that keeps to the rules, if it finds one.
 pub fn Finder.search(edit self, rules: Rules) -> Selector? {
-  claim @unstable() == old @unstable()
+  claim @unstable() == old @unstable() and @limit() == old @limit()
+  claim if succeeds and result is none {
+    has_searched_in_vain(rules.stability, rules.spent, @limit())
+  }
+
   claim if succeeds and result is some(selector) {
     @unstable().allows(selector)
       and (rules.stability is :positional or not selector.uses_position())

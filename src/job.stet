@@ -45,12 +45,46 @@ pub fn Goal.seed(self) -> Int { @pending[0] }
 
 // The goal of a path that matches every chosen element.
 pub fn Job.whole_goal(self) -> Goal {
+  claim result.is_whole(self)
+
   Goal { groups: List.filled_by(@chosen.size, at => [at]), pending: [0] }
 }
 
 // Returns the chosen elements of each snapshot that has any, from the fewest to the most.
 pub fn Job.chosen_by_snapshot(self) -> List<List<Int>> {
+  claim if not @has_one_per_snapshot() { result.size > 0 and result[result.size - 1].size > 1 }
+
   var groups = Map<SnapshotId, List<Int>>()
-  for at, chosen in @chosen { groups.get_or_insert(chosen.place.snapshot, []).push(at) }
+  for at, chosen in @chosen {
+    invariant every done in 0..at {
+      groups.get(@chosen[done].place.snapshot) is some(group) and group.size > 0
+    }
+
+    invariant every done in 0..at {
+      every earlier in 0..done {
+        if @chosen[earlier].place.snapshot == @chosen[done].place.snapshot {
+          groups.get(@chosen[done].place.snapshot) is some(group) and group.size > 1
+        }
+      }
+    }
+
+    groups.get_or_insert(chosen.place.snapshot, []).push(at)
+  }
+
+  prove if not @has_one_per_snapshot() {
+    any group in groups.values() { group.size > 1 }
+  }
+
   groups.values().sorted_by(group => group.size)
+}
+
+pub spec fn Goal.is_whole(self, job: Job) -> Bool {
+  @groups.size == job.chosen.size and every at, group in @groups { group == [at] }
+}
+
+// Whether no snapshot has more than one chosen element.
+pub spec fn Job.has_one_per_snapshot(self) -> Bool {
+  every at, chosen in @chosen {
+    every earlier in 0..at { @chosen[earlier].place.snapshot != chosen.place.snapshot }
+  }
 }
