@@ -2,7 +2,7 @@
 // answers questions about them through `Pages`.
 
 import ./src/css_text { to_css }
-import ./src/finder { Finder, has_searched_in_vain }
+import ./src/finder { Finder, any_search_was_cut_short, has_searched_in_vain }
 import ./src/pages { ElementId, Pages, Target }
 import ./src/problem { Problem }
 import ./src/rules { Rules }
@@ -51,6 +51,11 @@ export fn find(targets: [Target], options: Options) -> Found fails Problem {
     }
   }
 
+  // The text is that of the selector that was confirmed.
+  claim if succeeds {
+    every choice in result.choices() { choice.css == to_css(choice.selector) }
+  }
+
   // **Nothing unstable.**
   claim if succeeds {
     every choice in result.choices() { options.unstable.allows(choice.selector) }
@@ -70,6 +75,9 @@ export fn find(targets: [Target], options: Options) -> Found fails Problem {
   claim if succeeds {
     every backup in result.backups { not backup.selector.uses_position() }
   }
+
+  // A search that ran out of attempts proves less, so the result has to say so.
+  claim if succeeds { result.was_cut_short == any_search_was_cut_short() }
 
   // **Independent backups.**
   claim if succeeds {
@@ -109,6 +117,10 @@ export fn find(targets: [Target], options: Options) -> Found fails Problem {
 
 fn without_position(edit finder: Finder, spent: [Clue]) -> Selector? {
   claim finder.unstable() == old finder.unstable() and finder.limit() == old finder.limit()
+  claim if succeeds {
+    finder.was_cut_short == (old finder.was_cut_short or any_search_was_cut_short())
+  }
+
   claim if succeeds and result is none { has_searched_in_vain(:fragile, spent, finder.limit()) }
   claim if succeeds and result is some(selector) {
     finder.unstable().allows(selector)
@@ -121,6 +133,10 @@ fn without_position(edit finder: Finder, spent: [Clue]) -> Selector? {
 }
 
 fn find_backups(edit finder: Finder, best: Selector, count: Size) -> List<Selector> {
+  claim if succeeds {
+    finder.was_cut_short == (old finder.was_cut_short or any_search_was_cut_short())
+  }
+
   claim if succeeds {
     every at, backup in result {
       (old finder.unstable()).allows(backup)
@@ -150,6 +166,7 @@ fn find_backups(edit finder: Finder, best: Selector, count: Size) -> List<Select
 fn confirm(take selector: Selector, targets: [Target]) -> Choice {
   claim if succeeds {
     result.selector == old selector
+      and result.css == to_css(result.selector)
       and (result.stability is :positional) == result.selector.uses_position()
   }
 

@@ -20,7 +20,7 @@ pub type Finder {
 
 pub fn Finder.new(targets: [Target], unstable: Unstable, max_attempts: Size) -> Finder {
   claim if succeeds {
-    result.unstable() == unstable and result.limit() == max_attempts
+    result.unstable() == unstable and result.limit() == max_attempts and not result.was_cut_short
   }
 
   var survey = Survey.new(unstable)
@@ -52,9 +52,17 @@ pub spec fn has_searched_in_vain(stability: Stability, spent: [Clue], limit: Int
     })
 }
 
+pub spec fn any_search_was_cut_short() -> Bool {
+  any find_path(_) returned outcome { outcome.was_cut_short }
+}
+
 // Returns a selector for all the chosen elements that keeps to the rules, if it finds one.
 pub fn Finder.search(edit self, rules: Rules) -> Selector? {
   claim @unstable() == old @unstable() and @limit() == old @limit()
+  claim if succeeds {
+    @was_cut_short == (old @was_cut_short or any_search_was_cut_short())
+  }
+
   claim if succeeds and result is none {
     has_searched_in_vain(rules.stability, rules.spent, @limit())
   }
