@@ -27,6 +27,8 @@ type Search {
   goal: read Goal,
   // The facts that may be used, cheapest first.
   costs: Map<Fact, Int>,
+  // The tag that goes with each position, if the goal's elements share the pair.
+  tags: Map<Fact, Fact>,
   rivals: List<Lineage> = [],
   conflicts: List<Set<Fact>> = [],
 }
@@ -62,12 +64,11 @@ pub fn find_path(
   max_attempts: Size,
   edit survey: Survey,
 ) -> Outcome {
-  var search = Search { job, goal, costs: usable_facts(job, goal, rules, survey) }
+  costs = usable_facts(job, goal, rules, survey)
+  tags = tags_by_position(costs.keys(), job, goal, survey)
+  var search = Search { job, goal, costs, tags }
   var outcome = search.cheapest(max_attempts, edit survey)
-  if edit outcome.description is some(description) {
-    search.tag_positions(edit description, survey)
-  }
-
+  if edit outcome.description is some(description) { search.tag_positions(edit description) }
   outcome
 }
 
@@ -98,14 +99,26 @@ fn fact_cost(fact: Fact, rules: Rules, survey: Survey) -> Int? {
   scoring.cost(clue) + if fact.level > 0 { scoring.ancestor_cost } else { 0 }
 }
 
+fn tags_by_position(facts: [Fact], job: Job, goal: Goal, survey: Survey) -> Map<Fact, Fact> {
+  var tags = Map<Fact, Fact>()
+  for position in facts.filter(fact => fact.clue(survey) is some(:position(_))) {
+    tag = facts.first_where(fact => {
+      fact.level == position.level and fact.clue(survey) is some(:tag(_))
+    }) else continue
+
+    if is_wide_enough(Description().plus(position).plus(tag), job, goal) { tags[position] = tag }
+  }
+
+  tags
+}
+
 fn is_wide_enough(description: Description, job: Job, goal: Goal) -> Bool {
   goal.groups.all(group => group.any(at => description.fits(job.chosen[at].lineage)))
 }
 
 fn Search.cheapest(edit self, max_attempts: Size, edit survey: Survey) -> Outcome {
   var queue = Heap<Candidate>(), seen = Set<Description>()
-  start = Candidate { description: Description(), cost: 0, gain: @goal.pending.size, height: 0 }
-  queue.push(start, comes_first)
+  queue.push(@candidate(Description(), @goal.pending.size), comes_first)
   for _ in 0..max_attempts {
     candidate = queue.pop(comes_first) else break
     gain = @goal.pending.count(at => candidate.description.fits(@job.chosen[at].lineage))
@@ -120,13 +133,7 @@ fn Search.cheapest(edit self, max_attempts: Size, edit survey: Survey) -> Outcom
       :too_narrow => {}
       :needs_one_of(facts) => for fact in facts {
         description = candidate.description.plus(fact)
-        if not seen.add(description) { continue }
-
-        cost = candidate.cost + @cost(fact)
-        queue.push(
-          Candidate { description, cost, gain, height: candidate.height + fact.level },
-          comes_first,
-        )
+        if seen.add(description) { queue.push(@candidate(description, gain), comes_first) }
       }
     }
   }
@@ -136,6 +143,22 @@ fn Search.cheapest(edit self, max_attempts: Size, edit survey: Survey) -> Outcom
   outcome = @greedy(Description(), edit survey)
   if outcome.description is not none or not outcome.was_cut_short { return outcome }
   @greedy(@shared_shape(survey), edit survey)
+}
+
+// A position is charged for its tag at once, so the tag is free if a conflict then asks for it. The
+// tag isn't added until the end, since together with later facts it may lose a chosen element.
+fn Search.candidate(self, take description: Description, gain: Int) -> Candidate {
+  var cost = 0, height = 0
+  for fact in description.facts {
+    cost += @cost(fact)
+    height += fact.level
+    if @tags.get(fact) is some(tag) and not description.facts.has(tag) {
+      cost += @cost(tag)
+      height += tag.level
+    }
+  }
+
+  Candidate { description, cost, gain, height }
 }
 
 // Meets one conflict after another with its cheapest fact that's compatible with `frame`, and never
@@ -171,12 +194,15 @@ fn Search.shared_shape(self, survey: Survey) -> Description {
   shape
 }
 
-// Drops the facts that later ones made needless, costliest first.
+// Drops the facts that later ones made needless, costliest first. A position keeps its tag.
 fn Search.trim(edit self, exact: Description, edit survey: Survey) -> Description {
   var kept = copy exact, has_shrunk = true
+  @tag_positions(edit kept)
   while has_shrunk {
     has_shrunk = false
     for fact in reverse kept.facts.sorted_by(fact => @cost(fact)) {
+      if kept.facts.any(position => @tags.get(position) == fact) { continue }
+
       var shorter = copy kept
       shorter.remove(fact)
       if @examine(shorter, edit survey) is :exact { (kept, has_shrunk) = (shorter, true) }
@@ -188,13 +214,11 @@ fn Search.trim(edit self, exact: Description, edit survey: Survey) -> Descriptio
 
 // Turns `:nth-child(2)` into `li:nth-child(2)`. It's easier to read, and if another kind of element
 // takes that place, the test finds nothing and doesn't act on the wrong one.
-fn Search.tag_positions(self, edit description: Description, survey: Survey) {
-  levels = description.facts
-    .filter(fact => fact.clue(survey) is some(:position(_)))
-    .map(fact => fact.level)
-  for fact, _ in @costs {
-    is_tag = levels.has(fact.level) and fact.clue(survey) is some(:tag(_))
-    if is_tag and is_wide_enough(description.plus(fact), @job, @goal) { description.add(fact) }
+fn Search.tag_positions(self, edit description: Description) {
+  for position, tag in @tags {
+    if description.facts.has(position) and is_wide_enough(description.plus(tag), @job, @goal) {
+      description.add(tag)
+    }
   }
 }
 

@@ -1,12 +1,20 @@
 import random
+import ./css_reader { is_same_selector }
 import ./css_text { to_css }
 import ./fake_pages { FakePages, random_outline, select_all }
+import ./made_up_site { made_up_site, stability_in_site }
+import ./model
 import ./scoring { Stability }
 import ./selector { Clue, Path, Step }
 import ./unstable { Unstable }
 
-fn search(pages: FakePages, stability: Stability = :stable, max_attempts: Size = 2_000) -> Path? {
-  var survey = Survey.new(Unstable {})
+fn search(
+  pages: FakePages,
+  stability: Stability = :stable,
+  max_attempts: Size = 2_000,
+  unstable: Unstable = Unstable {},
+) -> Path? {
+  var survey = Survey.new(unstable)
   with Pages = pages {
     job = Job.new(pages.targets, edit survey)
     outcome = find_path(job, job.whole_goal(), Rules { stability }, max_attempts, edit survey)
@@ -43,6 +51,13 @@ test "twins can only be told apart by position" {
 
 test "a position goes without a tag only if the tag differs" {
   expect css("main\n ul\n  li\n  li <-\n ul\n  p\n  p <-", :positional) == "ul :nth-child(2)"
+}
+
+test "the tag beside a position makes other clues needless" {
+  row = "\n tr\n  td\n  td\n   button .del"
+  pages = FakePages.new(["table{row}{row} <-"])
+  path = search(pages, :positional, max_attempts: each(2_000, 0)) else panic("there is a path")
+  expect to_css(Selector { paths: [path] }) == "tr:nth-child(2) .del"
 }
 
 test "unwanted matches guide the search past clues that don't help" {
@@ -147,4 +162,97 @@ test "the greedy search drops the clues that it turns out not to need" {
   pages = FakePages.new(["p\n a .x .y lang=de <-\n a .y\n a .x .y"])
   path = search(pages, max_attempts: 0) else panic("there is a path")
   expect to_css(Selector { paths: [path] }) == "[lang]"
+}
+
+// A path, with its cost and then how far up its clues are. The lowest rank is the best.
+type Ranked { path: Path, rank: (Int, Int) }
+
+// The model for any round: every exact path that costs no more than the budget. It grows paths from
+// the first chosen element upward, and drops those that already miss a chosen element.
+fn exact_paths(pages: FakePages, budget: Int, is_allowed: fn(Clue) -> Bool) -> List<Ranked> {
+  chosen = model.chosen_places(pages).flat_map(places => places)
+  var exact = List<Ranked>()
+
+  // Each is kept with the level of its outermost step.
+  var open: List<(Ranked, Int)> = [(Ranked { path: Path { steps: [] }, rank: (0, 0) }, -1)]
+  for level, place in [chosen[0]] + model.ancestors(pages, chosen[0]) {
+    var subsets: List<List<Clue>> = [[]]
+    for clue in model.clues_at(pages, place).filter(is_allowed) {
+      subsets.append(subsets.map(subset => subset + [clue]))
+    }
+
+    var longer = List<(Ranked, Int)>()
+    for clues in subsets[1..] {
+      charged = charged_clues(pages, place, level, clues)
+      cost = charged.sum(clue => scoring.cost(clue) + min(level, 1) * scoring.ancestor_cost)
+      for (below, top) in open {
+        if level > 0 and top < 0 { continue }
+
+        for links in 0..=if level > 0 and top == level - 1 { 1 } else { 0 } {
+          rank = (
+            below.rank.0 + cost + links * scoring.child_cost,
+            below.rank.1 + (charged.size + links) * level,
+          )
+          if rank.0 > budget { continue }
+
+          var path = Path { steps: [Step { clues }] + below.path.steps }
+          if links == 1 { path.steps[1].is_child = true }
+          if not matches_all_chosen(path, pages) { continue }
+          if is_exact(path, pages) { exact.push(Ranked { path, rank }) }
+          longer.push((Ranked { path, rank }, level))
+        }
+      }
+    }
+
+    open.append(longer)
+  }
+
+  exact
+}
+
+// A position is charged for its tag too, unless the chosen elements don't all have that pair.
+fn charged_clues(pages: FakePages, place: Place, level: Int, clues: [Clue]) -> List<Clue> {
+  [tag, position, ..] = model.clues_at(pages, place) else panic("every element has those two")
+  var pair = Path { steps: [Step { clues: [tag, position] }] }
+  if level > 0 { pair.steps.push(Step { clues: [] }) }
+
+  var charged = copy clues
+  if clues.has(position) and matches_all_chosen(pair, pages) { charged.push_unique(tag) }
+  charged
+}
+
+fn matches_all_chosen(path: Path, pages: FakePages) -> Bool {
+  pages.targets.all(target => {
+    matched = select_all(pages.snapshots[Int(u64(target.snapshot))], Selector { paths: [path] })
+    target.elements.all(element => matched.has(element))
+  })
+}
+
+// The model takes exponential time in an element's clues, so these leave it few.
+const few_clues = Unstable { attributes: ["data-*", "@*", "id"], classes: ["css-*", "md:*"] }
+
+test "in every round, no path is cheaper, or as cheap with nearer ancestors" (seed: u64) {
+  pages = made_up_site(seed, each(1..=3), 14).pages
+  round = each(Stability.all)
+  found = search(pages, round, 1_000_000, few_clues) else return
+
+  // That leaves room for a tag that's charged for and can't be written.
+  budget = model_cost(found)
+    + untagged_positions(found) * (scoring.cost(:tag("div")) + scoring.ancestor_cost)
+  exact = exact_paths(pages, budget, clue => {
+    Int(stability_in_site(clue)) <= Int(round) and not model.is_marked(clue, few_clues)
+  })
+
+  own = exact.filter(other => {
+    is_same_selector(Selector { paths: [other.path] }, Selector { paths: [found] })
+  })
+
+  expect not own.is_empty()
+  expect own.map(each => each.rank).min() == exact.map(each => each.rank).min()
+}
+
+fn untagged_positions(path: Path) -> Int {
+  path.steps.count(step => {
+    step.clues.any(clue => clue is :position(_)) and not step.clues.any(clue => clue is :tag(_))
+  })
 }
