@@ -125,6 +125,11 @@ test "fragile clues and lists come before position, however many snapshots there
   }
 }
 
+test "one path comes before a cheaper list, however many snapshots there are" {
+  page = "ul\n li #tea .m-4 <-\n li\n li #oil .m-4 <-"
+  expect best(List.filled(each(1..=5), page)).0 == ".m-4"
+}
+
 test "a list doesn't paper over an id that changes" {
   expect best(["p\n a\n a #old <-", "p\n a\n a #new <-"]).1 == :positional
 
@@ -348,5 +353,37 @@ test "a hurried search misses nothing without saying so" (seed: u64) {
 
   if not result.was_cut_short or site.pages.targets.size == 1 {
     expect_nothing_missed(site, result)
+  }
+}
+
+test "each path is needed, fits the fullest snapshots, and has position only if it must" (
+  seed: u64,
+) {
+  site = made_up_site(seed, each(1..=4), 10)
+  paths = find_in(site, 1_000_000).best.selector.paths catch :no_selector { return }
+  matched = paths.map(path => model.matched_places(site.pages, path))
+  for at, path in paths {
+    own = matched[at]
+    expect own.any(place => matched.count(places => places.has(place)) == 1)
+    expect model.fullest_snapshots(site.pages).all(places => places.any(place => own.has(place)))
+
+    for index, step in path.steps {
+      position = step.clues.first_where(clue => clue is :position(_)) else continue
+      expect own.any(place => not model.has_path_to(site.pages, place, clue => {
+        clue is not :position(_) and not model.is_marked(clue, site.unstable)
+      }))
+
+      // The elements that the step may stand for have to differ in their tags, if it has none.
+      places = if index == path.steps.size - 1 {
+        copy own
+      } else {
+        own.flat_map(place => model.ancestors(site.pages, place))
+      }
+
+      tags = places
+        .filter(place => model.clues_at(site.pages, place).has(position))
+        .map(place => copy model.element_at(site.pages, place).tag)
+      expect step.clues.any(clue => clue is :tag(_)) or Set.of(tags).size > 1
+    }
   }
 }

@@ -34,17 +34,23 @@ pub fn is_same_clue(a: Clue, b: Clue) -> Bool {
   a == b or (is_presence and attribute_name(a) == attribute_name(b))
 }
 
-// Whether some selector of the allowed clues is exact. That takes a path for each chosen element,
-// which matches nothing unwanted, and matches in each snapshot that has the most chosen elements.
+// Whether some selector of the allowed clues is exact.
 pub fn has_selector(pages: FakePages, is_allowed: fn(Clue) -> Bool) -> Bool {
-  chosen = chosen_places(pages)
-  most = chosen.map(places => places.size).max() else 0
-  chosen.flat_map(places => places).all(place => {
-    others = chosen.filter(places => places.size == most and not places.has(place))
-    combinations([[place]] + others).any(together => {
-      fullest_paths(pages, together, is_allowed).any(path => matches_only_chosen(pages, path))
-    })
+  chosen_places(pages).all(places => places.all(place => has_path_to(pages, place, is_allowed)))
+}
+
+// Whether some path matches this element and nothing unwanted, and matches in each snapshot that
+// has the most chosen elements.
+pub fn has_path_to(pages: FakePages, place: Place, is_allowed: fn(Clue) -> Bool) -> Bool {
+  others = fullest_snapshots(pages).filter(places => not places.has(place))
+  combinations([[place]] + others).any(together => {
+    fullest_paths(pages, together, is_allowed).any(path => matches_only_chosen(pages, path))
   })
+}
+
+pub fn fullest_snapshots(pages: FakePages) -> List<List<Place>> {
+  chosen = chosen_places(pages)
+  chosen.filter(places => chosen.all(others => others.size <= places.size))
 }
 
 pub fn chosen_places(pages: FakePages) -> List<List<Place>> {
@@ -84,15 +90,19 @@ fn combinations(lists: [List<Place>]) -> List<List<Place>> {
   picks
 }
 
-pub fn matches_only_chosen(pages: FakePages, path: Path) -> Bool {
-  selector = Selector { paths: [path] }
-  pages.targets.all(target => {
-    select_all(pages.snapshots[Int(u64(target.snapshot))], selector)
-      .all(id => { target.elements.has(id) })
+fn matches_only_chosen(pages: FakePages, path: Path) -> Bool {
+  chosen = chosen_places(pages).flat_map(places => places)
+  matched_places(pages, path).all(place => chosen.has(place))
+}
+
+pub fn matched_places(pages: FakePages, path: Path) -> List<Place> {
+  pages.targets.flat_map(target => {
+    select_all(pages.snapshots[Int(u64(target.snapshot))], Selector { paths: [path] })
+      .map(element => Place { snapshot: target.snapshot, element })
   })
 }
 
-fn element_at(pages: FakePages, place: Place) -> read Element {
+pub fn element_at(pages: FakePages, place: Place) -> read Element {
   pages.snapshots[Int(u64(place.snapshot))][Int(u64(place.element))]
 }
 

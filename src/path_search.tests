@@ -60,6 +60,13 @@ test "the tag beside a position makes other clues needless" {
   expect to_css(Selector { paths: [path] }) == "tr:nth-child(2) .del"
 }
 
+test "a position isn't charged for a tag that differs" {
+  page = "p\n p\n  a data-testid=x\n p\n  b\n  a data-testid=x <-"
+  pages = FakePages.new([page, page.replace("\n p", "\n div")])
+  path = search(pages, :positional) else panic("there is a path")
+  expect to_css(Selector { paths: [path] }) == `:nth-child(2) [data-testid="x"]`
+}
+
 test "unwanted matches guide the search past clues that don't help" {
   card = " div .card .wide .flat\n  div .body .pad\n   a .buy .big type=button"
   lines = List.filled_by(40, at => if at == 20 {
