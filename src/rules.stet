@@ -14,5 +14,8 @@ pub fn Rules.allows(self, clue: Clue) -> Bool {
     every spent in @spent { not count_as_one(spent, clue) }
   }
 
+  // The round before position may use every other clue.
+  claim if @stability is :fragile and @spent.is_empty() and clue is not :position(_) { result }
+
   @stability.allows(scoring.stability(clue)) and not @spent.any(spent => overlap(spent, clue))
 }
