@@ -70,18 +70,22 @@ One button in three snapshots of 100,000 elements takes about 35 ms, including t
 
 ## What's proved
 
-These hold of every result of `find`. They're about the structured selector, and they trust your `Pages` to tell the truth.
+These hold of every result of `find`, and they trust your `Pages` to tell the truth. None of them says that a call succeeds.
 
-- **Exact.** For each selector and each snapshot, your `matches` returned the chosen elements and no others. This is checked on every call, and it's proved that the check can't be skipped.
-- **Nothing unstable.** No selector has an attribute or a class that's marked by its name. Marks that end in `*` or differ in case go the same way, but how they match a name is only tested.
-- **Position last.** The best selector has position only if a search of all the other clues returned nothing, and backups never have it. That a search keeps to its allowed clues is checked on every call.
+- **Exact.** For each selector and each snapshot, your `matches` returned the chosen elements and no others. This is checked on every call, and it's proved that the check can't be skipped. `css` is `to_css` of that same selector. That the text means the same as the selector is only tested.
+- **Nothing unstable.** No selector has an attribute or a class that's marked, whether by its name or by a mark such as `data-v-*`, and whatever the case of its ASCII letters. The marks rule out no other clue.
+- **Position last.** The best selector has position only if two searches came back empty: that for one path to all the chosen elements, and, if a snapshot has several, that for a path of a list. Their rules allowed every clue but position, and they had your `max_attempts`. The proof stops at `find_path`: that it's given the right elements, and finds a path when there is one, is only tested. Backups never have position, which rests on a check on every call that a search kept to its allowed clues.
 - **Position declared.** A choice is `Positional` exactly when its selector has position.
-- **Independent backups.** No clue is in two of the selectors. This rests on the same check as Position last.
+- **Independent backups.** No clue is in two of the selectors, where `[name]` and `[name="card"]` count as one. This rests on the same check on every call.
+- `was_cut_short` is set exactly when one of the searches reported that it was. That a search reports it is only tested.
 
 ## What's only tested
 
-- That a path is found when there is one, and that it's the cheapest. Both are compared with trying every path, on small random pages.
-- That with one snapshot, position is used only when nothing else would do, even if the search is cut short. With several snapshots, a search that's cut short can miss a selector, and then `was_cut_short` is set or the call fails with `GaveUp`.
-- The scores, the `Fragile` label, and how lists of paths are put together.
-- The CSS text, which is compared with hand-written cases and hasn't been run through a browser.
+Most of these run on made-up sites: one to four small snapshots of a page that changes, with wildcard marks and names that need escaping.
+
+- **The CSS text.** A reader that was written from the CSS standard reads it back as the same selector, and that's matched against the pages. The text hasn't been run through a browser. A browser also ignores the case of HTML's tags and of some values, such as `type`'s, so the text is only exact there if your `matches` does too. The sample recorder doesn't.
+- **That nothing is missed.** Position, a fragile clue, a missing backup and `NoSelector` each come only where a slow model finds nothing better. With one snapshot, that holds even if the search is cut short. With several, a search that's cut short can miss a selector, and then `was_cut_short` is set or the call fails with `GaveUp`.
+- **That a single path is the cheapest,** in each of the three rounds, unless the search was cut short. It's compared with trying every path. A position's cost includes its tag's.
+- **Lists.** Each path is needed, and has position only if one of its elements needs it. A list is built a path at a time, and may not be the cheapest.
+- The scores and the `Fragile` label.
 - The Rust recorder, and large pages. test/hosts.sh runs those tests.
