@@ -4,7 +4,7 @@ import ./src/fake_pages { FakePages, random_outline, select_all }
 import ./src/made_up_site { Site, made_up_site, stability_in_site }
 import ./src/model
 import ./src/pages { Element, ElementId, SnapshotId }
-import ./src/selector { Path, Step }
+import ./src/selector { Attribute, Path, Step }
 
 fn found(outlines: [Str], options: Options = Options {}) -> Found {
   pages = FakePages.new(outlines)
@@ -386,4 +386,41 @@ test "each path is needed, fits the fullest snapshots, and has position only if 
       expect step.clues.any(clue => clue is :tag(_)) or Set.of(tags).size > 1
     }
   }
+}
+
+// A caller that reports some clues and then matches nothing by them. A browser does that with SVG's
+// `xlink:href`, and with a tag such as `linearGradient` if the caller reports it in lower case.
+type StrictPages { pages: FakePages, unmatched: List<Clue> }
+
+StrictPages is Pages {
+  fn element(self, snapshot: SnapshotId, element: ElementId) -> Element? {
+    @pages.snapshots[Int(u64(snapshot))].get(Int(u64(element)))
+  }
+
+  fn matches(self, snapshot: SnapshotId, selector: Selector) -> List<ElementId> {
+    paths = selector.paths.filter(path => {
+      not path.steps.any(step => step.clues.any(clue => @unmatched.has(clue)))
+    })
+
+    select_all(@pages.snapshots[Int(u64(snapshot))], Selector { paths })
+  }
+}
+
+fn best_without(unmatched: [Clue], outline: Str, max_attempts: Size) -> Text {
+  pages = FakePages.new([outline])
+  with Pages = StrictPages { pages, unmatched } {
+    find(pages.targets, Options { max_attempts }).best.css
+  }
+}
+
+test "a position goes without a tag that the caller can't match" {
+  page = "svg\n lineargradient\n lineargradient <-"
+  expect best_without([:tag("lineargradient")], page, each(2_000, 0)) == ":nth-child(2)"
+}
+
+test "a search that's cut short gets past an attribute that the caller can't match" {
+  page = "svg\n use xlink:href=#up\n use xlink:href=#down <-"
+  link = Attribute { name: "xlink:href", value: "#down" }
+  unmatched: List<Clue> = [:attribute(link), :has_attribute(link.name)]
+  expect best_without(unmatched, page, each(2_000, 3, 0)) == "use:nth-child(2)"
 }
