@@ -285,9 +285,9 @@ test "the greedy search recovers from a clue that's at different levels in two s
   }
 }
 
-fn find_in(site: Site, max_attempts: Size) -> Found {
+fn find_in(site: Site, max_attempts: Size, unmatched: [Clue] = []) -> Found {
   options = Options { unstable: copy site.unstable, max_backups: 3, max_attempts }
-  with Pages = site.pages { find(site.pages.targets, options) }
+  with Pages = StrictPages { pages: site.pages, unmatched } { find(site.pages.targets, options) }
 }
 
 test "the CSS text keeps every rule, as a made-up site changes" (seed: u64) {
@@ -313,23 +313,24 @@ test "the CSS text keeps every rule, as a made-up site changes" (seed: u64) {
 }
 
 // The first round in which the model has a selector that's independent of the spent clues.
-fn first_round(site: Site, spent: [Clue]) -> Stability? {
+fn first_round(site: Site, spent: [Clue], unmatched: [Clue] = []) -> Stability? {
   Stability.all.first_where(round => model.has_selector(site.pages, clue => {
     Int(stability_in_site(clue)) <= Int(round)
       and not model.is_marked(clue, site.unstable)
+      and not unmatched.has(clue)
       and not spent.any(earlier => model.is_same_clue(earlier, clue))
   }))
 }
 
 // Expects each selector to be as stable as any could be, and none to be missing.
-fn expect_nothing_missed(site: Site, result: Found) {
+fn expect_nothing_missed(site: Site, result: Found, unmatched: [Clue] = []) {
   var spent = List<Clue>()
   for choice in [result.best] + result.backups {
-    expect choice.stability == first_round(site, spent)
+    expect choice.stability == first_round(site, spent, unmatched)
     spent.extend(model.clues_in(choice.selector))
   }
 
-  expect result.backups.size == 3 or first_round(site, spent) is none | some(:positional)
+  expect result.backups.size == 3 or first_round(site, spent, unmatched) is none | some(:positional)
 }
 
 test "position, fragile clues and failure are each a last resort" (seed: u64) {
@@ -423,4 +424,26 @@ test "a search that's cut short gets past an attribute that the caller can't mat
   link = Attribute { name: "xlink:href", value: "#down" }
   unmatched: List<Clue> = [:attribute(link), :has_attribute(link.name)]
   expect best_without(unmatched, page, each(2_000, 3, 0)) == "use:nth-child(2)"
+}
+
+test "clues that the caller can't match are as good as absent" (seed: u64) {
+  site = made_up_site(seed, each(1..=3), 10)
+  var rng = random.new(seed), unmatched = List<Clue>()
+  for place in model.chosen_places(site.pages).flat_map(places => places) {
+    for above in [place] + model.ancestors(site.pages, place) {
+      for clue in model.clues_at(site.pages, above) {
+        if rng.below(8) == 0 { unmatched.push(clue) }
+      }
+    }
+  }
+
+  max_attempts = each(1_000_000, 3, 0)
+  may_miss = max_attempts <= 3 and site.pages.targets.size > 1
+  result = find_in(site, max_attempts, unmatched) catch e {
+    expect e == :no_selector or (e == :gave_up and max_attempts <= 3)
+    expect first_round(site, [], unmatched) is none or (e == :gave_up and may_miss)
+    return
+  }
+
+  if not (result.was_cut_short and may_miss) { expect_nothing_missed(site, result, unmatched) }
 }
