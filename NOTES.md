@@ -15,10 +15,10 @@
 ## Other rules
 - A tag counts as a clue, so a backup for `#cart a` can't use `a`. `[name]` and `[name="card"]` count as the same clue.
 - Clues come from an element and its ancestors. Text and the attributes of siblings aren't used.
-- Every step has a clue, so `*` never appears. A position is written with its tag, unless the chosen elements differ in it.
+- Every step has a clue, so `*` never appears. A position is written with its tag, unless the chosen elements differ in it or the caller can't match it.
 - A position's cost includes its tag's, if every chosen element has that pair, on itself or on an ancestor as the step requires. That holds even where the rest of the path keeps the tag from being written.
 - Among paths of equal cost, the one with nearer ancestors wins.
 - Marks ignore the case of ASCII letters. Marking `id` or `class` rules out `#name` or `.name` too.
 - A tag or an attribute with a NUL in it is no clue, since CSS can't write one.
 - An element that's listed twice counts once. A snapshot that's in two targets is refused.
-- Where the caller's matching differs from what its attributes imply, as by ignoring case, its matching decides.
+- Where the caller's matching differs from what its attributes imply, as by ignoring case, its matching decides what's exact. A clue that it reports and can't match, such as `xlink:href` in a browser, is passed over.

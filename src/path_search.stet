@@ -13,7 +13,7 @@ import ./job { Goal, Job }
 import ./pages { ElementId, Pages, Place, SnapshotId }
 import ./rules { Rules }
 import ./scoring
-import ./selector { Selector }
+import ./selector { Path, Selector, Step }
 import ./survey { Lineage, Survey }
 
 pub data Outcome {
@@ -31,6 +31,9 @@ type Search {
   tags: Map<Fact, Fact>,
   rivals: List<Lineage> = [],
   conflicts: List<Set<Fact>> = [],
+  // The facts that the caller has reported and turned out not to match, as a browser does with
+  // SVG's `xlink:href`.
+  unmatched: Set<Fact> = Set(),
 }
 
 type Verdict =
@@ -64,17 +67,34 @@ pub fn find_path(
   max_attempts: Size,
   edit survey: Survey,
 ) -> Outcome {
-  costs = usable_facts(job, goal, rules, survey)
-  tags = tags_by_position(costs.keys(), job, goal, survey)
-  var search = Search { job, goal, costs, tags }
-  var outcome = search.cheapest(max_attempts, edit survey)
-  if edit outcome.description is some(description) { search.tag_positions(edit description) }
-  outcome
+  var unmatched = Set<Fact>()
+  loop {
+    costs = usable_facts(job, goal, rules, unmatched, survey)
+    tags = tags_by_position(costs.keys(), job, goal, survey)
+    var search = Search { job, goal, costs, tags }
+    var outcome = search.cheapest(max_attempts, edit survey)
+    if edit outcome.description is some(description) {
+      search.tag_positions(edit description, edit survey)
+    }
+
+    if outcome.description is not none or search.unmatched.is_empty() { return outcome }
+
+    // Those facts led the greedy search astray, so start again without them.
+    unmatched.add_all(search.unmatched)
+  }
 }
 
-fn usable_facts(job: Job, goal: Goal, rules: Rules, survey: Survey) -> Map<Fact, Int> {
+fn usable_facts(
+  job: Job,
+  goal: Goal,
+  rules: Rules,
+  unmatched: Set<Fact>,
+  survey: Survey,
+) -> Map<Fact, Int> {
   var priced = List<(Fact, Int)>()
   for fact in facts_of(job.chosen[goal.seed()].lineage) {
+    if unmatched.has(fact) { continue }
+
     cost = fact_cost(fact, rules, survey) else continue
     if is_wide_enough(Description().plus(fact), job, goal) { priced.push((fact, cost)) }
   }
@@ -162,15 +182,18 @@ fn Search.candidate(self, take description: Description, gain: Int) -> Candidate
 }
 
 // Meets one conflict after another with its cheapest fact that's compatible with `frame`, and never
-// goes back. When only one element has to match, no fact can be a wrong turn, so this finds a path
-// if there is one.
+// goes back. When only one element has to match, the only wrong turn is a fact that the caller
+// doesn't match, so this finds either such a fact, or a path if there is one.
 fn Search.greedy(edit self, take frame: Description, edit survey: Survey) -> Outcome {
   var description = Description()
   loop {
     match @examine(description, edit survey) {
       :exact => return Outcome { description: @trim(description, edit survey), was_cut_short: true }
       :impossible => return Outcome { description: none }
-      :too_narrow => break
+      :too_narrow => {
+        @note_unmatched(description, survey)
+        break
+      }
       :needs_one_of(facts) => {
         fact = facts.first_where(fact => is_wide_enough(frame.plus(fact), @job, @goal)) else break
         frame.add(fact)
@@ -180,6 +203,18 @@ fn Search.greedy(edit self, take frame: Description, edit survey: Survey) -> Out
   }
 
   Outcome { description: none, was_cut_short: true }
+}
+
+// Asks the caller whether each clue alone matches the element that it came from.
+fn Search.note_unmatched(edit self, description: Description, survey: Survey) {
+  seed = @job.chosen[@goal.seed()].place
+  for fact in description.facts {
+    clue = fact.clue(survey) else continue
+    alone = Selector { paths: [Path { steps: [Step { clues: [clue] }] }] }
+    if not Pages.matches(seed.snapshot, alone).has(survey.ancestor(seed, fact.level)) {
+      @unmatched.add(fact)
+    }
+  }
 }
 
 // Returns the child steps and positions that the goal's elements share. A clue that's at different
@@ -197,7 +232,7 @@ fn Search.shared_shape(self, survey: Survey) -> Description {
 // Drops the facts that later ones made needless, costliest first. A position keeps its tag.
 fn Search.trim(edit self, exact: Description, edit survey: Survey) -> Description {
   var kept = copy exact, has_shrunk = true
-  @tag_positions(edit kept)
+  @tag_positions(edit kept, edit survey)
   while has_shrunk {
     has_shrunk = false
     for fact in reverse kept.facts.sorted_by(fact => @cost(fact)) {
@@ -214,10 +249,10 @@ fn Search.trim(edit self, exact: Description, edit survey: Survey) -> Descriptio
 
 // Turns `:nth-child(2)` into `li:nth-child(2)`. It's easier to read, and if another kind of element
 // takes that place, the test finds nothing and doesn't act on the wrong one.
-fn Search.tag_positions(self, edit description: Description) {
-  for position, tag in @tags {
-    if description.facts.has(position) and is_wide_enough(description.plus(tag), @job, @goal) {
-      description.add(tag)
+fn Search.tag_positions(edit self, edit exact: Description, edit survey: Survey) {
+  for tag in exact.facts.filter_map(fact => copy @tags.get(fact)) {
+    if not exact.facts.has(tag) and @examine(exact.plus(tag), edit survey) is :exact {
+      exact.add(tag)
     }
   }
 }

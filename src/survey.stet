@@ -44,6 +44,17 @@ pub fn Survey.lineage(edit self, place: Place) -> Lineage {
   lineage
 }
 
+// Returns the element at this level of a lineage that has been asked for.
+pub fn Survey.ancestor(self, place: Place, level: Size) -> ElementId {
+  var element = place.element
+  for _ in 0..level {
+    element =
+      @nodes.get(Place { ..place, element })?.parent else panic("the level is in the lineage")
+  }
+
+  element
+}
+
 fn Survey.node(edit self, place: Place) -> Node {
   if @nodes.get(place) is some(known) { return known }
 
