@@ -68,3 +68,18 @@ fn untidy_html_is_refused() {
         assert!(Recorder::default().record(html).is_err(), "{html}");
     }
 }
+
+#[test]
+fn a_selector_that_css_cannot_say_is_refused() {
+    let path = |clues: Vec<Clue>| Path { steps: vec![Step { clues, is_child: false }] };
+    let tag = |name: &str| Clue::Tag(name.into());
+    for paths in [
+        vec![path(vec![tag("t"), tag("d")])],
+        vec![path(vec![Clue::Class("a\0".into())])],
+        vec![Path { steps: vec![] }, path(vec![tag("a")])],
+        vec![],
+    ] {
+        let css = to_css(&Selector { paths });
+        assert!(css.is_err(), "{css:?}");
+    }
+}
