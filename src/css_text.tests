@@ -90,6 +90,19 @@ test "any path reads back" (links: List<(Bool, Bool, Clue)>) {
   expect reads_back(Selector { paths: [Path { steps }] })
 }
 
+test "any selector that a caller can pass reads back" (selector: Selector) {
+  // The reader has no `*`, and a first step has nothing to be a child of.
+  var paths = copy selector.paths
+  for edit path in paths {
+    for at, edit step in path.steps {
+      if step.clues.is_empty() { step.clues.push(:root) }
+      if at == 0 { step.is_child = false }
+    }
+  }
+
+  expect reads_back(Selector { paths })
+}
+
 fn has_nul(clue: Clue) -> Bool {
   match clue {
     :tag(name) | :class(name) | :has_attribute(name) => name.has(0)
