@@ -403,6 +403,7 @@ StrictPages is Pages {
       not path.steps.any(step => step.clues.any(clue => @unmatched.has(clue)))
     })
 
+    if paths.is_empty() { return [] }
     select_all(@pages.snapshots[Int(u64(snapshot))], Selector { paths })
   }
 }

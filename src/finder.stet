@@ -74,6 +74,8 @@ pub fn Finder.search(edit self, rules: Rules) -> Selector? {
   }
 
   descriptions = try @descriptions(rules)
+
+  // allow(slow-guard): It's one pass over a finished selector.
   selector = Selector { paths: descriptions.map(description => description.path(@survey)) }
   if selector.has_clue(clue => not rules.allows(clue)) { panic("the search broke its rules") }
   selector

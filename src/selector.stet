@@ -37,6 +37,24 @@ pub data Path { steps: List<Step> }
 
 // Matches each element that any of its paths matches.
 pub data Selector { paths: List<Path> }
+  where fits_css(paths), "needs a path, a step in each path, at most one tag in a step, and no NUL"
+
+// Without this, the text would be invalid or match other elements, as `td` for the tags t and d.
+fn fits_css(paths: [Path]) -> Bool {
+  not paths.is_empty() and paths.all(path => {
+    not path.steps.is_empty() and path.steps.all(step => {
+      step.clues.count(clue => clue is :tag(_)) <= 1 and not step.clues.any(is_spelled_with_nul)
+    })
+  })
+}
+
+fn is_spelled_with_nul(clue: Clue) -> Bool {
+  match clue {
+    :tag(name) | :class(name) | :has_attribute(name) => name.has(0)
+    :attribute(attribute) => attribute.name.has(0) or attribute.value.has(0)
+    :root | :position(_) => false
+  }
+}
 
 pub fn Selector.has_clue(self, is_wanted: fn(Clue) -> Bool) -> Bool {
   @paths.any(path => path.steps.any(step => step.clues.any(is_wanted)))
