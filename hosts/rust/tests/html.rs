@@ -38,3 +38,79 @@ fn what_it_cannot_read_as_a_browser_would_is_refused() {
         assert!(Recorder::default().record(html).is_err(), "{html}");
     }
 }
+
+/// Makes up a page's elements, and writes them in any of the ways that mean the same.
+struct Author {
+    seed: u64,
+    html: String,
+    elements: Vec<Element>,
+}
+
+/// Each attribute as it may be written, with the name and the value that a browser matches.
+const ATTRIBUTES: [(&[&str], &str, &str); 5] = [
+    (&["hidden", "HIDDEN", "hidden=\"\""], "hidden", ""),
+    (&["type=\"submit\"", "Type=\"SUBMIT\""], "type", "submit"),
+    (&["id=\"Pay\"", "ID=\"&#80;ay\""], "id", "Pay"),
+    (&["href=\"/?a&b=1;/\"", "href=\"/?a&amp;b=1;&#x2F;\""], "href", "/?a&b=1;/"),
+    (&["alt=\"<&quot;&amp;lt;>\"", "alt=\"&lt;&#34;&amp;lt;&gt;\""], "alt", "<\"&lt;>"),
+];
+
+impl Author {
+    fn pick<T: Copy>(&mut self, choices: &[T]) -> T {
+        self.seed = self.seed.wrapping_mul(6364136223846793005).wrapping_add(1442695040888963407);
+        choices[(self.seed >> 33) as usize % choices.len()]
+    }
+
+    fn write(&mut self, spellings: &[&str]) {
+        let text = self.pick(spellings);
+        self.html += text;
+    }
+
+    fn write_element(&mut self, tag: &str, parent: Option<ElementId>, position: i64) {
+        let id = Some(ElementId(self.elements.len() as u64));
+        self.write(&[&format!("<{tag}"), &format!("<{}", tag.to_uppercase())]);
+        let mut attributes = Vec::new();
+        for (spellings, name, value) in ATTRIBUTES {
+            if self.pick(&[true, false, false]) {
+                self.write(&[" ", "\n  "]);
+                self.write(spellings);
+                attributes.push(Attribute { name: name.into(), value: value.into() });
+            }
+        }
+        self.elements.push(Element { tag: tag.into(), attributes, parent, position });
+
+        if ["input", "source", "wbr"].contains(&tag) {
+            return self.write(&[">", "/>", " />"]);
+        }
+        self.write(&[">", " >"]);
+        if tag != "div" {
+            self.write(&["", "<b></b>", "a<b", "</div>"]);
+        } else if self.elements.len() < 12 {
+            for position in 1..=self.pick(&[0, 2, 3]) {
+                self.write(&["", "a &euro; b", "<!-- <b> -->"]);
+                let tag =
+                    self.pick(&["div", "div", "input", "source", "wbr", "script", "textarea"]);
+                self.write_element(tag, id, position);
+            }
+        }
+        self.write(&[&format!("</{tag}>"), &format!("</{}>", tag.to_uppercase())]);
+    }
+}
+
+#[test]
+fn a_page_reads_the_same_however_it_is_written_and_only_if_it_is_whole() {
+    for seed in 0..500 {
+        let mut author = Author { seed, html: String::new(), elements: Vec::new() };
+        author.write_element("div", None, 1);
+        let html = author.html;
+
+        let mut recorder = Recorder::default();
+        recorder.record(&html).unwrap_or_else(|error| panic!("{error}: {html}"));
+        let read = (0..).map_while(|id| recorder.element(SnapshotId(0), ElementId(id)).unwrap());
+        assert_eq!(read.collect::<Vec<_>>(), author.elements, "{html}");
+
+        for size in 1..html.len() {
+            assert!(Recorder::default().record(&html[..size]).is_err(), "{}", &html[..size]);
+        }
+    }
+}
