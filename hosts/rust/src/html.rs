@@ -1,63 +1,159 @@
-//! Reads the elements of tidy HTML. It decodes no entities and implies no tags, so a real recorder
-//! would use a real parser, or the browser's own tree.
+//! Reads the elements of tidy HTML as a browser would. It implies no tags and knows few entities,
+//! so a real recorder would use a real parser, or the browser's own tree.
 use stet_selectors::{Attribute, Element, ElementId};
 
-const VOID_TAGS: [&str; 7] = ["br", "col", "hr", "img", "input", "link", "meta"];
+const VOID_TAGS: &str = "area base br col embed hr img input link meta source track wbr";
+
+/// What's inside these is text, or isn't part of the page.
+const OPAQUE_TAGS: &str = "iframe noscript script style template textarea title";
+
+/// A browser ignores the case of these attributes' values when it matches a selector.
+const CASELESS_VALUES: &str = "accept accept-charset align alink axis bgcolor charset checked \
+    clear codetype color compact declare defer dir direction disabled enctype face frame hreflang \
+    http-equiv lang language link media method multiple nohref noresize noshade nowrap readonly \
+    rel rev rules scope scrolling selected shape target text type valign valuetype vlink";
+
+/// The document, or an element whose end hasn't been read.
+#[derive(Default)]
+struct Open {
+    id: Option<ElementId>,
+    tag: String,
+    children: i64,
+    /// Whether its children are SVG or MathML, where case matters and `/>` ends an element.
+    holds_foreign: bool,
+}
 
 /// Returns the elements in document order. An element's id is its index.
 pub fn parse(html: &str) -> Result<Vec<Element>, String> {
     let mut elements: Vec<Element> = Vec::new();
-    // The document and each open element, with how many children it has had so far.
-    let mut open: Vec<(Option<ElementId>, i64)> = vec![(None, 0)];
+    let mut open = vec![Open::default()];
     let mut rest = html;
     while let Some((_, markup)) = rest.split_once('<') {
-        let (parent, children) = open.last_mut().expect("the document stays open");
+        let parent = open.last_mut().expect("the document stays open");
         if markup.starts_with('!') {
             let end = if markup.starts_with("!--") { "-->" } else { ">" };
             rest = markup.split_once(end).ok_or("a comment isn't closed")?.1;
         } else if let Some(closing) = markup.strip_prefix('/') {
             let tag;
             (tag, rest) = closing.split_once('>').ok_or("a tag isn't closed")?;
-            if parent.is_none_or(|id| elements[id.0 as usize].tag != tag) {
+            if parent.id.is_none() || !parent.tag.eq_ignore_ascii_case(tag) {
                 return Err(format!("unexpected </{tag}>"));
             }
             open.pop();
         } else {
             rest = markup;
-            let tag = take_name(&mut rest)?;
-            let attributes = take_attributes(&mut rest)?;
-            let is_void = VOID_TAGS.contains(&tag.as_str());
-            let id = ElementId(elements.len() as u64);
-            *children += 1;
-            elements.push(Element { tag, attributes, parent: *parent, position: *children });
-            if !is_void {
-                open.push((Some(id), 0));
+            let mut tag = take_name(&mut rest)?;
+            let (mut attributes, has_slash) = take_attributes(&mut rest)?;
+            let is_foreign = parent.holds_foreign || is_in("svg math", &tag);
+            if is_foreign {
+                // A browser doesn't match an attribute in a namespace, such as `xlink:href`.
+                attributes.retain(|own| own.name != "xmlns" && !own.name.contains(':'));
+            } else {
+                fold_case(&mut tag, &mut attributes);
             }
+            if parent.tag == "table" && is_in("col td th tr", &tag) {
+                return Err(format!("a browser would add an element between <table> and <{tag}>"));
+            }
+            if !is_foreign && is_in(OPAQUE_TAGS, &tag) {
+                skip_to_end(&tag, &mut rest)?;
+            }
+
+            let id = Some(ElementId(elements.len() as u64));
+            parent.children += 1;
+            let (parent, position) = (parent.id, parent.children);
+            let has_ended = if is_foreign { has_slash } else { is_in(VOID_TAGS, &tag) };
+            if !has_ended {
+                let holds_foreign = is_foreign && tag != "foreignObject";
+                open.push(Open { id, tag: tag.clone(), children: 0, holds_foreign });
+            }
+            elements.push(Element { tag, attributes, parent, position });
         }
     }
-    Ok(elements)
+    match &open[1..] {
+        [] => Ok(elements),
+        [.., last] => Err(format!("<{}> isn't closed", last.tag)),
+    }
+}
+
+fn is_in(names: &str, name: &str) -> bool {
+    names.split(' ').any(|own| own.eq_ignore_ascii_case(name))
+}
+
+/// Gives one spelling to whatever a browser matches without regard to case.
+fn fold_case(tag: &mut str, attributes: &mut [Attribute]) {
+    tag.make_ascii_lowercase();
+    for attribute in attributes {
+        attribute.name.make_ascii_lowercase();
+        if is_in(CASELESS_VALUES, &attribute.name) {
+            attribute.value.make_ascii_lowercase();
+        }
+    }
+}
+
+fn skip_to_end(tag: &str, rest: &mut &str) -> Result<(), String> {
+    let end = format!("</{tag}>");
+    let at =
+        rest.as_bytes().windows(end.len()).position(|w| w.eq_ignore_ascii_case(end.as_bytes()));
+    *rest = &rest[at.ok_or(format!("<{tag}> isn't closed"))?..];
+    Ok(())
 }
 
 fn take_name(rest: &mut &str) -> Result<String, String> {
-    let end = rest.find(|c: char| c.is_ascii_whitespace() || "=>".contains(c));
+    let end = rest.find(|c: char| c.is_ascii_whitespace() || "=/>".contains(c));
     let name;
     (name, *rest) = rest.split_at(end.filter(|&end| end > 0).ok_or("a tag is malformed")?);
     Ok(name.to_string())
 }
 
-fn take_attributes(rest: &mut &str) -> Result<Vec<Attribute>, String> {
+/// Reads to the end of a tag, and also returns whether that end was `/>`.
+fn take_attributes(rest: &mut &str) -> Result<(Vec<Attribute>, bool), String> {
     let mut attributes = Vec::new();
     loop {
         *rest = rest.trim_start();
-        if let Some(after) = rest.strip_prefix('>') {
+        let has_slash = rest.starts_with('/');
+        if let Some(after) = rest.strip_prefix(if has_slash { "/>" } else { ">" }) {
             *rest = after;
-            return Ok(attributes);
+            return Ok((attributes, has_slash));
         }
         let name = take_name(rest)?;
         let mut value = "";
         if let Some(quoted) = rest.strip_prefix("=\"") {
             (value, *rest) = quoted.split_once('"').ok_or("a value isn't closed")?;
         }
-        attributes.push(Attribute { name, value: value.to_string() });
+        attributes.push(Attribute { name, value: decode(value)? });
+    }
+}
+
+/// Decodes the entities in a value. An `&` that doesn't start one stands for itself.
+fn decode(mut value: &str) -> Result<String, String> {
+    let mut decoded = String::new();
+    while let Some((before, after)) = value.split_once('&') {
+        decoded += before;
+        let end = after.trim_start_matches(|c: char| c.is_ascii_alphanumeric() || c == '#');
+        let name = &after[..after.len() - end.len()];
+        let character;
+        (character, value) = match end.strip_prefix(';') {
+            Some(rest) => (entity(name).ok_or(format!("unknown entity &{name};"))?, rest),
+            None => ('&', after),
+        };
+        decoded.push(character);
+    }
+    Ok(decoded + value)
+}
+
+fn entity(name: &str) -> Option<char> {
+    match name {
+        "amp" => Some('&'),
+        "lt" => Some('<'),
+        "gt" => Some('>'),
+        "quot" => Some('"'),
+        "apos" => Some('\''),
+        "nbsp" => Some('\u{a0}'),
+        _ => {
+            let number = name.strip_prefix('#')?;
+            let (digits, radix) =
+                number.strip_prefix(['x', 'X']).map_or((number, 10), |hex| (hex, 16));
+            char::from_u32(u32::from_str_radix(digits, radix).ok()?)
+        }
     }
 }

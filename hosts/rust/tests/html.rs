@@ -33,6 +33,12 @@ fn markup_in_a_script_is_text() {
 }
 
 #[test]
+fn svg_keeps_its_case_and_has_no_clue_in_a_namespace() {
+    let page = r##"<svg xmlns="x"><use/><linearGradient xlink:href="#a" data-chosen/></svg>"##;
+    assert_eq!(all_css(page), ["linearGradient"]);
+}
+
+#[test]
 fn what_it_cannot_read_as_a_browser_would_is_refused() {
     for html in ["<p><a data-chosen></a>", "<table><tr></tr></table>", "<a title=\"&euro;\"></a>"] {
         assert!(Recorder::default().record(html).is_err(), "{html}");

@@ -73,7 +73,7 @@ fn ten_thousand_chosen_buttons() {
 #[test]
 fn five_hundred_unrelated_rows() {
     let rows = (0..2_000).map(|at| format!("<tr id=\"{}\"{}></tr>", word(at), mark(at % 4 == 1)));
-    let page = wrap(&format!("<table>{}</table>", rows.collect::<String>()), 15);
+    let page = wrap(&format!("<table><tbody>{}</tbody></table>", rows.collect::<String>()), 15);
     let found = find_exact("unrelated rows", &[page]);
     assert_eq!((found.best.selector.paths.len(), found.best.stability), (500, Stability::Stable));
 }
