@@ -67,6 +67,23 @@ test "a position isn't charged for a tag that differs" {
   expect to_css(Selector { paths: [path] }) == `:nth-child(2) [data-testid="x"]`
 }
 
+test "a position's tag counts in the tie-break too" {
+  page = "nav .far\n hr\n li\n  div\n   br\n   br\n   p .near\n    a"
+  (no_outer, no_inner) = (page.replace("\n hr", ""), page.replace("\n   br", ""))
+  outlines: List<Text> = [
+    "{page} <-",
+    no_outer.replace("\n   br", ""),
+    no_outer.replace(" .far", ""),
+    no_inner.replace(" .near", ""),
+    page.replace(" .far", "").replace(" .near", ""),
+  ]
+
+  // `li:nth-child(2) .near a` costs the same, and is nearer only if its tag isn't counted.
+  pages = FakePages.new(outlines.map(outline => outline[..]))
+  path = search(pages, :positional) else panic("there is a path")
+  expect to_css(Selector { paths: [path] }) == ".far p:nth-child(3) a"
+}
+
 test "unwanted matches guide the search past clues that don't help" {
   card = " div .card .wide .flat\n  div .body .pad\n   a .buy .big type=button"
   lines = List.filled_by(40, at => if at == 20 {
