@@ -4,6 +4,10 @@
 - **May a selector name one element differently in each snapshot?** If a button is `#a` in one snapshot and `#b` in another, `#a, #b` is exact, but the snapshots have just shown that the id changes. Such lists aren't made: each path of a list has to match in every snapshot that has the most chosen elements. Where nothing else works, position is used, or the call fails.
 - **Is a class that only looks generated better than position?** SPEC.md puts position after all other clues, so it's used first, and the result is labeled `fragile`. A caller who disagrees marks the class as unstable.
 - **May a backup use position?** It never does, since a wrong click is worse than a missing backup.
+- **Should a search that was cut short try harder before it uses position?** With several snapshots it can miss a selector. On 2,000 made-up sites of about 1,300 elements in three snapshots, the default limit gave position 3 times where other clues would do, and `GaveUp` 18 times where there was a selector. The result always says so. A `max_attempts` of 100,000 found those, and the alternative is that default, with slower calls.
+- **Should more names count as generated?** In one snapshot, 64% of random six-letter classes, as styled-components makes, and 49% of CSS Modules names such as `Button_root__abCde` are labeled `stable`. So are ids such as `mat-input-0` and `_r_1_`. A mark can't pick out a name that has no prefix. A wider guess would call more handwritten names fragile.
+- **Should some values never be used?** Any unmarked attribute comes before position and can be a backup, so a selector can hold a 300 KB `data:` URL, or a password that was typed into `value`. The alternative is a limit on length, and marking `value` by default.
+- **Should a very long list fail?** Choosing all but one of 800 cards gives 799 paths, in about 15 s for three snapshots, and the time grows with the square. The alternatives are a limit on paths, or `:not()`.
 
 ## Rules that must always hold
 1. **Exact.** Every selector that I get, backups included, matches the elements that I chose and no others, in every snapshot that I supplied.
@@ -21,4 +25,4 @@
 - Marks ignore the case of ASCII letters. Marking `id` or `class` rules out `#name` or `.name` too.
 - A tag or an attribute with a NUL in it is no clue, since CSS can't write one.
 - An element that's listed twice counts once. A snapshot that's in two targets is refused.
-- Where the caller's matching differs from what its attributes imply, as by ignoring case, its matching decides what's exact. A clue that it reports and can't match, such as `xlink:href` in a browser, is passed over.
+- Where the caller's matching differs from what its attributes imply, as by ignoring case, its matching decides what's exact. But a clue that's spelled differently on two chosen elements isn't taken as shared. A clue that it reports and can't match, such as `xlink:href` in a browser, is passed over.

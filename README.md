@@ -13,13 +13,13 @@ hosts/rust is a small recorder. Its two snapshots are of one shop, before and af
     best    #checkout .primary  (stable)
     backup  .actions [type="submit"]  (stable)
 
-Add `--unstable id` to see what it does without ids. Its HTML reader only takes tidy pages.
+Add `--unstable id` to see what it does without ids. Its HTML reader only takes tidy pages, with every element closed and nested as a browser would have it. It doesn't add the elements that a browser implies, such as `<body>`, so save snapshots from the browser's own tree.
 
 ## Use it
 
 Add `stet_selectors = { path = "dist/rust" }` to your dependencies, and implement the two methods of `Pages`, as [hosts/rust/src/lib.rs](hosts/rust/src/lib.rs) does:
 
-- `element` gives an element's tag, attributes, parent and position among its siblings.
+- `element` gives an element's tag, attributes, parent and position among its siblings. The library compares spellings exactly, so give one spelling to whatever your matching treats as the same, such as `method="post"` and `method="POST"`.
 - `matches` lists the elements that a selector matches. If you have a CSS engine, give it `to_css(&selector)`.
 
 ```rust
@@ -46,7 +46,7 @@ fn print_selectors(pages: &dyn Pages) -> Result<(), Box<dyn std::error::Error>> 
 }
 ```
 
-A target may have several elements, or none if nothing should match in that snapshot. When there's no selector, `find` fails with a `Problem` that says why.
+A target may have several elements, or none if nothing should match in that snapshot. When there's no selector, `find` fails with a `Problem` that says why. `to_css` rejects a selector of your own that has no path, an empty path, two tags in one step or a NUL.
 
 | Option | Default | Meaning |
 |-|-|-|
@@ -61,20 +61,20 @@ Each clue has a cost ([src/scoring.stet](src/scoring.stet)). Test hooks such as 
 It goes through three rounds, and each choice's `stability` says what it needed:
 
 1. `Stable` has nothing that looks likely to change.
-2. `Fragile` may have what looks generated (`.css-1x9fq2`) or passing (`.active`, `style`, `value`). That's a guess from the spelling, so mark what you know to be unstable.
+2. `Fragile` may have what looks generated (`.css-1x9fq2`) or passing (`.active`, `style`, `value`). That's a guess from the spelling, and it misses many hashes, such as `kZLgqr`. So mark what you know to be unstable, and supply snapshots from more than one build.
 3. `Positional` has `:nth-child`. It comes with no backups.
 
 In each round it looks for one path, and then for a list such as `#tea, #oil`.
 
-One button in three snapshots of 100,000 elements takes about 35 ms, including the recorder's matching. Lists take time that grows with the square of their length: 2,500 rows that each need their own position take about 6 s.
+One button in three snapshots of 100,000 elements takes about 35 ms, including the recorder's matching. Lists take time that grows with the square of their length: 2,500 bare rows that each need their own position take about 4 s, and 800 deeply nested cards in three snapshots about 15 s.
 
 ## What's proved
 
-These hold of every result of `find`, and they trust your `Pages` to tell the truth. None of them says that a call succeeds.
+These hold of every result of `find`, and they trust your `Pages` to tell the truth. None of them says that a call succeeds, or that it finds any backups.
 
 - **Exact.** For each selector and each snapshot, your `matches` returned the chosen elements and no others. This is checked on every call, and it's proved that the check can't be skipped. `css` is `to_css` of that same selector. That the text means the same as the selector is only tested.
-- **Nothing unstable.** No selector has an attribute or a class that's marked, whether by its name or by a mark such as `data-v-*`, and whatever the case of its ASCII letters. The marks rule out no other clue.
-- **Position last.** The best selector has position only if two searches came back empty: that for one path to all the chosen elements, and, if a snapshot has several, that for a path of a list. Their rules allowed every clue but position, and they had your `max_attempts`. The proof stops at `find_path`: that it's given the right elements, and finds a path when there is one, is only tested. Backups never have position, which rests on a check on every call that a search kept to its allowed clues.
+- **Nothing unstable.** No selector has an attribute or a class that's marked, whether by its name or by a mark such as `data-v-*`, and whatever the case of its ASCII letters. That every unmarked clue reaches the search is only tested.
+- **Position last.** The best selector has position only if two searches came back empty: that for one path to all the chosen elements, and, if a snapshot has several, that for a path of a list. Their rules allowed every unmarked clue but position, and they had your `max_attempts`. The proof stops at `find_path`: that it's given the right elements, and finds a path when there is one, is only tested. Backups never have position, which rests on a check on every call that a search kept to its allowed clues.
 - **Position declared.** A choice is `Positional` exactly when its selector has position.
 - **Independent backups.** No clue is in two of the selectors, where `[name]` and `[name="card"]` count as one. This rests on the same check on every call.
 - `was_cut_short` is set exactly when one of the searches reported that it was. That a search reports it is only tested.
@@ -83,8 +83,9 @@ These hold of every result of `find`, and they trust your `Pages` to tell the tr
 
 Most of these run on made-up sites: one to four small snapshots of a page that changes, with wildcard marks and names that need escaping.
 
-- **The CSS text.** A reader that was written from the CSS standard reads it back as the same selector, and that's matched against the pages. The text hasn't been run through a browser. A browser also ignores the case of HTML's tags and of some values, such as `type`'s, so the text is only exact there if your `matches` does too. The sample recorder doesn't.
+- **The CSS text.** A reader that was written from the CSS standard reads it back as the same selector, and that's matched against the pages. The text hasn't been run through a browser. A browser also ignores the case of HTML's tags and of some values, such as `type`'s, so the text is only exact there if your `matches` does too, as the sample recorder's does.
 - **That nothing is missed.** Position, a fragile clue, a missing backup and `NoSelector` each come only where a slow model finds nothing better. With one snapshot, that holds even if the search is cut short. With several, a search that's cut short can miss a selector, and then `was_cut_short` is set or the call fails with `GaveUp`.
+- **Clues that your `matches` can't match,** such as `xlink:href` in a browser, are as good as absent.
 - **That a single path is the cheapest,** in each of the three rounds, unless the search was cut short. It's compared with trying every path. A position's cost includes its tag's.
 - **Lists.** Each path is needed, and has position only if one of its elements needs it. A list is built a path at a time, and may not be the cheapest.
 - The scores and the `Fragile` label.
