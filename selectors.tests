@@ -448,3 +448,27 @@ test "clues that the caller can't match are as good as absent" (seed: u64) {
 
   if not (result.was_cut_short and may_miss) { expect_nothing_missed(site, result, unmatched) }
 }
+
+// Returns the best selector and then each backup, as in `#pay stable`.
+fn labeled(outline: Str, options: Options = Options {}) -> List<Text> {
+  result = found([outline], options)
+  ([result.best] + result.backups).map(choice => "{choice.css} {choice.stability.name}")
+}
+
+test "what was typed into a login form is in no selector" {
+  user = "\n input type=email name=user value=ann@example.com"
+  password = "\n input type=password name=pw value=hunter2"
+  expect labeled("form{user}{password} <-") == [`[name="pw"] stable`, `[type="password"] stable`]
+  expect labeled("form{user} <-{password}") == [`[name="user"] stable`, `[type="email"] stable`]
+}
+
+test "position takes the place of a typed value, and of there being one" {
+  first = each("input value=Ann", "input")
+  expect labeled("form\n {first}\n input value=Lee <-") == ["input:nth-child(2) positional"]
+}
+
+test "a radio button's value is a fragile clue" {
+  radio = "\n input type=radio name=ship"
+  page = "form{radio} value=standard{radio} value=express <-"
+  expect labeled(page) == [`[value="express"] fragile`]
+}
