@@ -1,7 +1,7 @@
 import random
 import ./src/css_reader { is_same_selector, read_css }
 import ./src/fake_pages { FakePages, random_outline, select_all }
-import ./src/made_up_site { Site, made_up_site, stability_in_site }
+import ./src/made_up_site { Site, Theme, made_up_site, stability_in_site }
 import ./src/model
 import ./src/pages { Element, ElementId, SnapshotId }
 import ./src/selector { Attribute, Path, Step }
@@ -291,7 +291,7 @@ fn find_in(site: Site, max_attempts: Size, unmatched: [Clue] = []) -> Found {
 }
 
 test "the CSS text keeps every rule, as a made-up site changes" (seed: u64) {
-  site = made_up_site(seed, each(1..=4), 10)
+  site = made_up_site(seed, each(1..=4), 10, each(Theme.all))
   result = find_in(site, each(2_000, 3)) catch :no_selector | :gave_up { return }
 
   var used = List<Clue>()
@@ -334,7 +334,7 @@ fn expect_nothing_missed(site: Site, result: Found, unmatched: [Clue] = []) {
 }
 
 test "position, fragile clues and failure are each a last resort" (seed: u64) {
-  site = made_up_site(seed, each(1..=4), 10)
+  site = made_up_site(seed, each(1..=4), 10, each(Theme.all))
   result = find_in(site, 1_000_000) catch :no_selector {
     expect first_round(site, []) is none
     return
@@ -345,7 +345,7 @@ test "position, fragile clues and failure are each a last resort" (seed: u64) {
 }
 
 test "a hurried search misses nothing without saying so" (seed: u64) {
-  site = made_up_site(seed, each(1..=4), 10)
+  site = made_up_site(seed, each(1..=4), 10, each(Theme.all))
   result = find_in(site, each(0, 3, 10)) catch e {
     expect e == :gave_up or (e == :no_selector and first_round(site, []) is none)
     expect site.pages.targets.size > 1
@@ -471,4 +471,19 @@ test "a radio button's value is a fragile clue" {
   radio = "\n input type=radio name=ship"
   page = "form{radio} value=standard{radio} value=express <-"
   expect labeled(page) == [`[value="express"] fragile`]
+}
+
+test "every selector still works before anything has been typed" (seed: u64) {
+  site = made_up_site(seed, each(1..=3), 10, :form)
+  result = find_in(site, each(2_000, 3, 0)) catch :no_selector | :gave_up { return }
+
+  replayed = model.before_typing(site.pages)
+  for choice in [result.best] + result.backups {
+    for at, target in replayed.targets {
+      expect select_all(replayed.snapshots[at], choice.selector) == target.elements
+    }
+
+    // A path that matched nothing now would be harmless to the test, and could still leak a value.
+    expect choice.selector.paths.all(path => not model.matched_places(replayed, path).is_empty())
+  }
 }

@@ -11,10 +11,21 @@ pub data Site { pages: FakePages, unstable: Unstable }
 
 type Line { depth: Int, tag: Text, words: List<Text>, is_chosen: Bool = false }
 
-const tags: List<Text> = ["div", "p", "p", "x:y"]
+// What a site's elements are made of.
+pub type Theme = shop | form
+
+table tags_of(theme: Theme) -> List<Text> {
+  :shop => ["div", "p", "p", "x:y"]
+  :form => ["div", "button", "input", "input", "INPUT", "textarea"]
+}
+
+table words_of(theme: Theme) -> List<Text> {
+  :shop => shop_words
+  :form => form_words
+}
 
 // Several need escaping in CSS, and several are what the marks below are about.
-const words: List<Text> = [
+const shop_words: List<Text> = [
   ".a",
   ".md:flex",
   ".active",
@@ -29,6 +40,23 @@ const words: List<Text> = [
   "DATA-V-2=x",
 ]
 
+// Typed-in fields and other elements often have the same value.
+const form_words: List<Text> = [
+  "value=on",
+  "value=on",
+  "value=on",
+  "value=hunter2",
+  "value=hunter2",
+  "VALUE=on",
+  "type=radio",
+  "type=radio",
+  "type=text",
+  "type=password",
+  "TYPE=Submit",
+  "TYPE=Password",
+  "name=x",
+]
+
 // How far each clue of those words can be trusted.
 pub fn stability_in_site(clue: Clue) -> Stability {
   match clue {
@@ -36,6 +64,8 @@ pub fn stability_in_site(clue: Clue) -> Stability {
     :class(name) if name is "active" | "css-1" => :fragile
     :has_attribute(name) if name == "data-v-1" => :fragile
     :attribute(attribute) if attribute.name == "data-v-1" => :fragile
+    :has_attribute(name) if name is "value" | "VALUE" => :fragile
+    :attribute(attribute) if attribute.name is "value" | "VALUE" => :fragile
     else => :stable
   }
 }
@@ -44,13 +74,14 @@ const attribute_marks: List<Text> = ["data-v-*", "data-v-*", "Data-V-1", "NAME",
 const class_marks: List<Text> = ["css-*", "css-*", "css-2", "A", "md:*"]
 
 // The first snapshot has `size` elements, and each later one may have one more.
-pub fn made_up_site(seed: u64, snapshot_count: Int, size: Int) -> Site {
+pub fn made_up_site(seed: u64, snapshot_count: Int, size: Int, theme: Theme = :shop) -> Site {
   var rng = random.new(seed)
+  (tags, words) = (tags_of(theme), words_of(theme))
   vocabulary = some_of(edit rng, words, one_in: 3)
   var first = List<Line>(), depth = 0
   for at in 0..size {
     depth = if at == 0 { 0 } else { (depth + 1 - [0, 0, 1, 1, 2][rng.below(5)]).clamp(1, 3) }
-    first.push(new_line(edit rng, depth, vocabulary))
+    first.push(new_line(edit rng, depth, tags, vocabulary))
   }
 
   for _ in 0..[1, 1, 2, 3][rng.below(4)] {
@@ -58,18 +89,23 @@ pub fn made_up_site(seed: u64, snapshot_count: Int, size: Int) -> Site {
     line.is_chosen = true
 
     // Words of its own give it fragile selectors and backups.
-    if rng.below(2) == 0 { line.words = new_line(edit rng, line.depth, words).words }
+    if rng.below(2) == 0 {
+      line.words = new_line(edit rng, line.depth, tags, words).words
+    }
   }
 
   var snapshots: List<List<Line>> = [first]
-  for _ in 1..snapshot_count { snapshots.push(changed(edit rng, first, vocabulary)) }
+  for _ in 1..snapshot_count { snapshots.push(changed(edit rng, first, tags, vocabulary)) }
   rng.shuffle(edit snapshots)
 
   outlines = snapshots.map(lines => lines.map(line_text).join("\n"))
-  unstable = Unstable {
+  var unstable = Unstable {
     attributes: some_of(edit rng, attribute_marks, one_in: 6),
     classes: some_of(edit rng, class_marks, one_in: 5),
   }
+
+  // A field is still typed in when its type can't be used.
+  if theme == :form and rng.below(2) == 0 { unstable.attributes.push("type") }
 
   Site { pages: FakePages.new(outlines.map(outline => outline[..])), unstable }
 }
@@ -83,7 +119,7 @@ fn some_of(edit rng: random.Rng, all: [Text], one_in: Int) -> List<Text> {
   kept
 }
 
-fn new_line(edit rng: random.Rng, depth: Int, vocabulary: [Text]) -> Line {
+fn new_line(edit rng: random.Rng, depth: Int, tags: [Text], vocabulary: [Text]) -> Line {
   var own = some_of(edit rng, vocabulary, one_in: 3)
 
   // An element can't have two ids, or two names.
@@ -92,15 +128,20 @@ fn new_line(edit rng: random.Rng, depth: Int, vocabulary: [Text]) -> Line {
 }
 
 // Returns the page after a deploy.
-fn changed(edit rng: random.Rng, take lines: List<Line>, vocabulary: [Text]) -> List<Line> {
+fn changed(
+  edit rng: random.Rng,
+  take lines: List<Line>,
+  tags: [Text],
+  vocabulary: [Text],
+) -> List<Line> {
   for edit line in lines {
-    other = new_line(edit rng, line.depth, vocabulary)
+    other = new_line(edit rng, line.depth, tags, vocabulary)
     if rng.below(8) == 0 { line.words = other.words }
     if rng.below(20) == 0 { line.tag = other.tag }
   }
 
   at = 1 + rng.below(lines.size - 1)
-  added = new_line(edit rng, lines[at].depth, vocabulary)
+  added = new_line(edit rng, lines[at].depth, tags, vocabulary)
   below = lines[at + 1..].find_where(line => line.depth <= added.depth) else lines.size - at - 1
   match rng.below(6) {
     // A new sibling comes before an element.

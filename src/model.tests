@@ -113,7 +113,7 @@ pub fn ancestors(pages: FakePages, place: Place) -> List<Place> {
 }
 
 pub fn clues_at(pages: FakePages, place: Place) -> List<Clue> {
-  element = element_at(pages, place)
+  element = emptied(element_at(pages, place))
   var clues: List<Clue> = [:tag(element.tag), :position(element.position)]
   if element.parent is none { clues.push(:root) }
   for attribute in element.attributes {
@@ -125,4 +125,25 @@ pub fn clues_at(pages: FakePages, place: Place) -> List<Clue> {
   }
 
   clues
+}
+
+// Returns the pages as a test finds them when it's replayed, before anything has been typed.
+pub fn before_typing(pages: FakePages) -> FakePages {
+  FakePages { ..pages, snapshots: pages.snapshots.map(elements => elements.map(emptied)) }
+}
+
+fn emptied(element: Element) -> Element {
+  types = element.attributes
+    .filter(attribute => attribute.name.lower_ascii() == "type")
+    .map(attribute => attribute.value.lower_ascii())
+  is_pressed = not types.is_empty()
+    and types.all(own => own is "radio" | "checkbox" | "submit" | "button" | "reset")
+  tag = element.tag.lower_ascii()
+
+  var empty = copy element
+  if tag == "textarea" or (tag == "input" and not is_pressed) or types.has("password") {
+    empty.attributes.retain(attribute => attribute.name.lower_ascii() != "value")
+  }
+
+  empty
 }

@@ -75,6 +75,10 @@ const html_spaces = ascii_set(" \t\n\r\u{c}")
 
 // Leaves out whatever has a NUL in it, since CSS has no way to write one.
 fn clues_of(element: Element) -> List<Clue> {
+  claim if is_typed_in_field(element) {
+    every clue in result { not is_about_value(clue) }
+  }
+
   var clues = List<Clue>()
   if not element.tag.has(0) { clues.push(:tag(element.tag)) }
   clues.push(:position(element.position))
@@ -96,4 +100,29 @@ fn clues_of(element: Element) -> List<Clue> {
   }
 
   clues
+}
+
+// What NOTES.md means by a typed-in field. Keep this apart from the code that it judges.
+spec fn is_typed_in_field(element: Element) -> Bool {
+  is_input = element.tag.equals_no_case_ascii("input")
+  element.tag.equals_no_case_ascii("textarea")
+    or (is_input and every own in element.attributes { not own.name.equals_no_case_ascii("type") })
+    or any own in element.attributes {
+      own.name.equals_no_case_ascii("type")
+        and (own.value.equals_no_case_ascii("password")
+          or (is_input and not has_fixed_value(own.value)))
+    }
+}
+
+spec fn has_fixed_value(input_type: Str) -> Bool {
+  input_type.equals_no_case_ascii("radio")
+    or input_type.equals_no_case_ascii("checkbox")
+    or input_type.equals_no_case_ascii("submit")
+    or input_type.equals_no_case_ascii("button")
+    or input_type.equals_no_case_ascii("reset")
+}
+
+spec fn is_about_value(clue: Clue) -> Bool {
+  (clue is :attribute(attribute) and attribute.name.equals_no_case_ascii("value"))
+    or (clue is :has_attribute(name) and name.equals_no_case_ascii("value"))
 }
