@@ -15,8 +15,11 @@
 3. **Position last.** Position among siblings is used only after the search for other clues has failed.
 4. **Position declared.** A result that uses position says so, and one that doesn't never says so.
 5. **Independent backups.** No two of my selectors rely on the same clue.
+6. **Nothing typed.** No selector, best or backup, takes a clue from the `value` of a typed-in field, whatever the options.
 
 ## Other rules
+- A typed-in field is a `textarea`, any element whose `type` is `password`, or an `input` unless its type is `radio`, `checkbox`, `submit`, `button` or `reset`. The case of ASCII letters is ignored in the tag, the attribute names and the type. If `type` is reported twice, either one can make it typed-in.
+- A typed-in field gives neither `[value="…"]` nor `[value]`, so position may take their place, or there may be no selector. Any other element's `value` is a fragile clue.
 - A tag counts as a clue, so a backup for `#cart a` can't use `a`. `[name]` and `[name="card"]` count as the same clue.
 - Clues come from an element and its ancestors. Text and the attributes of siblings aren't used.
 - Every step has a clue, so `*` never appears. A position is written with its tag, unless the chosen elements differ in it or the caller can't match it.

@@ -487,3 +487,13 @@ test "every selector still works before anything has been typed" (seed: u64) {
     expect choice.selector.paths.all(path => not model.matched_places(replayed, path).is_empty())
   }
 }
+
+test "an ancestor's typed value is no clue" {
+  page = "form\n x-field type=password value=a\n  b\n x-field type=password value=hunter2\n  b <-"
+  expect labeled(page) == ["x-field:nth-child(2) b positional"]
+}
+
+test "a typed value can't stand in for a radio button's that's the same" {
+  pages = ["form\n input\n input type=radio value=on <-", "form\n input value=on <-\n input"]
+  expect found(pages) fails :no_selector
+}

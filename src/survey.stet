@@ -84,8 +84,12 @@ fn clues_of(element: Element) -> List<Clue> {
   clues.push(:position(element.position))
   if element.parent is none { clues.push(:root) }
 
+  is_typed_in = is_typed_into(element)
   for attribute in element.attributes {
     if attribute.name.has(0) or attribute.value.has(0) { continue }
+
+    // It may be a password, and the field is empty when the test is replayed.
+    if is_typed_in and attribute.name.equals_no_case_ascii("value") { continue }
 
     if attribute.name.equals_no_case_ascii("class") {
       for name in attribute.value.split_in(html_spaces) {
@@ -100,6 +104,26 @@ fn clues_of(element: Element) -> List<Clue> {
   }
 
   clues
+}
+
+const fixed_value_types: List<Text> = ["radio", "checkbox", "submit", "button", "reset"]
+
+fn is_typed_into(element: Element) -> Bool {
+  claim result == is_typed_in_field(element)
+
+  is_input = element.tag.equals_no_case_ascii("input")
+  var has_type = false
+  for attribute in element.attributes {
+    if not attribute.name.equals_no_case_ascii("type") { continue }
+
+    has_type = true
+    is_fixed = fixed_value_types.any(fixed => attribute.value.equals_no_case_ascii(fixed))
+    if attribute.value.equals_no_case_ascii("password") or (is_input and not is_fixed) {
+      return true
+    }
+  }
+
+  element.tag.equals_no_case_ascii("textarea") or (is_input and not has_type)
 }
 
 // What NOTES.md means by a typed-in field. Keep this apart from the code that it judges.
