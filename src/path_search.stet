@@ -277,7 +277,7 @@ fn Search.examine(edit self, description: Description, edit survey: Survey) -> V
     rivals.push(known)
   } else {
     unwanted = @ask_caller(description, survey) else return :too_narrow
-    rivals = unwanted.map(place => survey.lineage(place))
+    rivals = unwanted.map(place => survey.rival_lineage(place))
     @rivals.extend(rivals)
   }
 

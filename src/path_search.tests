@@ -280,3 +280,16 @@ fn untagged_positions(path: Path) -> Int {
     step.clues.any(clue => clue is :position(_)) and not step.clues.any(clue => clue is :tag(_))
   })
 }
+
+test "a typed-in field with the same value guides the search like any other unwanted match" {
+  row = " div .row .wide .flat\n  p .cell .pad\n   input .big"
+  outline = "form .shop\n{row} type=radio\n{row} value=on\n{row} type=radio value=on <-"
+  pages = FakePages.new([outline])
+  var survey = Survey.new(Unstable { attributes: ["type"] })
+  with Pages = pages {
+    job = Job.new(pages.targets, edit survey)
+    found = find_path(job, job.whole_goal(), Rules { stability: :fragile }, 2_000, edit survey)
+    expect Pages.matches.calls.size <= 2
+    expect found.description is none and not found.was_cut_short
+  }
+}

@@ -12,7 +12,12 @@ pub type ClueId = distinct Int
 // is called a level.
 pub type Lineage = List<Frozen<List<ClueId>>>
 
-type Node { clues: Frozen<List<ClueId>>, parent: ElementId? }
+type Node {
+  clues: Frozen<List<ClueId>>,
+  // What a typed-in field's value makes it match, though it's no clue to the field.
+  typed: List<Clue>,
+  parent: ElementId?,
+}
 
 // A forbidden clue never gets a number, so the search has no way to mention one.
 pub type Survey {
@@ -31,17 +36,30 @@ pub fn Survey.clue(self, id: ClueId) -> read Clue {
 }
 
 pub fn Survey.lineage(edit self, place: Place) -> Lineage {
-  var lineage = Lineage(), visited = Set<ElementId>(), next: ElementId? = place.element
+  @nodes_to_root(place).map(node => node.clues)
+}
+
+// The lineage of an unwanted match. A radio button's `[value="on"]` also matches a text field that
+// holds "on", and a search that didn't know it would try every other clue in turn.
+pub fn Survey.rival_lineage(edit self, place: Place) -> Lineage {
+  @nodes_to_root(place).map(node => {
+    typed = node.typed.filter_map(clue => @clues.position(clue)).map(at => ClueId(at))
+    if typed.is_empty() { node.clues } else { Frozen.of(node.clues[..] + typed) }
+  })
+}
+
+fn Survey.nodes_to_root(edit self, place: Place) -> List<Node> {
+  var nodes = List<Node>(), visited = Set<ElementId>(), next: ElementId? = place.element
   while next is some(element) {
     ancestor = Place { snapshot: place.snapshot, element }
     if not visited.add(element) { fail Problem.parent_cycle(ancestor) }
 
     node = @node(ancestor)
-    lineage.push(node.clues)
     next = node.parent
+    nodes.push(node)
   }
 
-  lineage
+  nodes
 }
 
 // Returns the element at this level of a lineage that has been asked for.
@@ -66,7 +84,12 @@ fn Survey.node(edit self, place: Place) -> Node {
     ids.add(ClueId(@clues.position(clue) else panic("the clue was just added")))
   }
 
-  node = Node { clues: Frozen.of(ids.into_list()), parent: element.parent }
+  node = Node {
+    clues: Frozen.of(ids.into_list()),
+    typed: typed_clues_of(element),
+    parent: element.parent,
+  }
+
   @nodes[place] = node
   node
 }
@@ -104,6 +127,14 @@ fn clues_of(element: Element) -> List<Clue> {
   }
 
   clues
+}
+
+fn typed_clues_of(element: Element) -> List<Clue> {
+  if not is_typed_into(element) { return [] }
+
+  element.attributes
+    .filter(attribute => attribute.name.equals_no_case_ascii("value"))
+    .flat_map(attribute => [Clue.attribute(attribute), Clue.has_attribute(attribute.name)])
 }
 
 const fixed_value_types: List<Text> = ["radio", "checkbox", "submit", "button", "reset"]
