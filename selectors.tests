@@ -497,3 +497,32 @@ test "a typed value can't stand in for a radio button's that's the same" {
   pages = ["form\n input\n input type=radio value=on <-", "form\n input value=on <-\n input"]
   expect found(pages) fails :no_selector
 }
+
+test "an image isn't picked out by a huge URL" {
+  image = "\n img src=data:image/png,{"a".repeat(300_000)}"
+  choices = labeled("div{image}b{image}c <-")
+  expect choices.all(choice => choice.size < 100)  // This keeps the report of a failure short.
+  expect choices == ["img:nth-child(2) positional"]
+}
+
+test "a value may have 200 bytes" {
+  href = "/" + "b".repeat(199)
+  expect labeled("div\n a href=/a\n a href={href} <-") == [`[href="` + href + `"] stable`]
+}
+
+test "a longer value is no clue, but that there is one still is" {
+  href = "/" + each("b".repeat(200), "é".repeat(100))
+  expect labeled("div\n a href=/a\n a href={href} <-") == ["a:nth-child(2) positional"]
+  expect labeled("div\n a\n a href={href} <-") == ["[href] stable"]
+}
+
+test "an id or a class may have 200 bytes, and no more" {
+  name = each("#", ".") + "é".repeat(100)
+  expect labeled("div\n a\n a {name} <-") == ["{name} stable"]
+  expect labeled("div\n a\n a {name}b <-") == ["a:nth-child(2) positional"]
+}
+
+test "the limit is on each class, and not on them all" {
+  classes = List.filled_by(100, at => ".c{at + 1}").join(" ")
+  expect labeled("div\n a {classes}\n a {classes} .pay <-") == [".pay stable"]
+}
