@@ -61,6 +61,11 @@ export fn find(targets: [Target], options: Options) -> Found fails Problem {
     every choice in result.choices() { options.unstable.allows(choice.selector) }
   }
 
+  // **Nothing huge.**
+  claim if succeeds {
+    every choice in result.choices() { choice.selector.is_readable() }
+  }
+
   // **Position last.**
   claim if succeeds and result.best.selector.uses_position() {
     any Finder.search(_, rules) returned none {
@@ -124,6 +129,7 @@ fn without_position(edit finder: Finder, spent: [Clue]) -> Selector? {
   claim if succeeds and result is none { has_searched_in_vain(:fragile, spent, finder.limit()) }
   claim if succeeds and result is some(selector) {
     finder.unstable().allows(selector)
+      and selector.is_readable()
       and not selector.uses_position()
       and every clue in spent { not selector.relies_on(clue) }
   }
@@ -140,6 +146,7 @@ fn find_backups(edit finder: Finder, best: Selector, count: Size) -> List<Select
   claim if succeeds {
     every at, backup in result {
       (old finder.unstable()).allows(backup)
+        and backup.is_readable()
         and not backup.uses_position()
         and are_independent(best, backup)
         and every earlier in 0..at { are_independent(result[earlier], backup) }

@@ -99,7 +99,7 @@ fn place_run(run: [Fact], lineage: Lineage, first_free: Int) -> Int? {
 
 pub fn Description.path(self, survey: Survey) -> Path {
   require @unnamed_level() is none
-  claim survey.unstable.allows_path(result)
+  claim survey.unstable.allows_path(result) and result.is_readable()
 
   var steps = List<Step>(), is_child = false
   for facts in reverse @facts.chunks_by(fact => fact.level).list() {

@@ -69,6 +69,7 @@ pub fn Finder.search(edit self, rules: Rules) -> Selector? {
 
   claim if succeeds and result is some(selector) {
     @unstable().allows(selector)
+      and selector.is_readable()
       and (rules.stability is :positional or not selector.uses_position())
       and every clue in rules.spent { not selector.relies_on(clue) }
   }

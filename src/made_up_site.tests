@@ -40,7 +40,8 @@ const shop_words: List<Text> = [
   "DATA-V-2=x",
 ]
 
-// Typed-in fields and other elements often have the same value.
+// Typed-in fields and other elements often have the same value. The last few are on either side
+// of the limit on length.
 const form_words: List<Text> = [
   "value=on",
   "value=on",
@@ -55,6 +56,11 @@ const form_words: List<Text> = [
   "TYPE=Submit",
   "TYPE=Password",
   "name=x",
+  "title=" + "é".repeat(100),
+  "title=x" + "é".repeat(100),
+  "." + "x".repeat(200),
+  "." + "x".repeat(201),
+  "#" + "x".repeat(201),
 ]
 
 // How far each clue of those words can be trusted.

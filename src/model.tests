@@ -124,7 +124,11 @@ pub fn clues_at(pages: FakePages, place: Place) -> List<Clue> {
     }
   }
 
-  clues
+  clues.filter(clue => match clue {
+    :class(name) => name.size <= 200
+    :attribute(attribute) => attribute.value.size <= 200
+    else => true
+  })
 }
 
 // Returns the pages as a test finds them when it's replayed, before anything has been typed.

@@ -2,7 +2,7 @@
 
 import ./pages { Element, ElementId, Pages, Place }
 import ./problem { Problem }
-import ./selector { Clue }
+import ./selector { Clue, fits_length_limit }
 import ./unstable { Unstable }
 
 // A clue's number in a Survey. The search compares these, and not the text.
@@ -25,12 +25,12 @@ pub type Survey {
   clues: Set<Clue> = Set(),
   nodes: Map<Place, Node> = Map(),
 }
-  claim every clue in @clues { not @unstable.marks(clue) }
+  claim every clue in @clues { not @unstable.marks(clue) and fits_length_limit(clue) }
 
 pub fn Survey.new(unstable: Unstable) -> Survey { Survey { unstable } }
 
 pub fn Survey.clue(self, id: ClueId) -> read Clue {
-  claim not @unstable.marks(result)
+  claim not @unstable.marks(result) and fits_length_limit(result)
 
   @clues.key_at(Int(id))
 }
