@@ -2,7 +2,7 @@
 
 import ./pages { Element, ElementId, Pages, Place }
 import ./problem { Problem }
-import ./selector { Clue, fits_length_limit }
+import ./selector { Attribute, Clue, fits_length_limit }
 import ./unstable { Unstable }
 
 // A clue's number in a Survey. The search compares these, and not the text.
@@ -94,36 +94,22 @@ fn Survey.node(edit self, place: Place) -> Node {
   node
 }
 
-const html_spaces = ascii_set(" \t\n\r\u{c}")
-
-// Leaves out whatever has a NUL in it, since CSS has no way to write one.
 fn clues_of(element: Element) -> List<Clue> {
+  claim every clue in result { fits_length_limit(clue) }
   claim if is_typed_in_field(element) {
     every clue in result { not is_about_value(clue) }
   }
 
   var clues = List<Clue>()
-  if not element.tag.has(0) { clues.push(:tag(element.tag)) }
+  if not element.tag.has(0) { clues.push(:tag(element.tag)) }  // CSS has no way to write a NUL.
   clues.push(:position(element.position))
   if element.parent is none { clues.push(:root) }
 
   is_typed_in = is_typed_into(element)
   for attribute in element.attributes {
-    if attribute.name.has(0) or attribute.value.has(0) { continue }
-
     // It may be a password, and the field is empty when the test is replayed.
     if is_typed_in and attribute.name.equals_no_case_ascii("value") { continue }
-
-    if attribute.name.equals_no_case_ascii("class") {
-      for name in attribute.value.split_in(html_spaces) {
-        if not name.is_empty() { clues.push(:class(name)) }
-      }
-    } else {
-      clues.push(:attribute(attribute))
-
-      // That an element has some id says nothing about what it is.
-      if attribute.name != "id" { clues.push(:has_attribute(attribute.name)) }
-    }
+    clues.append(attribute_clues(attribute))
   }
 
   clues
@@ -134,7 +120,35 @@ fn typed_clues_of(element: Element) -> List<Clue> {
 
   element.attributes
     .filter(attribute => attribute.name.equals_no_case_ascii("value"))
-    .flat_map(attribute => [Clue.attribute(attribute), Clue.has_attribute(attribute.name)])
+    .flat_map(attribute_clues)
+}
+
+const html_spaces = ascii_set(" \t\n\r\u{c}")
+
+// Nobody could read a selector with a longer class or value.
+const max_value_bytes = 200
+
+fn attribute_clues(attribute: Attribute) -> List<Clue> {
+  claim every clue in result { fits_length_limit(clue) }
+  claim every clue in result {
+    if is_about_value(clue) { attribute.name.equals_no_case_ascii("value") }
+  }
+
+  var clues = List<Clue>()
+  if attribute.name.has(0) or attribute.value.has(0) { return clues }
+
+  if attribute.name.equals_no_case_ascii("class") {
+    for name in attribute.value.split_in(html_spaces) {
+      if 0 < name.size <= max_value_bytes { clues.push(:class(name)) }
+    }
+  } else {
+    if attribute.value.size <= max_value_bytes { clues.push(:attribute(attribute)) }
+
+    // That an element has some id says nothing about what it is.
+    if attribute.name != "id" { clues.push(:has_attribute(attribute.name)) }
+  }
+
+  clues
 }
 
 const fixed_value_types: List<Text> = ["radio", "checkbox", "submit", "button", "reset"]

@@ -1,6 +1,5 @@
 import ./fake_pages { FakePages }
 import ./pages { SnapshotId }
-import ./selector { Attribute }
 
 fn place(element: u64) -> Place {
   Place { snapshot: SnapshotId(0), element: ElementId(element) }
