@@ -526,3 +526,34 @@ test "the limit is on each class, and not on them all" {
   classes = List.filled_by(100, at => ".c{at + 1}").join(" ")
   expect labeled("div\n a {classes}\n a {classes} .pay <-") == [".pay stable"]
 }
+
+test "a class that a build made up comes after the button's type" {
+  (shared, cancel, save) =
+    each((".sc-bdVaJa", ".iHZvIS", ".gzVnrw"), ("", ".Button_cancel__aBcde", ".Button_save__xKqwe"))
+  page = "div\n button {shared} {cancel} type=button\n button {shared} {save} type=submit <-"
+  expect labeled(page) == [`[type="submit"] stable`, "{save} fragile"]
+}
+
+test "an id that a framework counted out comes after the field's name" {
+  id = each("#mat-input-1", "#mui-2", "#_r_2_", "#ember12")
+  page = "form\n input name=a\n input {id} name=b <-"
+  expect labeled(page) == [`[name="b"] stable`, "{id} fragile"]
+}
+
+test "a handwritten id comes before the field's name" {
+  id = each("#mat-header", "#step-2", "#myForm")
+  page = "form\n input name=a\n input {id} name=b <-"
+  expect labeled(page) == ["{id} stable", `[name="b"] stable`]
+}
+
+test "a handwritten class is stable, unless it's spelled like a generated one" {
+  for (class, label) in [
+    (".card__title", "stable"),
+    (".addToCart", "stable"),
+    (".Header", "stable"),
+    (".navBar", "fragile"),
+    (".jss13", "fragile"),
+  ] {
+    expect labeled("div\n a\n a {class} <-") == ["{class} {label}"]
+  }
+}
