@@ -1,3 +1,5 @@
+import random
+
 fn attribute(name: Str, value: Str) -> Clue { :attribute(Attribute { name, value }) }
 
 test "clues that are meant to last cost less" {
@@ -70,3 +72,62 @@ test stability {
 
 // The search relies on this, since it takes a longer selector to cost more.
 test "every clue costs something" (clue: Clue) { expect cost(clue) > 0 }
+
+const capitals = "ABCDEFGHIJKLMNOPQRSTUVWXYZ"
+const letters = "abcdefghijklmnopqrstuvwxyz" + capitals
+const digits = "0123456789"
+const hash_characters = letters + digits + "_-+/"
+
+fn draw(edit rng: random.Rng, alphabet: Str, count: Int) -> Text {
+  var text = ""
+  for _ in 0..count { text.push(alphabet[rng.below(alphabet.size)]) }
+  text
+}
+
+// Draws a hash that has one of `needed` somewhere.
+fn draw_with(edit rng: random.Rng, alphabet: Str, count: Int, needed: Str) -> Text {
+  var text = draw(edit rng, alphabet, count - 1)
+  text.insert(rng.below(count), draw(edit rng, needed, 1))
+  text
+}
+
+test "a class as styled-components makes it is fragile" (seed: u64) {
+  var rng = random.new(seed)
+  name = draw(edit rng, letters, 1) + draw_with(edit rng, letters, each(4..=6), capitals)
+  expect stability(:class(name)) == :fragile
+}
+
+test "a class as CSS Modules makes it is fragile" (seed: u64) {
+  var rng = random.new(seed)
+  hash = draw_with(edit rng, hash_characters, 5, each(capitals, digits))
+  expect stability(:class("{each("Button_save", "größe", "a_", "")}__{hash}")) == :fragile
+}
+
+test "a name that a framework counts out is fragile, as a class or as any value" (seed: u64) {
+  var rng = random.new(seed)
+  middle = ["", "input-", "select-value-", "é"][rng.below(4)]
+  count = draw(edit rng, digits, 1 + rng.below(2))
+  names = ["mui-", "mat-", "cdk-", "react-", "ember", "jss"].map(tool => "{tool}{middle}{count}")
+    + ["_r_", "headlessui-"].map(tool => "{tool}{middle}{draw(edit rng, letters, rng.below(3))}")
+  for name in names {
+    expect stability(:class(name)) == :fragile
+    expect stability(attribute(each("id", "for", "data-testid", "x"), name)) == :fragile
+  }
+}
+
+test "a name just outside the guess is stable" {
+  for name in [
+    "myId", "mainMenu", "Header", "nav-Bar", "navBär", "row__Item", "row__Header", "row_Title",
+    "row__title", "row__Café", "mat-header", "mui-2a", "Mat-2", "format-2", "_R_2_", "a_r_2",
+    "headlessui", "Headlessui-menu",
+  ] {
+    expect stability(:class(name)) == :stable and stability(attribute("id", name)) == :stable
+  }
+}
+
+test "the guess at hashes is only for classes, and an attribute's name is never counted out" {
+  expect stability(attribute("id", each("gzVnrw", "Button_save__xKqwe"))) == :stable
+
+  name = each("gzVnrw", "mat-column-1", "headlessui-menu")
+  expect stability(each(Clue.has_attribute(name), attribute(name, "a"), Clue.tag(name))) == :stable
+}
