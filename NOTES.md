@@ -5,7 +5,6 @@
 - **Is a class that only looks generated better than position?** SPEC.md puts position after all other clues, so it's used first, and the result is labeled `fragile`. A caller who disagrees marks the class as unstable.
 - **May a backup use position?** It never does, since a wrong click is worse than a missing backup.
 - **Should a search that was cut short try harder before it uses position?** With several snapshots it can miss a selector. On 2,000 made-up sites of about 1,300 elements in three snapshots, the default limit gave position 3 times where other clues would do, and `GaveUp` 18 times where there was a selector. The result always says so. A `max_attempts` of 100,000 found those, and the alternative is that default, with slower calls.
-- **Should more names count as generated?** In one snapshot, 64% of random six-letter classes, as styled-components makes, and 49% of CSS Modules names such as `Button_root__abCde` are labeled `stable`. So are ids such as `mat-input-0` and `_r_1_`. A mark can't pick out a name that has no prefix. A wider guess would call more handwritten names fragile.
 - **Should a very long list fail?** Choosing all but one of 800 cards gives 799 paths, in about 15 s for three snapshots, and the time grows with the square. The alternatives are a limit on paths, or `:not()`.
 
 ## Rules that must always hold
@@ -21,6 +20,10 @@
 - A typed-in field is a `textarea`, any element whose `type` is `password`, or an `input` unless its type is `radio`, `checkbox`, `submit`, `button` or `reset`. The case of ASCII letters is ignored in the tag, the attribute names and the type. If `type` is reported twice, either one can make it typed-in.
 - A typed-in field gives neither `[value="…"]` nor `[value]`, so position may take their place, or there may be no selector. Any other element's `value` is a fragile clue.
 - An attribute's value (an id included) or a single class of more than 200 bytes of UTF-8 is no clue, so there too position may take its place, or there may be no selector. The bytes are counted before CSS escapes them. That the attribute is present is still a clue, except for `id` and `class`, where it never is.
+- These are fragile, besides what the other guesses in src/scoring.stet catch (`css-1x9fq2`, `row-48213`, `active`). It's accepted that a handwritten `navBar` is among them.
+  - A class of five to seven ASCII letters and nothing else, with a capital anywhere after its first letter.
+  - A class that ends in `__` and five more ASCII characters, of which at least one is a capital or a digit.
+  - A class or an attribute's value that starts with `_r_` or `headlessui-`, or that ends in a digit and starts with `mui-`, `mat-`, `cdk-`, `react-`, `ember` or `jss`, in just that case.
 - A tag counts as a clue, so a backup for `#cart a` can't use `a`. `[name]` and `[name="card"]` count as the same clue.
 - Clues come from an element and its ancestors. Text and the attributes of siblings aren't used.
 - Every step has a clue, so `*` never appears. A position is written with its tag, unless the chosen elements differ in it or the caller can't match it.

@@ -70,7 +70,8 @@ fn kind(clue: Clue) -> Kind {
 }
 
 fn attribute_kind(attribute: Attribute) -> Kind {
-  if looks_generated(attribute.value) { :fragile } else { name_kind(attribute.name) }
+  if looks_generated(attribute.value) or looks_counted_out(attribute.value) { return :fragile }
+  name_kind(attribute.name)
 }
 
 fn name_kind(name: Str) -> Kind {
@@ -99,7 +100,8 @@ const layout_prefixes: List<Text> = ["text-", "bg-", "flex-", "items-", "justify
 
 fn class_kind(name: Str) -> Kind {
   is_state = name.starts_with("is-") or state_classes.any(state => state == name.split('-').last())
-  if is_state or looks_generated(name) { return :fragile }
+  is_generated = looks_generated(name) or looks_counted_out(name) or looks_hashed(name.bytes)
+  if is_state or is_generated { return :fragile }
 
   // Classes such as `mt-4` and `md:flex` say how an element looks, and go with a redesign.
   is_layout = name is "flex" | "grid" | "row" | "col"
@@ -132,4 +134,27 @@ fn looks_random(word: [u8]) -> Bool {
   word.count(byte => byte.is_digit()) >= 3
     or (word.size >= 5 and digits_before_letters >= 1)
     or (rises_in_case >= 2 and word.size < 4 * rises_in_case)
+}
+
+// These come from MUI, Angular Material and its CDK, React's widgets, Ember and JSS. Without a
+// number, as in `mat-header`, such a name is the same on every page.
+const counter_prefixes: List<Text> = ["mui-", "mat-", "cdk-", "react-", "ember", "jss"]
+
+// Guesses whether a framework numbered this class or value as it drew the page.
+fn looks_counted_out(text: Str) -> Bool {
+  ends_in_digit = text.bytes.last() is some(byte) and byte.is_digit()
+  text.starts_with("_r_")
+    or text.starts_with("headlessui-")
+    or (ends_in_digit and counter_prefixes.any(prefix => text.starts_with(prefix)))
+}
+
+// Guesses whether a class is a hash, like styled-components' `gzVnrw`, or ends in one, like CSS
+// Modules' `Button_save__xKqwe`. It takes in a handwritten `navBar` too, which is the lesser harm.
+fn looks_hashed(class: [u8]) -> Bool {
+  if 5 <= class.size <= 7 and class.all(byte => byte.is_letter()) {
+    return class[1..].any(byte => byte is 'A'..='Z')
+  }
+
+  hash = class.last_items(7).strip_prefix("__") else return false
+  hash.size == 5 and hash.is_ascii() and hash.any(byte => byte is 'A'..='Z' | '0'..='9')
 }

@@ -109,17 +109,18 @@ test "a name that a framework counts out is fragile, as a class or as any value"
   count = draw(edit rng, digits, 1 + rng.below(2))
   names = ["mui-", "mat-", "cdk-", "react-", "ember", "jss"].map(tool => "{tool}{middle}{count}")
     + ["_r_", "headlessui-"].map(tool => "{tool}{middle}{draw(edit rng, letters, rng.below(3))}")
+  holder = each("id", "for", "data-testid", "x")
   for name in names {
     expect stability(:class(name)) == :fragile
-    expect stability(attribute(each("id", "for", "data-testid", "x"), name)) == :fragile
+    expect stability(attribute(holder, name)) == :fragile
   }
 }
 
 test "a name just outside the guess is stable" {
   for name in [
     "myId", "mainMenu", "Header", "nav-Bar", "navBär", "row__Item", "row__Header", "row_Title",
-    "row__title", "row__Café", "mat-header", "mui-2a", "Mat-2", "format-2", "_R_2_", "a_r_2",
-    "headlessui", "Headlessui-menu",
+    "row__title", "__Item", "row__Café", "mat-header", "mui-2a", "Mat-2", "format-2", "_R_2_",
+    "a_r_2", "headlessui", "Headlessui-menu",
   ] {
     expect stability(:class(name)) == :stable and stability(attribute("id", name)) == :stable
   }
