@@ -360,9 +360,9 @@ test "a hurried search misses nothing without saying so" (seed: u64) {
 test "each path is needed, fits the fullest snapshots, and has position only if it must" (
   seed: u64,
 ) {
-  site = made_up_site(seed, each(1..=4), 10)
+  site = made_up_site(seed, each(1..=4), 10, each(Theme.all))
   paths = find_in(site, 1_000_000).best.selector.paths catch :no_selector { return }
-  matched = paths.map(path => model.matched_places(site.pages, path))
+  matched = paths.map(path => model.matched_places(model.before_typing(site.pages), path))
   for at, path in paths {
     own = matched[at]
     expect own.any(place => matched.count(places => places.has(place)) == 1)

@@ -96,3 +96,20 @@ fn too_many_combinations_still_need_no_position() {
     assert_eq!(found.best.selector.paths[0].steps[0].clues.len(), 30);
     assert!(found.was_cut_short && found.best.stability == Stability::Stable);
 }
+
+#[test]
+fn images_that_differ_only_in_huge_urls() {
+    let data = "a".repeat(300_000);
+    let image = |at| format!("<img src=\"data:,{data}{}\"{}>", word(at), mark(at == 70));
+    let found = find_exact("huge URLs", &[wrap(&(0..100).map(image).collect::<String>(), 15)]);
+    assert_eq!(found.best.css, "img:nth-child(71)");
+}
+
+#[test]
+fn one_of_many_filled_in_fields() {
+    let field = |at| format!("<input value=\"{}\"{}>", word(at), mark(at == 70_000));
+    let page = wrap(&(0..100_000).map(field).collect::<String>(), 15);
+    let found = find_exact("filled-in fields", &[page.clone(), page.clone(), page]);
+    assert_eq!(found.best.css, "input:nth-child(70001)");
+    assert!(!found.was_cut_short);
+}

@@ -83,3 +83,12 @@ fn a_selector_that_css_cannot_say_is_refused() {
         assert!(css.is_err(), "{css:?}");
     }
 }
+
+#[test]
+fn a_filled_in_login_form_leaks_nothing() {
+    let page = r#"<form><input type="email" name="user" value="ann@example.com">
+        <INPUT TYPE="Password" name="pw" VALUE="hunter2" data-chosen></form>"#;
+    let found = recorder(&[page]).find(&Options::default()).unwrap();
+    let all: Vec<_> = [&found.best].into_iter().chain(&found.backups).map(|c| &c.css).collect();
+    assert_eq!(all, [r#"[name="pw"]"#, r#"[type="password"]"#]);
+}
