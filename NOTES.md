@@ -1,12 +1,5 @@
 # Notes
 
-## Open questions
-- **May a selector name one element differently in each snapshot?** If a button is `#a` in one snapshot and `#b` in another, `#a, #b` is exact, but the snapshots have just shown that the id changes. Such lists aren't made: each path of a list has to match in every snapshot that has the most chosen elements. Where nothing else works, position is used, or the call fails.
-- **Is a class that only looks generated better than position?** SPEC.md puts position after all other clues, so it's used first, and the result is labeled `fragile`. A caller who disagrees marks the class as unstable.
-- **May a backup use position?** It never does, since a wrong click is worse than a missing backup.
-- **Should a search that was cut short try harder before it uses position?** With several snapshots it can miss a selector. On 2,000 made-up sites of about 1,300 elements in three snapshots, the default limit gave position 3 times where other clues would do, and `GaveUp` 18 times where there was a selector. The result always says so. A `max_attempts` of 100,000 found those, and the alternative is that default, with slower calls.
-- **Should a very long list fail?** Choosing all but one of 800 cards gives 799 paths, in about 15 s for three snapshots, and the time grows with the square. The alternatives are a limit on paths, or `:not()`.
-
 ## Rules that must always hold
 1. **Exact.** Every selector that I get, backups included, matches the elements that I chose and no others, in every snapshot that I supplied.
 2. **Nothing unstable.** An attribute or a class that I marked as unstable is never in a selector.
@@ -24,6 +17,11 @@
   - A class of five to seven ASCII letters and nothing else, with a capital anywhere after its first letter.
   - A class that ends in `__` and five more ASCII characters, of which at least one is a capital or a digit.
   - A class or an attribute's value that starts with `_r_` or `headlessui-`, or that ends in a digit and starts with `mui-`, `mat-`, `cdk-`, `react-`, `ember` or `jss`, in just that case.
+- A fragile clue comes before position. A caller who'd rather have position marks the clue as unstable.
+- A backup never uses position, since a wrong click is worse than a missing backup.
+- One element isn't named differently for each snapshot, as by `#old, #new`. Each path of a list has to match in every snapshot that has the most chosen elements. Where nothing else works, position is used, or the call fails.
+- A list has no limit on its paths, and there's no `:not()`.
+- `max_attempts` is 2,000 by default. A search that's cut short says so, and it's for the caller to try again with more.
 - A tag counts as a clue, so a backup for `#cart a` can't use `a`. `[name]` and `[name="card"]` count as the same clue.
 - Clues come from an element and its ancestors. Text and the attributes of siblings aren't used.
 - Every step has a clue, so `*` never appears. A position is written with its tag, unless the chosen elements differ in it or the caller can't match it.
