@@ -2,12 +2,15 @@
 
 ## Rules that must always hold
 1. **Exact.** Every selector that I get, backups included, matches the elements that I chose and no others, in every snapshot that I supplied.
-2. **Nothing unstable.** An attribute or a class that I marked as unstable is never in a selector.
-3. **Position last.** Position among siblings is used only after the search for other clues has failed.
+2. **Nothing unstable.** An attribute, a class or a text that I marked as unstable is never in a selector.
+3. **Position last.** Position among siblings is used only after the search for other clues has failed, text included if it's on.
 4. **Position declared.** A result that uses position says so, and one that doesn't never says so.
 5. **Independent backups.** No two of my selectors rely on the same clue.
-6. **Nothing typed.** No selector, best or backup, takes a clue from the `value` of a typed-in field, whatever the options.
-7. **Nothing huge.** No class or attribute value in a selector has more than 200 bytes.
+6. **Nothing typed.** No selector, best or backup, takes a clue from the `value` of a typed-in field, or from a private text, whatever the options.
+7. **Nothing huge.** No class, attribute value or text in a selector has more than 200 bytes.
+8. **Text once.** At most one selector of a result uses text.
+9. **Text declared.** A choice says that it uses text exactly when it does.
+10. **Text on request.** With text off, which is the default, no selector has text.
 
 ## Other rules
 - A typed-in field is a `textarea`, any element whose `type` is `password`, or an `input` unless its type is `radio`, `checkbox`, `submit`, `button` or `reset`. The case of ASCII letters is ignored in the tag, the attribute names and the type. If `type` is reported twice, either one can make it typed-in.
@@ -23,7 +26,12 @@
 - A list has no limit on its paths, and there's no `:not()`.
 - `max_attempts` is 2,000 by default. A search that's cut short says so, and it's for the caller to try again with more.
 - A tag counts as a clue, so a backup for `#cart a` can't use `a`. `[name]` and `[name="card"]` count as the same clue.
-- Clues come from an element and its ancestors. Text and the attributes of siblings aren't used.
+- Clues come from an element and its ancestors, and with text on, from the texts inside those. The attributes of siblings aren't used.
+- A private text is that of a `textarea`, `script` or `style`, of an element with a `contenteditable` attribute of any value, or of anything inside those. The case of ASCII letters is ignored in these names, and marking `contenteditable` changes nothing.
+- A text gives no clue if it's private, marked or empty, has a NUL, or has more than 200 bytes.
+- Own text costs 26 plus the usual amount for length, and contained text 28 whatever its length. A text with an ASCII digit is fragile, and like any fragile clue costs 100 in place of those. Any other text is stable.
+- Only an element with at most 50 descendants gives a contained text, but the clue matches an element of any size. Its step also needs a clue that isn't a contained text.
+- Of two equally cheap paths that differ only in one contained text, the one whose text comes first in the page wins, going by the first snapshot with a chosen element.
 - Every step has a clue, so `*` never appears. A position is written with its tag, unless the chosen elements differ in it or the caller can't match it.
 - A position's cost includes its tag's, if every chosen element has that pair, on itself or on an ancestor as the step requires. That holds even where the rest of the path keeps the tag from being written.
 - Among paths of equal cost, the one with nearer ancestors wins.
