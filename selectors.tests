@@ -1,6 +1,6 @@
 import random
 import ./src/css_reader { is_same_selector, read_css }
-import ./src/fake_pages { FakePages, random_outline, select_all }
+import ./src/fake_pages { FakePages, children_in, random_outline, select_all }
 import ./src/made_up_site { Site, Theme, made_up_site, stability_in_site }
 import ./src/model
 import ./src/pages { Element, ElementId, SnapshotId }
@@ -246,6 +246,10 @@ QuirkyPages is Pages {
     @elements.get(Int(u64(element)))
   }
 
+  fn children(self, _snapshot: SnapshotId, element: ElementId) -> List<ElementId> {
+    children_in(@elements, element)
+  }
+
   fn matches(self, _snapshot: SnapshotId, selector: Selector) -> List<ElementId> {
     var elements = copy @elements
     for edit element in elements {
@@ -396,6 +400,10 @@ type StrictPages { pages: FakePages, unmatched: List<Clue> }
 StrictPages is Pages {
   fn element(self, snapshot: SnapshotId, element: ElementId) -> Element? {
     @pages.snapshots[Int(u64(snapshot))].get(Int(u64(element)))
+  }
+
+  fn children(self, snapshot: SnapshotId, element: ElementId) -> List<ElementId> {
+    children_in(@pages.snapshots[Int(u64(snapshot))], element)
   }
 
   fn matches(self, snapshot: SnapshotId, selector: Selector) -> List<ElementId> {

@@ -8,7 +8,8 @@ import ./selector { Attribute, Clue, Selector, Step }
 pub data FakePages { snapshots: List<List<Element>>, targets: List<Target> }
 
 // Reads a snapshot from each outline. A line is an element, indented one space more than its
-// parent, as in `button .primary #pay type=submit required`. The word `<-` chooses it.
+// parent, as in `button .primary #pay type=submit required`. Its text comes after a `|`, and a
+// final `<-` chooses it.
 pub fn FakePages.new(outlines: [Str]) -> FakePages {
   var pages = FakePages { snapshots: [], targets: [] }
   for snapshot, outline in outlines {
@@ -16,9 +17,17 @@ pub fn FakePages.new(outlines: [Str]) -> FakePages {
     for at, line in outline.lines() {
       open.truncate(line.size - line.trim_start().size)
       parent: ElementId? = open.last()
-      words = line.words().filter(word => word != "<-")
+      (markup, text) = line.trim_suffix("<-").cut('|')
+      words = markup.words().list()
       position = elements.count(element => element.parent == parent) + 1
-      elements.push(Element { tag: words[0], attributes: attributes(words[1..]), parent, position })
+      elements.push(Element {
+        tag: words[0],
+        attributes: attributes(words[1..]),
+        parent,
+        position,
+        text: (text else "").trim(),
+      })
+
       open.push(ElementId(u64(at)))
       if line.ends_with("<-") { chosen.push(ElementId(u64(at))) }
     }
@@ -66,9 +75,22 @@ pub FakePages is Pages {
     (try @snapshots.get(Int(u64(snapshot)))).get(Int(u64(element)))
   }
 
+  fn children(self, snapshot: SnapshotId, element: ElementId) -> List<ElementId> {
+    children_in(@snapshots[Int(u64(snapshot))], element)
+  }
+
   fn matches(self, snapshot: SnapshotId, selector: Selector) -> List<ElementId> {
     select_all(@snapshots[Int(u64(snapshot))], selector)
   }
+}
+
+pub fn children_in(elements: [Element], parent: ElementId) -> List<ElementId> {
+  var children = List<ElementId>()
+  for at, element in elements {
+    if element.parent == parent { children.push(ElementId(u64(at))) }
+  }
+
+  children
 }
 
 pub fn select_all(elements: [Element], selector: Selector) -> List<ElementId> {

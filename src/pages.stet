@@ -14,12 +14,18 @@ pub data Element {
   attributes: List<Attribute>,
   parent: ElementId?,
   position: Position,
+  // What's written directly in it, and not in its children: the pieces joined, each run of HTML
+  // white space made one space, and the ends trimmed.
+  text: Text = "",
 }
 
 // The caller's snapshots, which mustn't change during a search.
 pub port Pages {
   // Describes an element, or returns none if the snapshot has no such element.
   element(snapshot: SnapshotId, element: ElementId) readonly -> Element?
+
+  // Lists an element's child elements, in document order. It's only asked when text is on.
+  children(snapshot: SnapshotId, element: ElementId) readonly -> List<ElementId>
 
   // Lists every element that the selector matches. Any order works, but document order is fastest.
   matches(snapshot: SnapshotId, selector: Selector) readonly -> List<ElementId>

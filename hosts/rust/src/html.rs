@@ -13,6 +13,10 @@ const CASELESS_VALUES: &str = "accept accept-charset align alink axis bgcolor ch
     http-equiv lang language link media method multiple nohref noresize noshade nowrap readonly \
     rel rev rules scope scrolling selected shape target text type valign valuetype vlink";
 
+/// Stands in a text for an entity that this reader doesn't know. The library takes no clue from a
+/// text with a NUL, so the rest of the page can still be used.
+const UNKNOWN: char = '\0';
+
 /// The document, or an element whose end hasn't been read.
 #[derive(Default)]
 struct Open {
@@ -28,8 +32,11 @@ pub fn parse(html: &str) -> Result<Vec<Element>, String> {
     let mut elements: Vec<Element> = Vec::new();
     let mut open = vec![Open::default()];
     let mut rest = html;
-    while let Some((_, markup)) = rest.split_once('<') {
+    while let Some((piece, markup)) = rest.split_once('<') {
         let parent = open.last_mut().expect("the document stays open");
+        if let Some(id) = parent.id {
+            elements[id.0 as usize].text += &decode(piece, Some(UNKNOWN))?;
+        }
         if markup.starts_with('!') {
             let end = if markup.starts_with("!--") { "-->" } else { ">" };
             rest = markup.split_once(end).ok_or("a comment isn't closed")?.1;
@@ -54,9 +61,8 @@ pub fn parse(html: &str) -> Result<Vec<Element>, String> {
             if parent.tag == "table" && is_in("col td th tr", &tag) {
                 return Err(format!("a browser would add an element between <table> and <{tag}>"));
             }
-            if !is_foreign && is_in(OPAQUE_TAGS, &tag) {
-                skip_to_end(&tag, &mut rest)?;
-            }
+            let is_opaque = !is_foreign && is_in(OPAQUE_TAGS, &tag);
+            let text = if is_opaque { take_opaque_text(&tag, &mut rest)? } else { String::new() };
 
             let id = Some(ElementId(elements.len() as u64));
             parent.children += 1;
@@ -66,8 +72,11 @@ pub fn parse(html: &str) -> Result<Vec<Element>, String> {
                 let holds_foreign = is_foreign && tag != "foreignObject";
                 open.push(Open { id, tag: tag.clone(), children: 0, holds_foreign });
             }
-            elements.push(Element { tag, attributes, parent, position });
+            elements.push(Element { tag, attributes, parent, position, text });
         }
+    }
+    for element in &mut elements {
+        element.text = element.text.split_ascii_whitespace().collect::<Vec<_>>().join(" ");
     }
     match &open[1..] {
         [] => Ok(elements),
@@ -90,12 +99,18 @@ fn fold_case(tag: &mut str, attributes: &mut [Attribute]) {
     }
 }
 
-fn skip_to_end(tag: &str, rest: &mut &str) -> Result<(), String> {
+/// Reads up to the end tag of one of `OPAQUE_TAGS`.
+fn take_opaque_text(tag: &str, rest: &mut &str) -> Result<String, String> {
     let end = format!("</{tag}>");
     let at =
         rest.as_bytes().windows(end.len()).position(|w| w.eq_ignore_ascii_case(end.as_bytes()));
-    *rest = &rest[at.ok_or(format!("<{tag}> isn't closed"))?..];
-    Ok(())
+    let inside;
+    (inside, *rest) = rest.split_at(at.ok_or(format!("<{tag}> isn't closed"))?);
+    match tag {
+        "script" | "style" => Ok(inside.to_string()),
+        "textarea" | "title" => decode(inside, Some(UNKNOWN)),
+        _ => Ok(String::new()),
+    }
 }
 
 fn take_name(rest: &mut &str) -> Result<String, String> {
@@ -120,12 +135,13 @@ fn take_attributes(rest: &mut &str) -> Result<(Vec<Attribute>, bool), String> {
         if let Some(quoted) = rest.strip_prefix("=\"") {
             (value, *rest) = quoted.split_once('"').ok_or("a value isn't closed")?;
         }
-        attributes.push(Attribute { name, value: decode(value)? });
+        attributes.push(Attribute { name, value: decode(value, None)? });
     }
 }
 
-/// Decodes the entities in a value. An `&` that doesn't start one stands for itself.
-fn decode(mut value: &str) -> Result<String, String> {
+/// Decodes the entities in a value. An `&` that doesn't start one stands for itself. An unknown
+/// entity becomes `fallback`, and is refused if there's none.
+fn decode(mut value: &str, fallback: Option<char>) -> Result<String, String> {
     let mut decoded = String::new();
     while let Some((before, after)) = value.split_once('&') {
         decoded += before;
@@ -133,7 +149,9 @@ fn decode(mut value: &str) -> Result<String, String> {
         let name = &after[..after.len() - end.len()];
         let character;
         (character, value) = match end.strip_prefix(';') {
-            Some(rest) => (entity(name).ok_or(format!("unknown entity &{name};"))?, rest),
+            Some(rest) => {
+                (entity(name).or(fallback).ok_or(format!("unknown entity &{name};"))?, rest)
+            }
             None => ('&', after),
         };
         decoded.push(character);

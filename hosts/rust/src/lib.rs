@@ -8,9 +8,15 @@ use stet_selectors::{Selector, SnapshotId, Step, Target};
 /// The attribute that marks a chosen element in a snapshot.
 const CHOSEN: &str = "data-chosen";
 
+/// An element's id is its index in both lists.
+struct Snapshot {
+    elements: Vec<Element>,
+    children: Vec<Vec<ElementId>>,
+}
+
 #[derive(Default)]
 pub struct Recorder {
-    snapshots: Vec<Vec<Element>>,
+    snapshots: Vec<Snapshot>,
     pub targets: Vec<Target>,
 }
 
@@ -19,14 +25,18 @@ impl Recorder {
     pub fn record(&mut self, html: &str) -> Result<(), String> {
         let mut page = html::parse(html)?;
         let mut elements = Vec::new();
+        let mut children = vec![Vec::new(); page.len()];
         for (id, element) in (0..).zip(&mut page) {
+            if let Some(parent) = element.parent {
+                children[parent.0 as usize].push(ElementId(id));
+            }
             if element.attributes.iter().any(|attribute| attribute.name == CHOSEN) {
                 element.attributes.retain(|attribute| attribute.name != CHOSEN);
                 elements.push(ElementId(id));
             }
         }
         self.targets.push(Target { snapshot: SnapshotId(self.snapshots.len() as u64), elements });
-        self.snapshots.push(page);
+        self.snapshots.push(Snapshot { elements: page, children });
         Ok(())
     }
 
@@ -34,14 +44,18 @@ impl Recorder {
         stet_selectors::find(&self.targets, options, self)
     }
 
-    fn page(&self, snapshot: SnapshotId) -> Result<&[Element], BoxError> {
+    fn snapshot(&self, snapshot: SnapshotId) -> Result<&Snapshot, BoxError> {
         Ok(self.snapshots.get(snapshot.0 as usize).ok_or("no such snapshot")?)
     }
 }
 
 impl Pages for Recorder {
     fn element(&self, snapshot: SnapshotId, id: ElementId) -> Result<Option<Element>, BoxError> {
-        Ok(self.page(snapshot)?.get(id.0 as usize).cloned())
+        Ok(self.snapshot(snapshot)?.elements.get(id.0 as usize).cloned())
+    }
+
+    fn children(&self, snapshot: SnapshotId, id: ElementId) -> Result<Vec<ElementId>, BoxError> {
+        Ok(self.snapshot(snapshot)?.children.get(id.0 as usize).ok_or("no such element")?.clone())
     }
 
     fn matches(
@@ -49,7 +63,7 @@ impl Pages for Recorder {
         snapshot: SnapshotId,
         selector: Selector,
     ) -> Result<Vec<ElementId>, BoxError> {
-        let page = self.page(snapshot)?;
+        let page = &self.snapshot(snapshot)?.elements;
         let mut matched = vec![false; page.len()];
         for path in &selector.paths {
             for (is_match, by_path) in matched.iter_mut().zip(match_steps(&path.steps, page)) {

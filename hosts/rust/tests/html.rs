@@ -45,6 +45,26 @@ fn what_it_cannot_read_as_a_browser_would_is_refused() {
     }
 }
 
+fn texts(html: &str) -> Vec<String> {
+    let mut recorder = Recorder::default();
+    recorder.record(html).unwrap();
+    let read = (0..).map_while(|id| recorder.element(SnapshotId(0), ElementId(id)).unwrap());
+    read.map(|element| element.text).collect()
+}
+
+#[test]
+fn a_text_is_its_own_pieces_joined_with_tidy_spaces() {
+    assert_eq!(texts("<p>\n Sa<b>x</b>v<!-- y -->e \t<br>\x0c\r it </p>"), ["Save it", "x", ""]);
+    assert_eq!(texts("<p>&#32;a &#10; &lt;b&nbsp;</p>"), ["a <b\u{a0}"]);
+    assert_eq!(texts("<p>&am<!-- -->p;</p>"), ["&amp;"]);
+}
+
+#[test]
+fn an_opaque_element_has_text_only_if_that_is_part_of_the_page() {
+    assert_eq!(texts("<title>a&amp;b</title><script>a&amp;b</script>"), ["a&b", "a&amp;b"]);
+    assert_eq!(texts("<template>a</template><noscript><img></noscript>"), ["", ""]);
+}
+
 /// Makes up a page's elements, and writes them in any of the ways that mean the same.
 struct Author {
     seed: u64,
@@ -73,7 +93,8 @@ impl Author {
     }
 
     fn write_element(&mut self, tag: &str, parent: Option<ElementId>, position: i64) {
-        let id = Some(ElementId(self.elements.len() as u64));
+        let at = self.elements.len();
+        let id = Some(ElementId(at as u64));
         self.write(&[&format!("<{tag}"), &format!("<{}", tag.to_uppercase())]);
         let mut attributes = Vec::new();
         for (spellings, name, value) in ATTRIBUTES {
@@ -83,17 +104,28 @@ impl Author {
                 attributes.push(Attribute { name: name.into(), value: value.into() });
             }
         }
-        self.elements.push(Element { tag: tag.into(), attributes, parent, position });
+        self.elements.push(Element {
+            tag: tag.into(),
+            attributes,
+            parent,
+            position,
+            text: String::new(),
+        });
 
         if ["input", "source", "wbr"].contains(&tag) {
             return self.write(&[">", "/>", " />"]);
         }
         self.write(&[">", " >"]);
         if tag != "div" {
-            self.write(&["", "<b></b>", "a<b", "</div>"]);
+            let text = self.pick(&["", "<b></b>", "a<b", "</div>"]);
+            self.html += text;
+            self.elements[at].text += text;
         } else if self.elements.len() < 12 {
             for position in 1..=self.pick(&[0, 2, 3]) {
-                self.write(&["", "a &euro; b", "<!-- <b> -->"]);
+                let (written, text) =
+                    self.pick(&[("", ""), ("a &euro; b", "a \0 b"), ("<!-- <b> -->", "")]);
+                self.html += written;
+                self.elements[at].text += text;
                 let tag =
                     self.pick(&["div", "div", "input", "source", "wbr", "script", "textarea"]);
                 self.write_element(tag, id, position);
@@ -114,6 +146,12 @@ fn a_page_reads_the_same_however_it_is_written_and_only_if_it_is_whole() {
         recorder.record(&html).unwrap_or_else(|error| panic!("{error}: {html}"));
         let read = (0..).map_while(|id| recorder.element(SnapshotId(0), ElementId(id)).unwrap());
         assert_eq!(read.collect::<Vec<_>>(), author.elements, "{html}");
+
+        let ids = || (0..author.elements.len() as u64).map(ElementId);
+        for id in ids() {
+            let children = ids().filter(|own| author.elements[own.0 as usize].parent == Some(id));
+            assert_eq!(recorder.children(SnapshotId(0), id).unwrap(), Vec::from_iter(children));
+        }
 
         for size in 1..html.len() {
             assert!(Recorder::default().record(&html[..size]).is_err(), "{}", &html[..size]);

@@ -52,6 +52,9 @@ fn the_callers_own_error_comes_back() {
         fn element(&self, _: SnapshotId, _: ElementId) -> Result<Option<Element>, BoxError> {
             Err("the browser has closed".into())
         }
+        fn children(&self, _: SnapshotId, _: ElementId) -> Result<Vec<ElementId>, BoxError> {
+            Err("the browser has closed".into())
+        }
         fn matches(&self, _: SnapshotId, _: Selector) -> Result<Vec<ElementId>, BoxError> {
             Err("the browser has closed".into())
         }
