@@ -52,6 +52,8 @@ fn Reader.clue(edit self) -> Clue? {
   }
 
   if @accept(":root") { return :root }
+  if @accept(":text-is(") { return :own_text(@string_before(")")) }
+  if @accept(":has(:text-is(") { return :contained_text(@string_before("))")) }
 
   if @accept(":nth-child(") {
     var position = 0
@@ -69,9 +71,13 @@ fn Reader.clue(edit self) -> Clue? {
   if @accept("]") { return :has_attribute(name) }
 
   @demand("=")
+  :attribute(Attribute { name, value: @string_before("]") })
+}
+
+fn Reader.string_before(edit self, end: Str) -> Text {
   value = @string()
-  @demand("]")
-  :attribute(Attribute { name, value })
+  @demand(end)
+  value
 }
 
 fn Reader.starts_identifier(self) -> Bool {

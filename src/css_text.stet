@@ -2,7 +2,8 @@
 
 import ./selector { Clue, Path, Selector, Step }
 
-// Returns the selector as text for a browser's `querySelectorAll`.
+// Returns the selector as text for a browser's `querySelectorAll`. A clue from an element's text is
+// written with `:text-is`, which isn't plain CSS.
 export fn to_css(selector: Selector) -> Text { selector.paths.map(path_text).join(", ") }
 
 fn path_text(path: Path) -> Text {
@@ -30,7 +31,9 @@ fn writing_order(clue: Clue) -> Int {
     :attribute(attribute) if attribute.name == "id" => 1
     :class(_) => 2
     :attribute(_) | :has_attribute(_) => 3
-    :root | :position(_) => 4
+    :own_text(_) => 4
+    :contained_text(_) => 5
+    :root | :position(_) => 6
   }
 }
 
@@ -42,6 +45,8 @@ fn clue_text(clue: Clue) -> Text {
       "#{identifier(attribute.value)}"
     :attribute(attribute) => "[{identifier(attribute.name)}={quoted(attribute.value)}]"
     :has_attribute(name) => "[{identifier(name)}]"
+    :own_text(text) => ":text-is({quoted(text)})"
+    :contained_text(text) => ":has(:text-is({quoted(text)}))"
     :root => ":root"
     :position(position) => ":nth-child({position})"
   }

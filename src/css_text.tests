@@ -27,6 +27,17 @@ test "a step starts with its tag, whatever the order of its clues" {
   expect step_text(Step { clues }) == "p#faq.wide[open]:nth-child(2)"
 }
 
+test "texts come after the attributes, and before the root and the position" {
+  clues: List<Clue> = [
+    :root,
+    :position(1),
+    :contained_text("b"),
+    :own_text("a"),
+    :has_attribute("x"),
+  ]
+  expect step_text(Step { clues }) == `[x]:text-is("a"):has(:text-is("b")):root:nth-child(1)`
+}
+
 expect step_text(Step { clues: [] }) == "*"
 expect clue_text(id("")) == `[id=""]`
 
@@ -46,6 +57,7 @@ test "steps and paths are joined as in CSS" {
 // Puts the text in each place where a selector can have text, with more of the selector after it.
 fn selector_with(text: Str) -> Selector {
   var clues: List<Clue> = [id(text), :attribute(Attribute { name: "title", value: text })]
+  clues.append([:own_text(text), :contained_text(text)])
   if not text.is_empty() {
     named = Attribute { name: text, value: "a" }
     clues.append([:tag(text), :class(text), :has_attribute(text), :attribute(named)])
@@ -107,6 +119,7 @@ fn has_nul(clue: Clue) -> Bool {
   match clue {
     :tag(name) | :class(name) | :has_attribute(name) => name.has(0)
     :attribute(attribute) => attribute.name.has(0) or attribute.value.has(0)
+    :own_text(text) | :contained_text(text) => text.has(0)
     :root | :position(_) => false
   }
 }

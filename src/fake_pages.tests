@@ -95,31 +95,30 @@ pub fn children_in(elements: [Element], parent: ElementId) -> List<ElementId> {
 
 pub fn select_all(elements: [Element], selector: Selector) -> List<ElementId> {
   var found = List<ElementId>()
-  for at, element in elements {
-    if selector.paths.any(path => ends_at(path.steps, element, elements)) {
-      found.push(ElementId(u64(at)))
-    }
+  for at in 0..elements.size {
+    id = ElementId(u64(at))
+    if selector.paths.any(path => ends_at(path.steps, id, elements)) { found.push(id) }
   }
 
   found
 }
 
-fn ends_at(steps: [Step], element: Element, elements: [Element]) -> Bool {
+fn ends_at(steps: [Step], id: ElementId, elements: [Element]) -> Bool {
   last = steps[steps.size - 1]
-  if not last.clues.all(clue => is_true_of(clue, element)) { return false }
+  if not last.clues.all(clue => is_true_of(clue, id, elements)) { return false }
   if steps.size == 1 { return true }
 
-  var next = element.parent
-  while next is some(id) {
-    ancestor = elements[Int(u64(id))]
+  var next = elements[Int(u64(id))].parent
+  while next is some(ancestor) {
     if ends_at(steps[..steps.size - 1], ancestor, elements) { return true }
-    next = if last.is_child { none } else { ancestor.parent }
+    next = if last.is_child { none } else { elements[Int(u64(ancestor))].parent }
   }
 
   false
 }
 
-fn is_true_of(clue: Clue, element: Element) -> Bool {
+fn is_true_of(clue: Clue, id: ElementId, elements: [Element]) -> Bool {
+  element = elements[Int(u64(id))]
   match clue {
     :tag(name) => element.tag == name
     :class(name) =>
@@ -128,5 +127,9 @@ fn is_true_of(clue: Clue, element: Element) -> Bool {
     :has_attribute(name) => element.attributes.any(own => own.name == name)
     :root => element.parent is none
     :position(position) => element.position == position
+    :own_text(text) => element.text == text
+    :contained_text(text) => children_in(elements, id).any(child => {
+      elements[Int(u64(child))].text == text or is_true_of(clue, child, elements)
+    })
   }
 }

@@ -12,6 +12,14 @@ pub fn clues_in(selector: Selector) -> List<Clue> {
 pub fn is_marked(clue: Clue, unstable: Unstable) -> Bool {
   (attribute_name(clue) is some(name) and is_listed(name, unstable.attributes))
     or (clue is :class(class) and is_listed(class, unstable.classes))
+    or (text_of(clue) is some(text) and is_listed(text, unstable.texts))
+}
+
+pub fn text_of(clue: Clue) -> Str? {
+  match clue {
+    :own_text(text) | :contained_text(text) => text
+    else => none
+  }
 }
 
 fn attribute_name(clue: Clue) -> Str? {
@@ -19,7 +27,7 @@ fn attribute_name(clue: Clue) -> Str? {
     :attribute(attribute) => attribute.name
     :has_attribute(name) => name
     :class(_) => "class"
-    :tag(_) | :root | :position(_) => none
+    :tag(_) | :root | :position(_) | :own_text(_) | :contained_text(_) => none
   }
 }
 

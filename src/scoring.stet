@@ -21,6 +21,8 @@ table Kind       | cost: Int {
   class          | 18
   meaningful_tag | 20
   descriptive    | 24
+  own_text       | 26
+  contained_text | 28
   generic_tag    | 30
   root           | 32
   presence       | 36
@@ -54,6 +56,9 @@ fn text_size(clue: Clue) -> Int {
   match clue {
     :tag(name) | :class(name) | :has_attribute(name) => name.size
     :attribute(attribute) => attribute.name.size + attribute.value.size
+    :own_text(text) => text.size
+    // A row's name shouldn't lose to a shorter text beside it.
+    :contained_text(_) => 0
     :root | :position(_) => 0
   }
 }
@@ -64,10 +69,15 @@ fn kind(clue: Clue) -> Kind {
     :class(name) => class_kind(name)
     :attribute(attribute) => attribute_kind(attribute)
     :has_attribute(name) => if name_kind(name) is :fragile { :fragile } else { :presence }
+    :own_text(text) => if has_digit(text) { :fragile } else { :own_text }
+    :contained_text(text) => if has_digit(text) { :fragile } else { :contained_text }
     :root => :root
     :position(_) => :position
   }
 }
+
+// Prices, counts and dates change.
+fn has_digit(text: Str) -> Bool { text.bytes.any(byte => byte.is_digit()) }
 
 fn attribute_kind(attribute: Attribute) -> Kind {
   if looks_generated(attribute.value) or looks_counted_out(attribute.value) { return :fragile }

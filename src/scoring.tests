@@ -132,3 +132,17 @@ test "the guess at hashes is only for classes, and an attribute's name is never 
   name = each("gzVnrw", "mat-column-1", "headlessui-menu")
   expect stability(each(Clue.has_attribute(name), attribute(name, "a"), Clue.tag(name))) == :stable
 }
+
+test cost {
+  :own_text("Save")                 => 26
+  :own_text("Bob Fitzgerald")       => 27
+  :contained_text("Bob Fitzgerald") => 28
+  :own_text("Your cart (3)")        => 101
+  :contained_text("Your cart (3)")  => 100
+}
+
+test "a text is fragile only if it has an ASCII digit" {
+  text = each("active", "css-kXbTqP", "Cart (٣)")
+  expect stability(:own_text(text)) == :stable and stability(:contained_text(text)) == :stable
+  expect stability(each(Clue.own_text("{text}0"), Clue.contained_text("9{text}"))) == :fragile
+}

@@ -22,6 +22,12 @@ pub type Clue =
   | root
   // It's at this position among its siblings, as in `:nth-child(2)`.
   | position(Position)
+  // Its own text is exactly this, as in `:text-is("Save")`.
+  | own_text(Text)
+  // One of its descendants has exactly this text, as in `:has(:text-is("Bob"))`.
+  | contained_text(Text)
+
+pub fn Clue.is_text(self) -> Bool { self is :own_text(_) | :contained_text(_) }
 
 // Describes one element, of which all the clues are true.
 pub data Step {
@@ -52,6 +58,7 @@ fn is_spelled_with_nul(clue: Clue) -> Bool {
   match clue {
     :tag(name) | :class(name) | :has_attribute(name) => name.has(0)
     :attribute(attribute) => attribute.name.has(0) or attribute.value.has(0)
+    :own_text(text) | :contained_text(text) => text.has(0)
     :root | :position(_) => false
   }
 }
@@ -112,12 +119,13 @@ pub spec fn Selector.relies_on(self, clue: Clue) -> Bool {
   }
 }
 
-// NOTES.md's limit on a class or an attribute's value. Keep this apart from the code that it
-// judges.
+// NOTES.md's limit on a class, an attribute's value or a text. Keep this apart from the code that
+// it judges.
 pub spec fn fits_length_limit(clue: Clue) -> Bool {
   match clue {
     :class(name) => name.size <= 200
     :attribute(attribute) => attribute.value.size <= 200
+    :own_text(text) | :contained_text(text) => text.size <= 200
     :tag(_) | :has_attribute(_) | :root | :position(_) => true
   }
 }

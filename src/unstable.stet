@@ -1,20 +1,21 @@
-// The attributes and classes that the caller has ruled out.
+// The attributes, classes and texts that the caller has ruled out.
 
 import ./selector { Clue, Path, Selector }
 
-// What a selector must never use. Each entry is a whole name, or the start of one followed by `*`,
-// as in `data-v-*`. The case of ASCII letters is ignored.
+// What a selector must never use. Each entry is a whole name or text, or the start of one followed
+// by `*`, as in `data-v-*`. The case of ASCII letters is ignored.
 pub data Unstable {
   // Marking `id` or `class` rules out `#name` or `.name` too.
   attributes: List<Text> = [],
   classes: List<Text> = [],
+  texts: List<Text> = [],
 }
 
 pub fn Unstable.forbids(self, clue: Clue) -> Bool {
   claim if clue is :attribute(attribute) and @attributes.has(attribute.name) { result }
   claim if clue is :has_attribute(name) and @attributes.has(name) { result }
   claim if clue is :class(name) and (@classes.has(name) or @attributes.has("class")) { result }
-  claim if @attributes.is_empty() and @classes.is_empty() { not result }
+  claim if @attributes.is_empty() and @classes.is_empty() and @texts.is_empty() { not result }
 
   // It mustn't forbid more than was marked either, or position would be used too soon.
   claim result == @marks(clue)
@@ -23,6 +24,7 @@ pub fn Unstable.forbids(self, clue: Clue) -> Bool {
     :attribute(attribute) => is_marked(attribute.name, @attributes)
     :has_attribute(name) => is_marked(name, @attributes)
     :class(name) => is_marked("class", @attributes) or is_marked(name, @classes)
+    :own_text(text) | :contained_text(text) => is_marked(text, @texts)
     :tag(_) | :root | :position(_) => false
   }
 }
@@ -33,6 +35,7 @@ pub spec fn Unstable.marks(self, clue: Clue) -> Bool {
     :attribute(attribute) => is_listed(attribute.name, @attributes)
     :has_attribute(name) => is_listed(name, @attributes)
     :class(name) => is_listed("class", @attributes) or is_listed(name, @classes)
+    :own_text(text) | :contained_text(text) => is_listed(text, @texts)
     :tag(_) | :root | :position(_) => false
   }
 }

@@ -24,3 +24,10 @@ test "classes can be marked one by one, or all at once" {
   expect not Unstable { classes: ["x-*"] }.forbids(:class("menu"))
   expect Unstable { attributes: ["class"] }.forbids(:class("menu"))
 }
+
+test "texts have their own marks" {
+  clue = each(Clue.own_text("Bob Lee"), Clue.contained_text("Bob Lee"))
+  expect Unstable { texts: [each("bob lee", "BOB*", "*")] }.forbids(clue)
+  expect not Unstable { attributes: ["*"], classes: ["*"], texts: ["Bob"] }.forbids(clue)
+  expect not Unstable { texts: ["*"] }.forbids(each(Clue.class("bob"), Clue.has_attribute("bob")))
+}

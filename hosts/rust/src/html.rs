@@ -17,6 +17,15 @@ const CASELESS_VALUES: &str = "accept accept-charset align alink axis bgcolor ch
 /// text with a NUL, so the rest of the page can still be used.
 const UNKNOWN: char = '\0';
 
+/// Whether a browser may have `wanted` where `parse` read `text`. An unknown entity can be anything
+/// but an ASCII letter or digit.
+pub fn may_say(text: &str, wanted: &str) -> bool {
+    let may_be = |(own, other): (char, char)| {
+        own == other || (own == UNKNOWN && !other.is_ascii_alphanumeric())
+    };
+    text.chars().zip(wanted.chars()).all(may_be) && text.chars().count() == wanted.chars().count()
+}
+
 /// The document, or an element whose end hasn't been read.
 #[derive(Default)]
 struct Open {

@@ -92,8 +92,26 @@ fn match_steps(steps: &[Step], page: &[Element]) -> Vec<bool> {
         for (id, element) in page.iter().enumerate() {
             matched[id] = follows[id] && step.clues.iter().all(|clue| has_clue(element, clue));
         }
+        for clue in &step.clues {
+            if let Clue::ContainedText(text) = clue {
+                for (is_match, contains) in matched.iter_mut().zip(containers(text, page)) {
+                    *is_match &= contains;
+                }
+            }
+        }
     }
     matched
+}
+
+/// Says for each element whether one of its descendants has the text.
+fn containers(text: &str, page: &[Element]) -> Vec<bool> {
+    let mut contains = vec![false; page.len()];
+    for (id, element) in page.iter().enumerate().rev() {
+        if let Some(parent) = element.parent {
+            contains[parent.0 as usize] |= contains[id] || html::may_say(&element.text, text);
+        }
+    }
+    contains
 }
 
 fn has_clue(element: &Element, clue: &Clue) -> bool {
@@ -108,5 +126,7 @@ fn has_clue(element: &Element, clue: &Clue) -> bool {
         Clue::HasAttribute(name) => value(name).is_some(),
         Clue::Root => element.parent.is_none(),
         Clue::Position(position) => element.position == *position,
+        Clue::OwnText(text) => html::may_say(&element.text, text),
+        Clue::ContainedText(_) => true, // `match_steps` tests this for the whole page at once.
     }
 }

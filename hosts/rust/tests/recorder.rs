@@ -79,6 +79,8 @@ fn a_selector_that_css_cannot_say_is_refused() {
     for paths in [
         vec![path(vec![tag("t"), tag("d")])],
         vec![path(vec![Clue::Class("a\0".into())])],
+        vec![path(vec![Clue::OwnText("a\0".into())])],
+        vec![path(vec![Clue::ContainedText("a\0".into())])],
         vec![Path { steps: vec![] }, path(vec![tag("a")])],
         vec![],
     ] {
