@@ -16,6 +16,8 @@ pub data Options {
   // How many combinations of clues the search for one path tries in cost order, before it settles
   // for a greedy answer.
   max_attempts: Size = 2_000,
+  // Whether an element's text, and the texts inside it, are clues. Those aren't plain CSS.
+  use_text: Bool = false,
 }
 
 // A selector that matches exactly the chosen elements in every snapshot.
@@ -25,11 +27,14 @@ pub data Choice {
   css: Text,
   // That of its least stable clue. It's `positional` exactly if the selector uses position.
   stability: Stability,
+  // Whether it has a clue from text. If not, `css` can go straight to a browser.
+  uses_text: Bool,
 }
 
 pub data Found {
   best: Choice,
   // In order of preference. None shares a clue with `best` or with another, or uses position.
+  // Of `best` and these, at most one uses text.
   backups: List<Choice>,
   // Whether a search reached `Options.max_attempts`. The selectors are still exact, but a higher
   // limit may find cheaper or more stable ones.
@@ -100,7 +105,7 @@ export fn find(targets: [Target], options: Options) -> Found fails Problem {
     }
   }
 
-  var finder = Finder.new(targets, options.unstable, options.max_attempts)
+  var finder = Finder.new(targets, options.unstable, options.use_text, options.max_attempts)
   selector = without_position(edit finder, [])
     else finder.search(Rules { stability: :positional })
     else fail if finder.was_cut_short { Problem.gave_up } else { Problem.no_selector }
@@ -192,7 +197,8 @@ fn confirm(take selector: Selector, targets: [Target]) -> Choice {
     if Set.of(matched) != Set.of(target.elements) { fail Problem.inconsistent_matches }
   }
 
-  Choice { css: to_css(selector), stability: stability_of(selector), selector }
+  uses_text = selector.has_clue(clue => clue.is_text())
+  Choice { css: to_css(selector), stability: stability_of(selector), uses_text, selector }
 }
 
 fn stability_of(selector: Selector) -> Stability {

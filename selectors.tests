@@ -565,3 +565,78 @@ test "a handwritten class is stable, unless it's spelled like a generated one" {
     expect labeled("div\n a\n a {class} <-") == ["{class} {label}"]
   }
 }
+
+// Returns each selector that's found with text on, as in `:text-is("Pay") stable`.
+fn by_text(outlines: [Str], unstable: Unstable = Unstable {}) -> List<Text> {
+  result = found(outlines, Options { unstable, use_text: true })
+  choices = [result.best] + result.backups
+  expect not result.was_cut_short
+  expect choices.all(choice => choice.uses_text == choice.css.contains(":text-is("))
+  choices.map(choice => "{choice.css} {choice.stability.name}")
+}
+
+test "a button is picked by its text wherever it moves, but only if text is on" {
+  page = "div\n button | Cancel\n button | Save draft <-"
+  swapped = "div\n button | Save draft <-\n button | Cancel"
+  expect by_text([page]) == [`:text-is("Save draft") stable`]
+  expect by_text([page, swapped]) == [`:text-is("Save draft") stable`]
+  expect labeled(page) == ["button:nth-child(2) positional"]
+  expect found([page, swapped]) fails :no_selector
+}
+
+test "text is a backup for cheaper clues" {
+  page = "form\n button type=button | Cancel\n button #save type=submit | Save <-"
+  expect by_text([page]) == ["#save stable", `[type="submit"] stable`, `:text-is("Save") stable`]
+}
+
+test "each path of a list may have a text" {
+  page = "ul\n li | Tea <-\n li | Jam\n li | Oil <-"
+  expect by_text([page]) == [`:text-is("Tea"), :text-is("Oil") stable`]
+}
+
+test "once a selector uses text, no later backup does" {
+  // `:text-is("Oil") a` is exact too.
+  page = "ul\n li | Tea\n  a | Brew\n li | Oil\n  a .active | Fry <-"
+  expect by_text([page]) == [`:text-is("Fry") stable`, ".active fragile"]
+  expect by_text([page.replace(".active", "#fry")]) == ["#fry stable", `:text-is("Fry") stable`]
+}
+
+fn links(second: Str) -> Text { "div\n a | Home\n a | {second} <-" }
+
+test "a text with a digit is fragile, and one that changes isn't used" {
+  expect by_text([links("Cart (3)")]) == [`:text-is("Cart (3)") fragile`]
+  expect by_text([links("Cart (3)"), links("Cart (4)")]) == ["a:nth-child(2) positional"]
+}
+
+test "a text is quoted like a value, and compared exactly" {
+  expect by_text([links(`Say "hi"`)]) == [`:text-is("Say \"hi\"") stable`]
+  expect by_text([links("home")]) == [`:text-is("home") stable`]
+}
+
+test "a text may have 200 bytes, and is no clue if it's longer or empty, or has a NUL" {
+  longest = "b".repeat(200)
+  expect by_text([links(longest)]) == [`:text-is("` + longest + `") stable`]
+
+  text = each(longest + "b", "é".repeat(101), "", "a\u{0}b")
+  expect by_text([links(text)]) == ["a:nth-child(2) positional"]
+}
+
+test "a private text is no clue to its element" {
+  tag = each("textarea", "TextArea", "script", "SCRIPT", "style", "Style")
+  page = "form\n {tag} | hello\n {tag} | my secret <-"
+  expect by_text([page]) == ["{tag}:nth-child(2) positional"]
+}
+
+test "what's inside an editor is no clue to itself or to its row" {
+  editor = each("contenteditable", "ContentEditable=false")
+  row = "\n li\n  div {editor}\n   p | hello\n  button | Send"
+  page = "ul{row}" + row.replace("hello", "my secret")
+  marks = each(Unstable {}, Unstable { attributes: ["contenteditable"] })
+  expect by_text([page + " <-"], marks) == ["li:nth-child(2) button positional"]
+  expect by_text([page.replace("secret", "secret <-")], marks) == ["li:nth-child(2) p positional"]
+}
+
+test "a private text can't stand in for a plain one that's the same" {
+  pages = ["div\n p\n p | hello <-", "div contenteditable\n p | hello <-\n p"]
+  expect by_text(pages) fails :no_selector
+}

@@ -18,12 +18,17 @@ pub type Finder {
   pub readonly was_cut_short: Bool = false,
 }
 
-pub fn Finder.new(targets: [Target], unstable: Unstable, max_attempts: Size) -> Finder {
+pub fn Finder.new(
+  targets: [Target],
+  unstable: Unstable,
+  use_text: Bool,
+  max_attempts: Size,
+) -> Finder {
   claim if succeeds {
     result.unstable() == unstable and result.limit() == max_attempts and not result.was_cut_short
   }
 
-  var survey = Survey.new(unstable)
+  var survey = Survey.new(unstable, use_text)
   job = Job.new(targets, edit survey)
   Finder { job, survey, max_attempts }
 }

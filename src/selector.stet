@@ -90,20 +90,24 @@ pub fn Selector.clues(self) -> List<Clue> {
 }
 
 // Whether two clues rely on the same thing. `[name]` and `[name="card"]` both do on one attribute.
+// All texts rely on the page's language, since a translation changes them at once.
 pub fn overlap(a: Clue, b: Clue) -> Bool {
   claim result == count_as_one(a, b)
 
   match (a, b) {
     (:has_attribute(name), :attribute(attribute)) => name == attribute.name
     (:attribute(attribute), :has_attribute(name)) => name == attribute.name
-    else => a == b
+    else => a == b or (a.is_text() and b.is_text())
   }
 }
 
 // What NOTES.md means by "the same clue". Keep this apart from `overlap`, which it judges.
 pub spec fn count_as_one(a: Clue, b: Clue) -> Bool {
-  a == b or gives_value(a, b) or gives_value(b, a)
+  a == b or gives_value(a, b) or gives_value(b, a) or (is_from_text(a) and is_from_text(b))
 }
+
+// What NOTES.md means by text. Keep this apart from `Clue.is_text`, which it judges.
+pub spec fn is_from_text(clue: Clue) -> Bool { clue is :own_text(_) or clue is :contained_text(_) }
 
 // Whether `full` is the attribute that `bare` names, with a value.
 spec fn gives_value(full: Clue, bare: Clue) -> Bool {

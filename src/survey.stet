@@ -3,6 +3,7 @@
 import ./pages { Element, ElementId, Pages, Place }
 import ./problem { Problem }
 import ./selector { Attribute, Clue, fits_length_limit }
+import ./texts { Quotable, is_private }
 import ./unstable { Unstable }
 
 // A clue's number in a Survey. The search compares these, and not the text.
@@ -16,18 +17,24 @@ type Node {
   clues: Frozen<List<ClueId>>,
   // What a typed-in field's value makes it match, though it's no clue to the field.
   typed: List<Clue>,
+  // This isn't among `clues`, since an ancestor can make it private. It's none with text off.
+  text: Quotable?,
+  is_private: Bool,
   parent: ElementId?,
 }
 
 // A forbidden clue never gets a number, so the search has no way to mention one.
 pub type Survey {
   pub readonly unstable: Unstable,
+  pub readonly use_text: Bool,
   clues: Set<Clue> = Set(),
   nodes: Map<Place, Node> = Map(),
 }
   claim every clue in @clues { not @unstable.marks(clue) and fits_length_limit(clue) }
 
-pub fn Survey.new(unstable: Unstable) -> Survey { Survey { unstable } }
+pub fn Survey.new(unstable: Unstable, use_text: Bool = false) -> Survey {
+  Survey { unstable, use_text }
+}
 
 pub fn Survey.clue(self, id: ClueId) -> read Clue {
   claim not @unstable.marks(result) and fits_length_limit(result)
@@ -35,16 +42,30 @@ pub fn Survey.clue(self, id: ClueId) -> read Clue {
   @clues.key_at(Int(id))
 }
 
+// The lineage of a chosen element, which has the clues that a selector may use.
 pub fn Survey.lineage(edit self, place: Place) -> Lineage {
-  @nodes_to_root(place).map(node => node.clues)
+  nodes = @nodes_to_root(place)
+  var lineage = nodes.map(node => node.clues)
+  if not @use_text { return lineage }
+
+  last_private = nodes.find_last_where(node => node.is_private) else -1
+  for level in last_private + 1..nodes.size {
+    if nodes[level].text is some(text) {
+      lineage[level] = Frozen.of(lineage[level][..] + @number([:own_text(text)]))
+    }
+  }
+
+  lineage
 }
 
 // The lineage of an unwanted match. A radio button's `[value="on"]` also matches a text field that
 // holds "on", and a search that didn't know it would try every other clue in turn.
 pub fn Survey.rival_lineage(edit self, place: Place) -> Lineage {
   @nodes_to_root(place).map(node => {
-    typed = node.typed.filter_map(clue => @clues.position(clue)).map(at => ClueId(at))
-    if typed.is_empty() { node.clues } else { Frozen.of(node.clues[..] + typed) }
+    var others = copy node.typed
+    if node.text is some(text) { others.push(:own_text(text)) }
+    ids = others.filter_map(clue => @clues.position(clue)).map(at => ClueId(at))
+    if ids.is_empty() { node.clues } else { Frozen.of(node.clues[..] + ids) }
   })
 }
 
@@ -77,21 +98,28 @@ fn Survey.node(edit self, place: Place) -> Node {
   if @nodes.get(place) is some(known) { return known }
 
   element = Pages.element(place.snapshot, place.element) else fail Problem.unknown_element(place)
-  var ids = Set<ClueId>()
-  for clue in clues_of(element) {
-    if @unstable.forbids(clue) { continue }
-    @clues.add(clue)
-    ids.add(ClueId(@clues.position(clue) else panic("the clue was just added")))
-  }
-
   node = Node {
-    clues: Frozen.of(ids.into_list()),
+    clues: Frozen.of(@number(clues_of(element))),
     typed: typed_clues_of(element),
+    text: if @use_text { Quotable.of(element.text) } else { none },
+    is_private: is_private(element),
     parent: element.parent,
   }
 
   @nodes[place] = node
   node
+}
+
+// Returns the number of each clue that isn't forbidden, in order and without repeats.
+fn Survey.number(edit self, clues: [Clue]) -> List<ClueId> {
+  var ids = Set<ClueId>()
+  for clue in clues {
+    if @unstable.forbids(clue) { continue }
+    @clues.add(clue)
+    ids.add(ClueId(@clues.position(clue) else panic("the clue was just added")))
+  }
+
+  ids.into_list()
 }
 
 fn clues_of(element: Element) -> List<Clue> {
