@@ -640,3 +640,52 @@ test "a private text can't stand in for a plain one that's the same" {
   pages = ["div\n p\n p | hello <-", "div contenteditable\n p | hello <-\n p"]
   expect by_text(pages) fails :no_selector
 }
+
+test "a label in a child is a contained text, which needs another clue beside it" {
+  page = "div\n button\n  span | Cancel\n button <-\n  span | Save draft"
+  expect by_text([page]) == [`button:has(:text-is("Save draft")) stable`]
+
+  // `:has(:text-is("Hi"))` would be exact, and cheaper.
+  expect by_text(["div <-\n p | Hi"]) == ["div stable", ":root stable"]
+}
+
+fn row(name: Str, role: Str) -> Text {
+  "\n tr\n  td | {name}\n  td | {role}\n  td\n   button .del | Delete"
+}
+
+test "a button is picked by a text of its row that isn't marked" {
+  page = "table{row("Ann Lee", "Editor")}{row("Bob Fitzgerald", "Admin")} <-"
+  expect by_text([page], Unstable { texts: ["bob*"] }) == [`tr:has(:text-is("Admin")) .del stable`]
+  expect by_text([page], Unstable { texts: ["*"] }) == ["tr:nth-child(2) .del positional"]
+}
+
+test "a link is picked by the name beside it" {
+  page = "ul\n li\n  b | Ann\n  a | Edit\n li\n  b | Bob\n  a | Edit <-"
+  expect by_text([page]) == [`li:has(:text-is("Bob")) a stable`]
+}
+
+fn section(heading: Str, mark: Str, padding: Size) -> Text {
+  "\n section\n  h2 | {heading}\n  button | Buy {mark}" + "\n  i".repeat(padding)
+}
+
+const by_oil = `section:has(:text-is("Oil")) button stable`
+
+test "only an element with at most 50 descendants gives a contained text" {
+  tea = "div" + section("Tea", "", 48)
+  expect by_text([tea + section("Oil", "<-", 48)]) == [by_oil]
+
+  larger = each(section("Oil", "<-", 49), section("Oil", "<-", 48) + "\n   i")
+  expect by_text([tea + larger]) == ["section:nth-child(2) button positional"]
+}
+
+test "a contained text matches an unwanted element that doesn't give it" {
+  tea = each(section("Tea", "", 48) + "\n  b | Oil", section("Tea", "", 0) + "\n  textarea | Oil")
+  expect by_text(["div{tea}{section("Oil", "<-", 48)}"])
+    == ["section:nth-child(2) button positional"]
+}
+
+test "a contained text still matches a row that has grown" {
+  small = "div{section("Tea", "", 48)}{section("Oil", "<-", 48)}"
+  grown = "div{section("Oil", "<-", 49)}{section("Tea", "", 48)}"
+  expect by_text([small, grown]) == [by_oil]
+}

@@ -20,6 +20,16 @@ pub fn Fact.clue(self, survey: Survey) -> read Clue? {
   survey.clue(id)
 }
 
+pub fn Fact.is_contained_text(self, survey: Survey) -> Bool {
+  @clue(survey) is some(:contained_text(_))
+}
+
+// Whether the fact is enough for a step. A contained text isn't, since every wrapper around a text
+// contains it.
+pub fn Fact.names_step(self, survey: Survey) -> Bool {
+  @detail is :clue(_) and not @is_contained_text(survey)
+}
+
 // The lowest level that the fact mentions.
 pub fn Fact.lowest(self) -> Int {
   if @detail is :parent { @level - 1 } else { @level }
@@ -45,24 +55,24 @@ pub fn Description.plus(self, fact: Fact) -> Description {
   longer
 }
 
-// Returns a level that has to be a step of the path but has no clue yet, and so would be a `*`.
-pub fn Description.unnamed_level(self) -> Int? {
-  if not @names(0) { return 0 }
+// Returns a level that has to be a step of the path but has no clue yet that names it.
+pub fn Description.unnamed_level(self, survey: Survey) -> Int? {
+  if not @names(0, survey) { return 0 }
 
   for fact in @facts {
-    if not @names(fact.lowest()) { return fact.lowest() }
-    if not @names(fact.level) { return fact.level }
+    if not @names(fact.lowest(), survey) { return fact.lowest() }
+    if not @names(fact.level, survey) { return fact.level }
   }
 
   none
 }
 
-fn Description.names(self, level: Int) -> Bool {
-  @facts.any(fact => fact.level == level and fact.detail is :clue(_))
+fn Description.names(self, level: Int, survey: Survey) -> Bool {
+  @facts.any(fact => fact.level == level and fact.names_step(survey))
 }
 
 // Whether the path matches the element with this lineage.
-pub fn Description.fits(self, lineage: Lineage) -> Bool {
+pub fn Description.fits(self, lineage: Lineage, survey: Survey) -> Bool {
   // Steps that are joined by `>` form a rigid run. Each run takes the lowest place that suits it,
   // which leaves the most room for those above.
   var start = 0, first_free = 1
@@ -71,7 +81,7 @@ pub fn Description.fits(self, lineage: Lineage) -> Bool {
     while end < @facts.size and @facts[end].lowest() <= @facts[end - 1].level { end += 1 }
 
     run = @facts[start..end]
-    bottom = place_run(run, lineage, first_free) else return false
+    bottom = place_run(run, lineage, first_free, survey) else return false
     first_free = bottom + height(run)
     start = end
   }
@@ -82,13 +92,13 @@ pub fn Description.fits(self, lineage: Lineage) -> Bool {
 fn height(run: [Fact]) -> Int { run[run.size - 1].level - run[0].lowest() + 1 }
 
 // Returns the level of the lineage at which the run's lowest step goes.
-fn place_run(run: [Fact], lineage: Lineage, first_free: Int) -> Int? {
+fn place_run(run: [Fact], lineage: Lineage, first_free: Int, survey: Survey) -> Int? {
   base = run[0].lowest()
   (from, to) = if base == 0 { (0, 0) } else { (first_free, lineage.size) }
   for bottom in from..=min(to, lineage.size - height(run)) {
     holds = run.all(fact => match fact.detail {
       :parent => true
-      :clue(id) => lineage[bottom + fact.level - base].has(id)
+      :clue(id) => survey.is_true_of(id, lineage[bottom + fact.level - base])
     })
 
     if holds { return bottom }
@@ -98,7 +108,7 @@ fn place_run(run: [Fact], lineage: Lineage, first_free: Int) -> Int? {
 }
 
 pub fn Description.path(self, survey: Survey) -> Path {
-  require @unnamed_level() is none
+  require @unnamed_level(survey) is none
   claim survey.unstable.allows_path(result) and result.is_readable()
 
   var steps = List<Step>(), is_child = false
@@ -114,9 +124,9 @@ pub fn Description.path(self, survey: Survey) -> Path {
 // Returns everything that's true of the element with this lineage.
 pub fn facts_of(lineage: Lineage) -> List<Fact> {
   var facts = List<Fact>()
-  for level, clues in lineage {
+  for level, profile in lineage {
     if level > 0 { facts.push(Fact { level, detail: :parent }) }
-    for id in clues { facts.push(Fact { level, detail: :clue(id) }) }
+    for id in profile.clues { facts.push(Fact { level, detail: :clue(id) }) }
   }
 
   facts

@@ -10,17 +10,19 @@ fn place(element: Int) -> Place {
 }
 
 // An element's first clue is its tag.
-fn tag(lineage: Lineage, level: Size) -> Fact { Fact { level, detail: :clue(lineage[level][0]) } }
+fn tag(lineage: Lineage, level: Size) -> Fact {
+  Fact { level, detail: :clue(lineage[level].clues[0]) }
+}
 
 test "each level becomes a step" with Pages = FakePages.new(["main\n div\n  ul\n   li"]) {
   var survey = Survey.new(Unstable {}), description = Description()
   lineage = survey.lineage(place(3))
-  expect description.unnamed_level() == 0
+  expect description.unnamed_level(survey) == 0
 
   description.add(tag(lineage, 3))
   description.add(tag(lineage, 0))
   description.add(Fact { level: 1, detail: :parent })
-  expect description.unnamed_level() == 1
+  expect description.unnamed_level(survey) == 1
 
   description.add(tag(lineage, 1))
   expect to_css(Selector { paths: [description.path(survey)] }) == "main ul > li"
@@ -38,13 +40,15 @@ test "a description fits what its path matches, and fits no more as it grows" (s
     for fact in facts {
       before = description
       description.add(fact)
-      expect description.fits(lineages[own])
-      expect lineages.all(lineage => before.fits(lineage) or not description.fits(lineage))
-      if description.unnamed_level() is not none { continue }
+      expect description.fits(lineages[own], survey)
+      expect lineages.all(
+        lineage => before.fits(lineage, survey) or not description.fits(lineage, survey)
+      )
+      if description.unnamed_level(survey) is not none { continue }
 
       matched = select_all(pages.snapshots[0], Selector { paths: [description.path(survey)] })
       for at, lineage in lineages {
-        expect description.fits(lineage) == matched.has(place(at).element)
+        expect description.fits(lineage, survey) == matched.has(place(at).element)
       }
     }
   }

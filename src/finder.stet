@@ -105,11 +105,11 @@ fn Finder.list_of_paths(edit self, rules: Rules) -> List<Description>? {
   var descriptions = List<Description>()
   while not goal.pending.is_empty() {
     description = try @most_stable_path_for(goal, rules)
-    goal.pending.retain(at => not description.fits(@job.chosen[at].lineage))
+    goal.pending.retain(at => not description.fits(@job.chosen[at].lineage, @survey))
     descriptions.push(description)
   }
 
-  without_redundant(descriptions, @job)
+  without_redundant(descriptions, @job, @survey)
 }
 
 // That one element needs position is no reason to use it for the others.
@@ -131,13 +131,14 @@ fn Finder.path_for(edit self, goal: Goal, rules: Rules) -> Description? {
 }
 
 // Drops each path whose elements are all matched by the others.
-fn without_redundant(descriptions: [Description], job: Job) -> List<Description> {
-  var matches = job.chosen.map(chosen => descriptions.count(each => each.fits(chosen.lineage)))
+fn without_redundant(descriptions: [Description], job: Job, survey: Survey) -> List<Description> {
+  var matches =
+    job.chosen.map(chosen => descriptions.count(each => each.fits(chosen.lineage, survey)))
   var kept = List<Description>()
   for description in descriptions {
     own = List
       .filled_by(job.chosen.size, at => at)
-      .filter(at => description.fits(job.chosen[at].lineage))
+      .filter(at => description.fits(job.chosen[at].lineage, survey))
     if own.any(at => matches[at] == 1) {
       kept.push(description)
     } else {

@@ -13,7 +13,7 @@ import ./job { Goal, Job }
 import ./pages { ElementId, Pages, Place, SnapshotId }
 import ./rules { Rules }
 import ./scoring
-import ./selector { Path, Selector, Step }
+import ./selector { Selector }
 import ./survey { Lineage, Survey }
 
 pub data Outcome {
@@ -67,6 +67,8 @@ pub fn find_path(
   max_attempts: Size,
   edit survey: Survey,
 ) -> Outcome {
+  locate_texts(job, goal, rules, edit survey)
+
   var unmatched = Set<Fact>()
   loop {
     costs = usable_facts(job, goal, rules, unmatched, survey)
@@ -84,6 +86,15 @@ pub fn find_path(
   }
 }
 
+// `fits` has to know all that the seed's contained texts match, in rivals and in large ancestors.
+fn locate_texts(job: Job, goal: Goal, rules: Rules, edit survey: Survey) {
+  for profile in job.chosen[goal.seed()].lineage {
+    for id in survey.contained_ids(profile) {
+      if rules.allows(survey.clue(id)) { survey.locate(id, job.snapshots) }
+    }
+  }
+}
+
 fn usable_facts(
   job: Job,
   goal: Goal,
@@ -96,11 +107,11 @@ fn usable_facts(
     if unmatched.has(fact) { continue }
 
     cost = fact_cost(fact, rules, survey) else continue
-    if is_wide_enough(Description().plus(fact), job, goal) { priced.push((fact, cost)) }
+    if is_wide_enough(Description().plus(fact), job, goal, survey) { priced.push((fact, cost)) }
   }
 
-  // A child step needs a clue on each side.
-  named = Set.of(priced.filter_map(((fact, _)) => if fact.detail is :clue(_) {
+  // A child step needs a clue on each side, and a contained text needs one beside it.
+  named = Set.of(priced.filter_map(((fact, _)) => if fact.names_step(survey) {
     fact.level
   } else {
     none
@@ -126,14 +137,16 @@ fn tags_by_position(facts: [Fact], job: Job, goal: Goal, survey: Survey) -> Map<
       fact.level == position.level and fact.clue(survey) is some(:tag(_))
     }) else continue
 
-    if is_wide_enough(Description().plus(position).plus(tag), job, goal) { tags[position] = tag }
+    if is_wide_enough(Description().plus(position).plus(tag), job, goal, survey) {
+      tags[position] = tag
+    }
   }
 
   tags
 }
 
-fn is_wide_enough(description: Description, job: Job, goal: Goal) -> Bool {
-  goal.groups.all(group => group.any(at => description.fits(job.chosen[at].lineage)))
+fn is_wide_enough(description: Description, job: Job, goal: Goal, survey: Survey) -> Bool {
+  goal.groups.all(group => group.any(at => description.fits(job.chosen[at].lineage, survey)))
 }
 
 fn Search.cheapest(edit self, max_attempts: Size, edit survey: Survey) -> Outcome {
@@ -141,7 +154,7 @@ fn Search.cheapest(edit self, max_attempts: Size, edit survey: Survey) -> Outcom
   queue.push(@candidate(Description(), @goal.pending.size), comes_first)
   for _ in 0..max_attempts {
     candidate = queue.pop(comes_first) else break
-    gain = @goal.pending.count(at => candidate.description.fits(@job.chosen[at].lineage))
+    gain = @goal.pending.count(at => candidate.description.fits(@job.chosen[at].lineage, survey))
     if gain < candidate.gain {
       queue.push(Candidate { ..candidate, gain }, comes_first)
       continue
@@ -195,7 +208,8 @@ fn Search.greedy(edit self, take frame: Description, edit survey: Survey) -> Out
         break
       }
       :needs_one_of(facts) => {
-        fact = facts.first_where(fact => is_wide_enough(frame.plus(fact), @job, @goal)) else break
+        fact = facts.first_where(fact => is_wide_enough(frame.plus(fact), @job, @goal, survey))
+          else break
         frame.add(fact)
         description.add(fact)
       }
@@ -210,7 +224,7 @@ fn Search.note_unmatched(edit self, description: Description, survey: Survey) {
   seed = @job.chosen[@goal.seed()].place
   for fact in description.facts {
     clue = fact.clue(survey) else continue
-    alone = Selector { paths: [Path { steps: [Step { clues: [clue] }] }] }
+    alone = Selector.of_clue(clue)
     if not Pages.matches(seed.snapshot, alone).has(survey.ancestor(seed, fact.level)) {
       @unmatched.add(fact)
     }
@@ -223,7 +237,7 @@ fn Search.shared_shape(self, survey: Survey) -> Description {
   var shape = Description()
   for fact, _ in @costs {
     is_shape = fact.clue(survey) is none | some(:root | :position(_))
-    if is_shape and is_wide_enough(shape.plus(fact), @job, @goal) { shape.add(fact) }
+    if is_shape and is_wide_enough(shape.plus(fact), @job, @goal, survey) { shape.add(fact) }
   }
 
   shape
@@ -263,17 +277,17 @@ fn Search.cost(self, fact: Fact) -> Int {
 
 // Judges a description, and asks the caller only if what's already known doesn't rule it out.
 fn Search.examine(edit self, description: Description, edit survey: Survey) -> Verdict {
-  if not is_wide_enough(description, @job, @goal) { return :too_narrow }
+  if not is_wide_enough(description, @job, @goal, survey) { return :too_narrow }
   if @smallest_unmet_conflict(description) is some(facts) { return :needs_one_of(facts) }
 
-  if description.unnamed_level() is some(level) {
+  if description.unnamed_level(survey) is some(level) {
     return :needs_one_of(
-      @costs.keys().filter(fact => fact.level == level and fact.detail is :clue(_))
+      @costs.keys().filter(fact => fact.level == level and fact.names_step(survey))
     )
   }
 
   var rivals = List<Lineage>()
-  if @rivals.first_where(rival => description.fits(rival)) is some(known) {
+  if @rivals.first_where(rival => description.fits(rival, survey)) is some(known) {
     rivals.push(known)
   } else {
     unwanted = @ask_caller(description, survey) else return :too_narrow
@@ -282,7 +296,7 @@ fn Search.examine(edit self, description: Description, edit survey: Survey) -> V
   }
 
   for rival in rivals {
-    conflict = @conflict(description, rival)
+    conflict = @conflict(description, rival, survey)
     if conflict.is_empty() { return :impossible }
     @conflicts.push(conflict)
   }
@@ -305,13 +319,13 @@ fn Search.smallest_unmet_conflict(self, description: Description) -> List<Fact>?
 //
 // If the caller matches more freely than `fits` does, as by ignoring case, every other fact is left
 // over. That's little guidance, but it's still true.
-fn Search.conflict(self, description: Description, rival: Lineage) -> Set<Fact> {
+fn Search.conflict(self, description: Description, rival: Lineage, survey: Survey) -> Set<Fact> {
   var widest = copy description, left_over = Set<Fact>()
   for fact, _ in @costs {
     if description.facts.has(fact) { continue }
 
     widest.add(fact)
-    if not widest.fits(rival) {
+    if not widest.fits(rival, survey) {
       widest.remove(fact)
       left_over.add(fact)
     }
@@ -324,7 +338,7 @@ fn Search.conflict(self, description: Description, rival: Lineage) -> Set<Fact> 
 // caller leaves out a chosen element that the description should match.
 fn Search.ask_caller(self, description: Description, survey: Survey) -> List<Place>? {
   selector = Selector { paths: [description.path(survey)] }
-  expected = @job.chosen.filter(chosen => description.fits(chosen.lineage))
+  expected = @job.chosen.filter(chosen => description.fits(chosen.lineage, survey))
   for snapshot in @job.snapshots {
     places = Pages.matches(snapshot, selector).map(element => Place { snapshot, element })
     unwanted = @nearest_unwanted(places)

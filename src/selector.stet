@@ -63,6 +63,11 @@ fn is_spelled_with_nul(clue: Clue) -> Bool {
   }
 }
 
+// The selector that has this clue and nothing else.
+pub fn Selector.of_clue(clue: Clue) -> Selector {
+  Selector { paths: [Path { steps: [Step { clues: [clue] }] }] }
+}
+
 pub fn Selector.has_clue(self, is_wanted: fn(Clue) -> Bool) -> Bool {
   @paths.any(path => path.steps.any(step => step.clues.any(is_wanted)))
 }

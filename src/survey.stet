@@ -1,19 +1,28 @@
 // Remembers what the caller has said about elements, so that each is asked about only once.
 
-import ./pages { Element, ElementId, Pages, Place }
+import ./pages { Element, ElementId, Pages, Place, SnapshotId }
 import ./problem { Problem }
-import ./selector { Attribute, Clue, fits_length_limit }
+import ./selector { Attribute, Clue, Selector, fits_length_limit }
 import ./texts { Quotable, is_private }
 import ./unstable { Unstable }
 
 // A clue's number in a Survey. The search compares these, and not the text.
 pub type ClueId = distinct Int
 
-// The clues of an element, then those of its parent, and so on up to the root. An index into this
+// What the search knows of one element.
+pub data Profile {
+  // Contained texts are in the order of the page.
+  clues: Frozen<List<ClueId>>,
+  // Its place, if it may contain texts that `clues` leaves out. `Survey.locate` finds those.
+  unread: Place? = none,
+}
+
+// The profile of an element, then that of its parent, and so on up to the root. An index into this
 // is called a level.
-pub type Lineage = List<Frozen<List<ClueId>>>
+pub type Lineage = List<Profile>
 
 type Node {
+  place: Place,
   clues: Frozen<List<ClueId>>,
   // What a typed-in field's value makes it match, though it's no clue to the field.
   typed: List<Clue>,
@@ -29,6 +38,9 @@ pub type Survey {
   pub readonly use_text: Bool,
   clues: Set<Clue> = Set(),
   nodes: Map<Place, Node> = Map(),
+  children: Map<Place, Frozen<List<ElementId>>> = Map(),
+  // For each contained text that has been located, all the elements that it matches.
+  containers: Map<ClueId, Set<Place>> = Map(),
 }
   claim every clue in @clues { not @unstable.marks(clue) and fits_length_limit(clue) }
 
@@ -45,17 +57,81 @@ pub fn Survey.clue(self, id: ClueId) -> read Clue {
 // The lineage of a chosen element, which has the clues that a selector may use.
 pub fn Survey.lineage(edit self, place: Place) -> Lineage {
   nodes = @nodes_to_root(place)
-  var lineage = nodes.map(node => node.clues)
+  var lineage = nodes.map(node => Profile { clues: node.clues })
   if not @use_text { return lineage }
 
   last_private = nodes.find_last_where(node => node.is_private) else -1
+  var is_large = false
   for level in last_private + 1..nodes.size {
-    if nodes[level].text is some(text) {
-      lineage[level] = Frozen.of(lineage[level][..] + @number([:own_text(text)]))
+    node = nodes[level]
+    var clues = List<Clue>()
+    if node.text is some(text) { clues.push(:own_text(text)) }
+    if not is_large and @contained_texts(node.place) is some(contained) {
+      clues.append(contained)
+    } else {
+      is_large = true
+      lineage[level].unread = node.place
+    }
+
+    if not clues.is_empty() {
+      lineage[level].clues = Frozen.of(node.clues[..] + @number(clues))
     }
   }
 
   lineage
+}
+
+// An element with more is no row or card, and would take many questions to read.
+const max_descendants = 50
+
+// Returns the clues from the texts inside an element that isn't private, in the order of the page.
+// Returns none if it's too large to give any.
+fn Survey.contained_texts(edit self, place: Place) -> List<Clue>? {
+  var clues = List<Clue>(), descendants = 0
+  var waiting: List<(ElementId, Bool)> = [(place.element, false)]
+  while waiting.pop() is some((element, has_private_parent)) {
+    node = @node(Place { ..place, element })
+    is_hidden = has_private_parent or node.is_private
+    if element != place.element and not is_hidden and node.text is some(text) {
+      clues.push(:contained_text(text))
+    }
+
+    children = @children_of(node.place)
+    descendants += children.size
+    if descendants > max_descendants { return none }
+    for child in reverse children { waiting.push((child, is_hidden)) }
+  }
+
+  clues
+}
+
+fn Survey.children_of(edit self, place: Place) -> Frozen<List<ElementId>> {
+  @children.get_or_insert_by(place, () => Frozen.of(Pages.children(place.snapshot, place.element)))
+}
+
+// Learns which elements a contained text matches. It matches those of any size, so one question for
+// each snapshot is far cheaper than reading them.
+pub fn Survey.locate(edit self, id: ClueId, snapshots: [SnapshotId]) {
+  if @containers.has(id) { return }
+
+  var places = Set<Place>()
+  for snapshot in snapshots {
+    for element in Pages.matches(snapshot, Selector.of_clue(@clue(id))) {
+      places.add(Place { snapshot, element })
+    }
+  }
+
+  @containers[id] = places
+}
+
+// The contained texts that an element gives.
+pub fn Survey.contained_ids(self, profile: Profile) -> List<ClueId> {
+  profile.clues.filter(id => @clue(id) is :contained_text(_))
+}
+
+pub fn Survey.is_true_of(self, id: ClueId, profile: Profile) -> Bool {
+  profile.clues.has(id)
+    or (profile.unread is some(place) and @containers.get(id) is some(places) and places.has(place))
 }
 
 // The lineage of an unwanted match. A radio button's `[value="on"]` also matches a text field that
@@ -65,7 +141,8 @@ pub fn Survey.rival_lineage(edit self, place: Place) -> Lineage {
     var others = copy node.typed
     if node.text is some(text) { others.push(:own_text(text)) }
     ids = others.filter_map(clue => @clues.position(clue)).map(at => ClueId(at))
-    if ids.is_empty() { node.clues } else { Frozen.of(node.clues[..] + ids) }
+    clues = if ids.is_empty() { node.clues } else { Frozen.of(node.clues[..] + ids) }
+    Profile { clues, unread: if @use_text { node.place } else { none } }
   })
 }
 
@@ -99,6 +176,7 @@ fn Survey.node(edit self, place: Place) -> Node {
 
   element = Pages.element(place.snapshot, place.element) else fail Problem.unknown_element(place)
   node = Node {
+    place,
     clues: Frozen.of(@number(clues_of(element))),
     typed: typed_clues_of(element),
     text: if @use_text { Quotable.of(element.text) } else { none },

@@ -6,7 +6,7 @@ fn place(element: u64) -> Place {
 }
 
 fn Survey.clues_by_level(edit self, element: u64) -> List<List<Clue>> {
-  @lineage(place(element)).map(ids => ids.map(id => copy @clue(id)))
+  @lineage(place(element)).map(profile => profile.clues.map(id => copy @clue(id)))
 }
 
 const form = """
@@ -76,4 +76,27 @@ test has_value_clue {
   "input value=a type=reset"           => true
   "option value=a"                     => true
   "x-field value=a type=text"          => true
+}
+
+test "a lineage has own and contained texts in the page's order, and no private one" {
+  page =
+    "li | Row\n p\n  b | Bob\n script | go()\n div contenteditable\n  p | Hi\n a | Edit\n b | Bob"
+  var survey = Survey.new(Unstable {}, use_text: true)
+  with Pages = FakePages.new([page]) {
+    expect survey.clues_by_level(6).map(clues => clues.filter(clue => clue.is_text()))
+      == [[:own_text("Edit")], [:own_text("Row"), :contained_text("Bob"), :contained_text("Edit")]]
+    expect Pages.element.calls.size == 8 and Pages.children.calls.size == 8
+  }
+}
+
+test "with text off, nothing is asked about children" with Pages = FakePages.new([form]) {
+  var survey = Survey.new(Unstable {})
+  _ = survey.lineage(place(1))
+  expect Pages.children.calls.is_empty()
+}
+
+test "a large element isn't read" with Pages = FakePages.new(["ul" + "\n li | Tea".repeat(200)]) {
+  var survey = Survey.new(Unstable {}, use_text: true)
+  expect survey.clues_by_level(0) == [[:tag("ul"), :position(1), :root]]
+  expect Pages.element.calls.size == 1
 }
