@@ -689,3 +689,31 @@ test "a contained text still matches a row that has grown" {
   grown = "div{section("Oil", "<-", 49)}{section("Tea", "", 48)}"
   expect by_text([small, grown]) == [by_oil]
 }
+
+const by_bob = `tr:has(:text-is("Bob Fitzgerald")) .del stable`
+
+test "the row's first distinguishing text wins, however long it is" {
+  page = "table{row("Ann Lee", "Editor")}{row("Bob Fitzgerald", "Admin")} <-"
+  expect by_text([page]) == [by_bob]
+  expect by_text([page.replace("table", "table\n caption | Admin")]) == [by_bob]
+}
+
+test "the first snapshot with a chosen element gives the order of texts" {
+  others = "table{row("Ann Lee", "Editor")}"
+  by_name = "{others}{row("Bob Fitzgerald", "Admin")} <-"
+  by_role = "{others}{row("Admin", "Bob Fitzgerald")} <-"
+  expect by_text([others, by_name, by_role]) == [by_bob]
+  expect by_text([others, by_role, by_name]) == [`tr:has(:text-is("Admin")) .del stable`]
+}
+
+test "an earlier text beats a nearer ancestor only if the paths differ in nothing else" {
+  card = "\n div\n  b | Ann\n  div\n   i | Editor\n   a"
+  page = "main{card}{card.replace("Ann", "Bob").replace("Editor", "Admin")} <-"
+  expect by_text([page]) == [`div:has(:text-is("Bob")) a stable`]
+  expect by_text([page.replace("\n  div", "\n  span")]) == [`span:has(:text-is("Admin")) a stable`]
+}
+
+test "an earlier text doesn't win if it's fragile" {
+  page = "table{row("17", "Ann Lee")}{row("18", "Bob Fitzgerald")} <-"
+  expect by_text([page]) == [by_bob]
+}

@@ -14,7 +14,7 @@ import ./pages { ElementId, Pages, Place, SnapshotId }
 import ./rules { Rules }
 import ./scoring
 import ./selector { Selector }
-import ./survey { Lineage, Survey }
+import ./survey { Lineage, Profile, Survey }
 
 pub data Outcome {
   description: Description?,
@@ -77,6 +77,9 @@ pub fn find_path(
     var outcome = search.cheapest(max_attempts, edit survey)
     if edit outcome.description is some(description) {
       search.tag_positions(edit description, edit survey)
+      while search.with_earlier_text(description, rules, survey) is some(better) {
+        description = better
+      }
     }
 
     if outcome.description is not none or search.unmatched.is_empty() { return outcome }
@@ -154,7 +157,7 @@ fn Search.cheapest(edit self, max_attempts: Size, edit survey: Survey) -> Outcom
   queue.push(@candidate(Description(), @goal.pending.size), comes_first)
   for _ in 0..max_attempts {
     candidate = queue.pop(comes_first) else break
-    gain = @goal.pending.count(at => candidate.description.fits(@job.chosen[at].lineage, survey))
+    gain = @gain(candidate.description, survey)
     if gain < candidate.gain {
       queue.push(Candidate { ..candidate, gain }, comes_first)
       continue
@@ -176,6 +179,10 @@ fn Search.cheapest(edit self, max_attempts: Size, edit survey: Survey) -> Outcom
   outcome = @greedy(Description(), edit survey)
   if outcome.description is not none or not outcome.was_cut_short { return outcome }
   @greedy(@shared_shape(survey), edit survey)
+}
+
+fn Search.gain(self, description: Description, survey: Survey) -> Int {
+  @goal.pending.count(at => description.fits(@job.chosen[at].lineage, survey))
 }
 
 // A position is charged for its tag at once, so the tag is free if a conflict then asks for it. The
@@ -269,6 +276,56 @@ fn Search.tag_positions(edit self, edit exact: Description, edit survey: Survey)
       exact.add(tag)
     }
   }
+}
+
+// Swaps one contained text for one that comes earlier in the page, if that's as good, since the
+// first is usually the row's name. The queue's order can't do this, because `div:has(…) a` may get
+// its earlier text from a farther `div`.
+fn Search.with_earlier_text(
+  self,
+  exact: Description,
+  rules: Rules,
+  survey: Survey,
+) -> Description? {
+  for fact in exact.facts {
+    if not fact.is_contained_text(survey) { continue }
+
+    for earlier in texts_before(fact, @job.chosen[@goal.seed()].lineage, survey) {
+      if fact_cost(earlier, rules, survey) != fact_cost(fact, rules, survey) { continue }
+
+      var swapped = exact.plus(earlier)
+      swapped.remove(fact)
+      if @can_replace(swapped, exact, survey) { return swapped }
+    }
+  }
+
+  none
+}
+
+// Returns the lineage's contained texts that come before this one, as facts at its level. A text
+// that's in that level's element counts where it is there, even if an earlier row has it too.
+fn texts_before(text: Fact, lineage: Lineage, survey: Survey) -> List<Fact> {
+  outermost = lineage.last_where(profile => profile.unread is none) else panic("one gave the text")
+  inside = survey.contained_ids(lineage[text.level])
+  var before = List<Fact>()
+  for id in survey.contained_ids(outermost) {
+    if text.detail == :clue(id) { break }
+    if not inside.has(id) { before.push(Fact { ..text, detail: :clue(id) }) }
+  }
+
+  // An earlier swap may have brought the text from outside, and then none inside is before it.
+  end = inside.find_where(id => text.detail == :clue(id)) else return before
+  before + inside[..end].map(id => Fact { ..text, detail: :clue(id) })
+}
+
+// `examine` can't judge a swap, since the conflicts only know each text at the levels that give it.
+fn Search.can_replace(self, swapped: Description, exact: Description, survey: Survey) -> Bool {
+  given = @job.chosen[@goal.seed()].lineage.map(profile => Profile { clues: profile.clues })
+  swapped.fits(given, survey)
+    and is_wide_enough(swapped, @job, @goal, survey)
+    and @gain(swapped, survey) >= @gain(exact, survey)
+    and not @rivals.any(rival => swapped.fits(rival, survey))
+    and @ask_caller(swapped, survey) is some([])
 }
 
 fn Search.cost(self, fact: Fact) -> Int {
