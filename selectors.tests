@@ -709,7 +709,8 @@ test "the first snapshot with a chosen element gives the order of texts" {
 test "an earlier text beats a nearer ancestor only if the paths differ in nothing else" {
   card = "\n div\n  b | Ann\n  div\n   i | Editor\n   a"
   page = "main{card}{card.replace("Ann", "Bob").replace("Editor", "Admin")} <-"
-  expect by_text([page]) == [`div:has(:text-is("Bob")) a stable`]
+  headed = page.replace("main", "main\n h1 | Lee").replace("Bob", "Bob\n  b | Lee")
+  expect by_text([each(page, headed)]) == [`div:has(:text-is("Bob")) a stable`]
   expect by_text([page.replace("\n  div", "\n  span")]) == [`span:has(:text-is("Admin")) a stable`]
 }
 

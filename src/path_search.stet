@@ -14,7 +14,7 @@ import ./pages { ElementId, Pages, Place, SnapshotId }
 import ./rules { Rules }
 import ./scoring
 import ./selector { Selector }
-import ./survey { Lineage, Profile, Survey }
+import ./survey { ClueId, Lineage, Profile, Survey }
 
 pub data Outcome {
   description: Description?,
@@ -290,7 +290,7 @@ fn Search.with_earlier_text(
   for fact in exact.facts {
     if not fact.is_contained_text(survey) { continue }
 
-    for earlier in texts_before(fact, @job.chosen[@goal.seed()].lineage, survey) {
+    for earlier in @texts_before(fact, exact, survey) {
       if fact_cost(earlier, rules, survey) != fact_cost(fact, rules, survey) { continue }
 
       var swapped = exact.plus(earlier)
@@ -302,20 +302,23 @@ fn Search.with_earlier_text(
   none
 }
 
-// Returns the lineage's contained texts that come before this one, as facts at its level. A text
-// that's in that level's element counts where it is there, even if an earlier row has it too.
-fn texts_before(text: Fact, lineage: Lineage, survey: Survey) -> List<Fact> {
-  outermost = lineage.last_where(profile => profile.unread is none) else panic("one gave the text")
-  inside = survey.contained_ids(lineage[text.level])
-  var before = List<Fact>()
-  for id in survey.contained_ids(outermost) {
-    if text.detail == :clue(id) { break }
-    if not inside.has(id) { before.push(Fact { ..text, detail: :clue(id) }) }
+// Returns the seed's contained texts that come before this one, as facts at its level. Each counts
+// where it is in the nearest element that suits the step, even if an earlier row has it too.
+fn Search.texts_before(self, text: Fact, exact: Description, survey: Survey) -> List<Fact> {
+  step = exact.facts.filter(fact => fact.level == text.level and fact.names_step(survey))
+  var before = List<ClueId>(), nearer = List<ClueId>()
+  for profile in @job.chosen[@goal.seed()].lineage[text.level..] {
+    if not step.all(fact => fact.detail is :clue(id) and profile.clues.has(id)) { continue }
+
+    inside = survey.contained_ids(profile)
+    if inside.find_where(id => text.detail == :clue(id)) is some(end) {
+      before = inside[..end].filter(id => not nearer.has(id)) + before
+    }
+
+    nearer = inside
   }
 
-  // An earlier swap may have brought the text from outside, and then none inside is before it.
-  end = inside.find_where(id => text.detail == :clue(id)) else return before
-  before + inside[..end].map(id => Fact { ..text, detail: :clue(id) })
+  before.map(id => Fact { ..text, detail: :clue(id) })
 }
 
 // `examine` can't judge a swap, since the conflicts only know each text at the levels that give it.
