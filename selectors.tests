@@ -684,10 +684,11 @@ test "a contained text matches an unwanted element that doesn't give it" {
     == ["section:nth-child(2) button positional"]
 }
 
-test "a contained text still matches a row that has grown" {
+test "a contained text still matches a row that has grown, or that was larger before" {
   small = "div{section("Tea", "", 48)}{section("Oil", "<-", 48)}"
   grown = "div{section("Oil", "<-", 49)}{section("Tea", "", 48)}"
   expect by_text([small, grown]) == [by_oil]
+  expect by_text([grown, grown, small]) == [by_oil]
 }
 
 const by_bob = `tr:has(:text-is("Bob Fitzgerald")) .del stable`

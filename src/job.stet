@@ -43,6 +43,13 @@ pub data Goal {
 // The element whose facts the path is made from.
 pub fn Goal.seed(self) -> Int { @pending[0] }
 
+// The goal of a path that's made from another element's facts, and still matches this seed.
+pub fn Goal.seeded_by(self, other: Int) -> Goal {
+  var groups = copy @groups
+  groups.push([@seed()])
+  Goal { groups, pending: [other] + @pending.filter(at => at != other) }
+}
+
 // The goal of a path that matches every chosen element.
 pub fn Job.whole_goal(self) -> Goal {
   claim result.is_whole(self)

@@ -9,7 +9,7 @@
 // That can take exponential time, so after a set number of attempts it settles for a greedy answer.
 
 import ./description { Description, Fact, facts_of }
-import ./job { Goal, Job }
+import ./job { Chosen, Goal, Job }
 import ./pages { ElementId, Pages, Place, SnapshotId }
 import ./rules { Rules }
 import ./scoring
@@ -67,7 +67,29 @@ pub fn find_path(
   max_attempts: Size,
   edit survey: Survey,
 ) -> Outcome {
-  locate_texts(job, goal, rules, edit survey)
+  var outcome = from_seed(job, goal, rules, max_attempts, edit survey)
+  if outcome.description is not none { return outcome }
+
+  for other in other_seeds(job, goal, rules, survey) {
+    retry = from_seed(job, goal.seeded_by(other), rules, max_attempts, edit survey)
+    outcome = Outcome { ..retry, was_cut_short: outcome.was_cut_short or retry.was_cut_short }
+    if outcome.description is not none { break }
+  }
+
+  outcome
+}
+
+fn from_seed(
+  job: Job,
+  goal: Goal,
+  rules: Rules,
+  max_attempts: Size,
+  edit survey: Survey,
+) -> Outcome {
+  // `fits` has to know all that these match, in rivals and in large ancestors.
+  for id in usable_texts(job.chosen[goal.seed()], rules, survey) {
+    survey.locate(id, job.snapshots)
+  }
 
   var unmatched = Set<Fact>()
   loop {
@@ -89,13 +111,27 @@ pub fn find_path(
   }
 }
 
-// `fits` has to know all that the seed's contained texts match, in rivals and in large ancestors.
-fn locate_texts(job: Job, goal: Goal, rules: Rules, edit survey: Survey) {
-  for profile in job.chosen[goal.seed()].lineage {
-    for id in survey.contained_ids(profile) {
-      if rules.allows(survey.clue(id)) { survey.locate(id, job.snapshots) }
-    }
+// The contained texts that a chosen element or its ancestors give, and that the rules allow.
+fn usable_texts(chosen: Chosen, rules: Rules, survey: Survey) -> List<ClueId> {
+  chosen.lineage
+    .flat_map(profile => survey.contained_ids(profile))
+    .filter(id => rules.allows(survey.clue(id)))
+}
+
+// A row that's too large to give its name may be small enough in another snapshot, and the clue
+// from there matches both. Only one element of each snapshot is tried, since thousands may be
+// chosen, and each would need a search of its own.
+fn other_seeds(job: Job, goal: Goal, rules: Rules, survey: Survey) -> List<Int> {
+  if job.chosen[goal.seed()].lineage.all(profile => profile.unread is none) { return [] }
+
+  var seeds = Map<SnapshotId, Int>()
+  for at in goal.pending + goal.groups.flat_map(group => group) {
+    chosen = job.chosen[at]
+    if at == goal.seed() or seeds.has(chosen.place.snapshot) { continue }
+    if not usable_texts(chosen, rules, survey).is_empty() { seeds[chosen.place.snapshot] = at }
   }
+
+  seeds.values()
 }
 
 fn usable_facts(
