@@ -290,7 +290,13 @@ test "the greedy search recovers from a clue that's at different levels in two s
 }
 
 fn find_in(site: Site, max_attempts: Size, unmatched: [Clue] = []) -> Found {
-  options = Options { unstable: copy site.unstable, max_backups: 3, max_attempts }
+  options = Options {
+    unstable: copy site.unstable,
+    max_backups: 3,
+    max_attempts,
+    use_text: site.use_text,
+  }
+
   with Pages = StrictPages { pages: site.pages, unmatched } { find(site.pages.targets, options) }
 }
 
@@ -310,6 +316,11 @@ test "the CSS text keeps every rule, as a made-up site changes" (seed: u64) {
     expect not clues.any(clue => model.is_marked(clue, site.unstable))
     expect not clues.any(clue => used.any(earlier => model.is_same_clue(earlier, clue)))
     expect (choice.stability == :positional) == clues.any(clue => clue is :position(_))
+    expect choice.uses_text == clues.any(clue => model.text_of(clue) is not none)
+    for step in selector.paths.flat_map(path => path.steps) {
+      expect step.clues.any(clue => clue is not :contained_text(_))
+    }
+
     used.extend(clues)
   }
 
@@ -436,7 +447,7 @@ test "a search that's cut short gets past an attribute that the caller can't mat
 }
 
 test "clues that the caller can't match are as good as absent" (seed: u64) {
-  site = made_up_site(seed, each(1..=3), 10)
+  site = made_up_site(seed, each(1..=3), 10, each(Theme.shop, Theme.inbox))
   var rng = random.new(seed), unmatched = List<Clue>()
   for place in model.chosen_places(site.pages).flat_map(places => places) {
     for above in [place] + model.ancestors(site.pages, place) {
@@ -482,7 +493,7 @@ test "a radio button's value is a fragile clue" {
 }
 
 test "every selector still works before anything has been typed" (seed: u64) {
-  site = made_up_site(seed, each(1..=3), 10, :form)
+  site = made_up_site(seed, each(1..=3), 10, each(Theme.form, Theme.inbox))
   result = find_in(site, each(2_000, 3, 0)) catch :no_selector | :gave_up { return }
 
   replayed = model.before_typing(site.pages)
@@ -718,4 +729,39 @@ test "an earlier text beats a nearer ancestor only if the paths differ in nothin
 test "an earlier text doesn't win if it's fragile" {
   page = "table{row("17", "Ann Lee")}{row("18", "Bob Fitzgerald")} <-"
   expect by_text([page]) == [by_bob]
+}
+
+type Answer = found(Found) | refused(Problem)
+
+fn answer(site: Site) -> Answer {
+  Answer.found(find_in(site, 2_000)) catch e { Answer.refused(e) }
+}
+
+test "with text off, a page's texts make no difference" (seed: u64) {
+  site = Site { ..made_up_site(seed, each(1..=3), 10, :inbox), use_text: false }
+  var blank = copy site
+  for edit elements in blank.pages.snapshots {
+    for edit element in elements { element.text = "" }
+  }
+
+  expect answer(site) == answer(blank)
+}
+
+test "nothing is missed for one element, as those around it cross the limit on size" (seed: u64) {
+  var site = made_up_site(seed, each(1..=3), 10, :inbox), rng = random.new(seed)
+  for at, edit elements in site.pages.snapshots {
+    site.pages.targets[at].elements.truncate(1)
+    parent = ElementId(u64(rng.below(elements.size)))
+    for _ in 0..42 + rng.below(9) {
+      position = children_in(elements, parent).size + 1
+      elements.push(Element { tag: "i", attributes: [], parent, position })
+    }
+  }
+
+  result = find_in(site, 1_000_000) catch :no_selector {
+    expect first_round(site, []) is none
+    return
+  }
+
+  expect_nothing_missed(site, result)
 }

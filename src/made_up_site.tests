@@ -7,22 +7,44 @@ import ./scoring { Stability }
 import ./selector { Clue }
 import ./unstable { Unstable }
 
-pub data Site { pages: FakePages, unstable: Unstable }
+pub data Site { pages: FakePages, unstable: Unstable, use_text: Bool }
 
-type Line { depth: Int, tag: Text, words: List<Text>, is_chosen: Bool = false }
+type Line { depth: Int, tag: Text, words: List<Text>, text: Text = "", is_chosen: Bool = false }
 
 // What a site's elements are made of.
-pub type Theme = shop | form
+pub type Theme = shop | form | inbox
 
 table tags_of(theme: Theme) -> List<Text> {
-  :shop => ["div", "p", "p", "x:y"]
-  :form => ["div", "button", "input", "input", "INPUT", "textarea"]
+  :shop  => ["div", "p", "p", "x:y"]
+  :form  => ["div", "button", "input", "input", "INPUT", "textarea"]
+  :inbox => ["div", "div", "div", "div", "p", "p", "p", "p", "p", "TextArea"]
 }
 
 table words_of(theme: Theme) -> List<Text> {
-  :shop => shop_words
-  :form => form_words
+  :shop  => shop_words
+  :form  => form_words
+  :inbox => [".a", ".active", "name=x", "contentEditable"]
 }
+
+// Only an inbox has texts. The last three are on either side of what can be a clue.
+const inbox_texts: List<Text> = [
+  "",
+  "",
+  "",
+  "Ann",
+  "Ann",
+  "ann",
+  "Bob",
+  "Bob Lee",
+  "Reply",
+  "Reply",
+  `"Hi" \`,
+  "Re: 1",
+  "2 new",
+  "é".repeat(100),
+  "x" + "é".repeat(100),
+  "a\u{0}",
+]
 
 // Several need escaping in CSS, and several are what the marks below are about.
 const shop_words: List<Text> = [
@@ -72,12 +94,14 @@ pub fn stability_in_site(clue: Clue) -> Stability {
     :attribute(attribute) if attribute.name == "data-v-1" => :fragile
     :has_attribute(name) if name is "value" | "VALUE" => :fragile
     :attribute(attribute) if attribute.name is "value" | "VALUE" => :fragile
+    :own_text(text) | :contained_text(text) if text is "Re: 1" | "2 new" => :fragile
     else => :stable
   }
 }
 
 const attribute_marks: List<Text> = ["data-v-*", "data-v-*", "Data-V-1", "NAME", "id", "cl*"]
 const class_marks: List<Text> = ["css-*", "css-*", "css-2", "A", "md:*"]
+const text_marks: List<Text> = ["bob*", "BOB", "ANN", "re*"]
 
 // The first snapshot has `size` elements, and each later one may have one more.
 pub fn made_up_site(seed: u64, snapshot_count: Int, size: Int, theme: Theme = :shop) -> Site {
@@ -100,8 +124,14 @@ pub fn made_up_site(seed: u64, snapshot_count: Int, size: Int, theme: Theme = :s
     }
   }
 
+  if theme == :inbox { rewrite(edit rng, edit first, one_in: 1) }
+
   var snapshots: List<List<Line>> = [first]
   for _ in 1..snapshot_count { snapshots.push(changed(edit rng, first, tags, vocabulary)) }
+  if theme == :inbox {
+    for edit lines in snapshots { rewrite(edit rng, edit lines, one_in: 12) }
+  }
+
   rng.shuffle(edit snapshots)
 
   outlines = snapshots.map(lines => lines.map(line_text).join("\n"))
@@ -112,8 +142,19 @@ pub fn made_up_site(seed: u64, snapshot_count: Int, size: Int, theme: Theme = :s
 
   // A field is still typed in when its type can't be used.
   if theme == :form and rng.below(2) == 0 { unstable.attributes.push("type") }
+  if theme == :inbox { unstable.texts = some_of(edit rng, text_marks, one_in: 5) }
 
-  Site { pages: FakePages.new(outlines.map(outline => outline[..])), unstable }
+  Site {
+    pages: FakePages.new(outlines.map(outline => outline[..])),
+    unstable,
+    use_text: theme == :inbox,
+  }
+}
+
+fn rewrite(edit rng: random.Rng, edit lines: List<Line>, one_in: Int) {
+  for edit line in lines {
+    if rng.below(one_in) == 0 { line.text = inbox_texts[rng.below(inbox_texts.size)] }
+  }
 }
 
 fn some_of(edit rng: random.Rng, all: [Text], one_in: Int) -> List<Text> {
@@ -168,5 +209,6 @@ fn changed(
 fn line_text(line: Line) -> Text {
   " ".repeat(line.depth)
     + ([line.tag] + line.words).join(" ")
+    + " | {line.text}"
     + if line.is_chosen { " <-" } else { "" }
 }

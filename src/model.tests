@@ -1,7 +1,7 @@
 // The rules in NOTES.md, in the plainest form that a test can run. Nothing here calls the library.
 
-import ./fake_pages { FakePages, select_all }
-import ./pages { Element, Place }
+import ./fake_pages { FakePages, children_in, select_all }
+import ./pages { Element, ElementId, Place, SnapshotId }
 import ./selector { Clue, Path, Selector, Step }
 import ./unstable { Unstable }
 
@@ -39,7 +39,8 @@ fn is_listed(name: Str, marks: [Text]) -> Bool {
 
 pub fn is_same_clue(a: Clue, b: Clue) -> Bool {
   is_presence = a is :has_attribute(_) or b is :has_attribute(_)
-  a == b or (is_presence and attribute_name(a) == attribute_name(b))
+  are_texts = text_of(a) is not none and text_of(b) is not none
+  a == b or are_texts or (is_presence and attribute_name(a) == attribute_name(b))
 }
 
 // Whether some selector of the allowed clues is exact.
@@ -52,7 +53,12 @@ pub fn has_selector(pages: FakePages, is_allowed: fn(Clue) -> Bool) -> Bool {
 pub fn has_path_to(pages: FakePages, place: Place, is_allowed: fn(Clue) -> Bool) -> Bool {
   others = fullest_snapshots(pages).filter(places => not places.has(place))
   combinations([[place]] + others).any(together => {
-    fullest_paths(pages, together, is_allowed).any(path => matches_only_chosen(pages, path))
+    // Any of them may give the clues, but which one only matters if some element is large.
+    has_large = pages.snapshots.any(elements => elements.size > 51)
+    together.first_items(if has_large { together.size } else { 1 }).any(giver => {
+      places = [giver] + together.filter(other => other != giver)
+      fullest_paths(pages, places, is_allowed).any(path => matches_only_chosen(pages, path))
+    })
   })
 }
 
@@ -71,10 +77,10 @@ pub fn chosen_places(pages: FakePages) -> List<List<Place>> {
 // Any other path that matches them all has only some of the clues of one of these.
 fn fullest_paths(pages: FakePages, places: [Place], is_allowed: fn(Clue) -> Bool) -> List<Path> {
   clues = clues_at(pages, places[0]).filter(clue => {
-    is_allowed(clue) and places.all(place => clues_at(pages, place).has(clue))
+    is_allowed(clue) and places.all(place => may_rely_on(pages, place, clue))
   })
 
-  if clues.is_empty() { return [] }
+  if clues.all(clue => clue is :contained_text(_)) { return [] }
 
   var paths: List<Path> = [Path { steps: [Step { clues }] }]
   lineages = places.map(place => ancestors(pages, place))
@@ -86,6 +92,17 @@ fn fullest_paths(pages: FakePages, places: [Place], is_allowed: fn(Clue) -> Bool
   }
 
   paths
+}
+
+fn may_rely_on(pages: FakePages, place: Place, clue: Clue) -> Bool {
+  if clue is :contained_text(text) and not is_private(pages, place) {
+    inside = descendants(pages, place)
+    if inside.size > 50 {
+      return inside.any(below => element_at(pages, below).text == text)
+    }
+  }
+
+  clues_at(pages, place).has(clue)
 }
 
 // Returns each way to pick one place from each list.
@@ -120,6 +137,25 @@ pub fn ancestors(pages: FakePages, place: Place) -> List<Place> {
   [parent] + ancestors(pages, parent)
 }
 
+fn descendants(pages: FakePages, place: Place) -> List<Place> {
+  children_in(pages.snapshots[Int(u64(place.snapshot))], place.element).flat_map(element => {
+    child = Place { ..place, element }
+    [child] + descendants(pages, child)
+  })
+}
+
+fn is_private(pages: FakePages, place: Place) -> Bool {
+  element = element_at(pages, place)
+  element.tag.lower_ascii() is "textarea" | "script" | "style"
+    or element.attributes.any(attribute => attribute.name.lower_ascii() == "contenteditable")
+    or (element.parent is some(parent) and is_private(pages, Place { ..place, element: parent }))
+}
+
+fn public_text(pages: FakePages, place: Place) -> Text? {
+  text = element_at(pages, place).text
+  if text.is_empty() or is_private(pages, place) { none } else { text }
+}
+
 pub fn clues_at(pages: FakePages, place: Place) -> List<Clue> {
   element = emptied(element_at(pages, place))
   var clues: List<Clue> = [:tag(element.tag), :position(element.position)]
@@ -132,7 +168,16 @@ pub fn clues_at(pages: FakePages, place: Place) -> List<Clue> {
     }
   }
 
+  if public_text(pages, place) is some(text) { clues.push(:own_text(text)) }
+  inside = descendants(pages, place)
+  for below in inside {
+    if inside.size <= 50 and public_text(pages, below) is some(text) {
+      clues.push_unique(:contained_text(text))
+    }
+  }
+
   clues.filter(clue => match clue {
+    :own_text(text) | :contained_text(text) => text.size <= 200 and not text.has(0)
     :class(name) => name.size <= 200
     :attribute(attribute) => attribute.value.size <= 200
     else => true
@@ -141,7 +186,15 @@ pub fn clues_at(pages: FakePages, place: Place) -> List<Clue> {
 
 // Returns the pages as a test finds them when it's replayed, before anything has been typed.
 pub fn before_typing(pages: FakePages) -> FakePages {
-  FakePages { ..pages, snapshots: pages.snapshots.map(elements => elements.map(emptied)) }
+  var snapshots = pages.snapshots.map(elements => elements.map(emptied))
+  for snapshot, edit elements in snapshots {
+    for at, edit element in elements {
+      place = Place { snapshot: SnapshotId(u64(snapshot)), element: ElementId(u64(at)) }
+      if is_private(pages, place) { element.text = "" }
+    }
+  }
+
+  FakePages { ..pages, snapshots }
 }
 
 fn emptied(element: Element) -> Element {

@@ -13,8 +13,9 @@ fn search(
   stability: Stability = :stable,
   max_attempts: Size = 2_000,
   unstable: Unstable = Unstable {},
+  use_text: Bool = false,
 ) -> Path? {
-  var survey = Survey.new(unstable)
+  var survey = Survey.new(unstable, use_text)
   with Pages = pages {
     job = Job.new(pages.targets, edit survey)
     outcome = find_path(job, job.whole_goal(), Rules { stability }, max_attempts, edit survey)
@@ -207,6 +208,8 @@ fn exact_paths(pages: FakePages, budget: Int, is_allowed: fn(Clue) -> Bool) -> L
 
     var longer = List<(Ranked, Int)>()
     for clues in subsets[1..] {
+      if clues.all(clue => clue is :contained_text(_)) { continue }
+
       charged = charged_clues(pages, place, level, clues)
       cost = charged.sum(clue => scoring.cost(clue) + min(level, 1) * scoring.ancestor_cost)
       for (below, top) in open {
@@ -291,5 +294,63 @@ test "a typed-in field with the same value guides the search like any other unwa
     found = find_path(job, job.whole_goal(), Rules { stability: :fragile }, 2_000, edit survey)
     expect Pages.matches.calls.size <= 2
     expect found.description is none and not found.was_cut_short
+  }
+}
+
+// Each contained text of the path, with the number of its step.
+fn contained_texts(path: Path) -> Set<(Int, Text)> {
+  var texts = Set<(Int, Text)>()
+  for at, step in path.steps {
+    for clue in step.clues {
+      if clue is :contained_text(text) { texts.put((at, text)) }
+    }
+  }
+
+  texts
+}
+
+fn without_contained_texts(take path: Path) -> Selector {
+  for edit step in path.steps { step.clues.retain(clue => clue is not :contained_text(_)) }
+  Selector { paths: [path] }
+}
+
+test "with text, no path is cheaper, or as cheap with an earlier text" (seed: u64) {
+  pages = made_up_site(seed, each(1..=3), 12, :inbox).pages
+  round = each(Stability.stable, Stability.fragile)
+  found = search(pages, round, 1_000_000, use_text: true) else return
+
+  exact = exact_paths(pages, model_cost(found), clue => Int(stability_in_site(clue)) <= Int(round))
+  alike = exact.filter(other => {
+    is_same_selector(without_contained_texts(other.path), without_contained_texts(found))
+  })
+
+  own = contained_texts(found)
+  expect exact.all(other => other.rank.0 == model_cost(found))
+  expect alike.any(other => contained_texts(other.path) == own)
+  expect alike.map(other => other.rank).min() == exact.map(other => other.rank).min()
+
+  seed_place = model.chosen_places(pages).flat_map(places => places)[0]
+  written = pages.snapshots[Int(u64(seed_place.snapshot))].map(element => element.text)
+  for texts in alike.map(other => contained_texts(other.path)) {
+    [(step, winner)] = own.difference(texts).keys() else continue
+    [(other_step, loser)] = texts.difference(own).keys() else continue
+    if step != other_step { continue }
+
+    // A text may be written more than once.
+    first = written.find(winner) else panic("it's in the page")
+    expect written[first..].has(loser)
+  }
+}
+
+test "a large wrapper that contains the text guides the search like any other unwanted match" {
+  row = "\n  div .wide .flat\n   b | Ann\n   a .buy .big"
+  pages = FakePages.new(["main\n div .wide .flat{row.repeat(30)}{row.replace("Ann", "Bob")} <-"])
+  var survey = Survey.new(Unstable {}, use_text: true)
+  with Pages = pages {
+    job = Job.new(pages.targets, edit survey)
+    found = find_path(job, job.whole_goal(), Rules { stability: :stable }, 2_000, edit survey)
+    path = (found.description else panic("there is a path")).path(survey)
+    expect to_css(Selector { paths: [path] }).contains(`:has(:text-is("Bob")) > .`)
+    expect Pages.matches.calls.size <= 3
   }
 }
