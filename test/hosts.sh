@@ -8,3 +8,10 @@ cargo test --offline --quiet --release
 printed=$(cargo run --offline --quiet --release -- pages/monday.html pages/friday.html)
 test "$printed" = 'best    #checkout .primary  (stable)
 backup  .actions [type="submit"]  (stable)'
+
+customers() { cargo run --offline --quiet --release -- "$@" pages/customers.html; }
+test "$(customers)" = 'best    tr:nth-child(2) .del  (positional)'
+test "$(customers --text)" = 'best    tr:has(:text-is("Bob Fitzgerald")) .del  (stable, uses text)'
+test "$(customers --text --unstable-text 'bob*')" = \
+  'best    tr:has(:text-is("Admin")) .del  (stable, uses text)'
+test "$(customers --text --unstable-text '*')" = 'best    tr:nth-child(2) .del  (positional)'

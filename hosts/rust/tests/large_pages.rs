@@ -1,15 +1,20 @@
 //! Pages as large and as awkward as real ones get. Add `-- --nocapture` to see the times.
 use recorder::Recorder;
-use std::time::Instant;
+use std::time::{Duration, Instant};
 use stet_selectors::*;
 
-/// Finds selectors, and checks each against every snapshot.
 fn find_exact(name: &str, pages: &[String]) -> Found {
+    find_timed(name, pages, &Options::default()).0
+}
+
+/// Finds selectors, and checks each against every snapshot.
+fn find_timed(name: &str, pages: &[String], options: &Options) -> (Found, Duration) {
     let mut recorder = Recorder::default();
     pages.iter().for_each(|page| recorder.record(page).unwrap());
     let start = Instant::now();
-    let found = recorder.find(&Options::default()).unwrap();
-    println!("{name}: {:.1?}, {:.80}", start.elapsed(), found.best.css);
+    let found = recorder.find(options).unwrap();
+    let time = start.elapsed();
+    println!("{name}: {time:.1?}, {:.80}", found.best.css);
 
     for choice in found.backups.iter().chain([&found.best]) {
         for target in &recorder.targets {
@@ -17,7 +22,7 @@ fn find_exact(name: &str, pages: &[String]) -> Found {
             assert_eq!(matched, target.elements);
         }
     }
-    found
+    (found, time)
 }
 
 fn mark(is_chosen: bool) -> &'static str {
@@ -112,4 +117,25 @@ fn one_of_many_filled_in_fields() {
     let found = find_exact("filled-in fields", &[page.clone(), page.clone(), page]);
     assert_eq!(found.best.css, "input:nth-child(70001)");
     assert!(!found.was_cut_short);
+}
+
+fn with_text() -> Options {
+    Options { use_text: true, ..Options::default() }
+}
+
+#[test]
+fn one_of_ten_thousand_rows_by_its_name() {
+    let row = |at| {
+        let other = word(at);
+        let (name, role) =
+            if at == 7_000 { ("Bob Fitzgerald", "Admin") } else { (&*other, "Editor") };
+        let button = format!("<button class=\"del\"{}>Delete</button>", mark(at == 7_000));
+        format!("<tr><td>{name}</td><td>{role}</td><td>{button}</td></tr>")
+    };
+    let page =
+        format!("<table><tbody>{}</tbody></table>", (1..=10_000).map(row).collect::<String>());
+    let (found, time) = find_timed("named rows", &[page], &with_text());
+    assert_eq!(found.best.css, r#"tr:has(:text-is("Bob Fitzgerald")) .del"#);
+    assert!(found.backups.is_empty() && !found.was_cut_short);
+    assert!(time < Duration::from_secs(1), "{time:?}");
 }

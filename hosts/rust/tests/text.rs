@@ -23,3 +23,32 @@ fn an_unknown_entity_matches_what_it_may_stand_for() {
     assert_eq!(matched(page, Clue::OwnText("Café".into())), [1, 2]);
     assert_eq!(matched(page, Clue::OwnText("Cafe".into())), [3]);
 }
+
+fn best(html: &str) -> Choice {
+    let mut recorder = Recorder::default();
+    recorder.record(html).unwrap();
+    recorder.find(&Options { use_text: true, ..Options::default() }).unwrap().best
+}
+
+#[test]
+fn a_label_is_the_same_however_it_is_spaced() {
+    let choice =
+        best("<div><button>Cancel</button><button data-chosen>\n  Save \n  draft\n</button></div>");
+    assert_eq!((choice.css.as_str(), choice.uses_text), (r#":text-is("Save draft")"#, true));
+    assert_eq!(choice.selector.paths[0].steps[0].clues, [Clue::OwnText("Save draft".into())]);
+}
+
+#[test]
+fn what_was_typed_is_no_clue() {
+    let form = "<form><textarea>hello</textarea><textarea data-chosen>my secret</textarea></form>";
+    assert_eq!(best(form).css, "textarea:nth-child(2)");
+
+    let chat = "<ul><li><div contenteditable><p>hello</p></div><button>Send</button></li>
+        <li><div contenteditable><p>my secret</p></div><button data-chosen>Send</button></li></ul>";
+    assert_eq!(best(chat).css, "li:nth-child(2) button");
+}
+
+#[test]
+fn a_text_with_an_unknown_entity_is_no_clue() {
+    assert_eq!(best("<p><a>Tea</a><a data-chosen>Caf&eacute;</a></p>").css, "a:nth-child(2)");
+}
