@@ -765,3 +765,18 @@ test "nothing is missed for one element, as those around it cross the limit on s
 
   expect_nothing_missed(site, result)
 }
+
+test "the large wrappers around several chosen rows don't use up the attempts" {
+  var lines = List.filled_by(6, depth => " ".repeat(depth) + "div .wide .flat .pad")
+  for (name, mark) in [("Ann", "<-"), ("Bob", ""), ("Cy", "<-"), ("Di", "")] {
+    for line in ["li", " div .wide .flat .pad", "  b | {name}", "  i | {name}'s", "  a {mark}"] {
+      lines.push(" ".repeat(6) + line)
+    }
+  }
+
+  lines.append(List.filled(50, " ".repeat(6) + "li"))
+  (page, wrapped) = (lines.join("\n"), "div\n " + lines.join("\n "))
+  expected: List<Text> = [`li:has(:text-is("Ann")) a, li:has(:text-is("Cy")) a stable`]
+  expect by_text([page]) == expected
+  expect by_text([page, wrapped]) == expected
+}

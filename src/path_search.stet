@@ -29,7 +29,11 @@ type Search {
   costs: Map<Fact, Int>,
   // The tag that goes with each position, if the goal's elements share the pair.
   tags: Map<Fact, Fact>,
+  // The contained texts that may be used.
+  texts: read List<ClueId>,
   rivals: List<Lineage> = [],
+  // The chosen elements that no path can match without matching a rival too.
+  out_of_reach: Set<Int> = Set(),
   conflicts: List<Set<Fact>> = [],
   // The facts that the caller has reported and turned out not to match, as a browser does with
   // SVG's `xlink:href`.
@@ -87,15 +91,14 @@ fn from_seed(
   edit survey: Survey,
 ) -> Outcome {
   // `fits` has to know all that these match, in rivals and in large ancestors.
-  for id in usable_texts(job.chosen[goal.seed()], rules, survey) {
-    survey.locate(id, job.snapshots)
-  }
+  texts = usable_texts(job.chosen[goal.seed()], rules, survey)
+  for id in texts { survey.locate(id, job.snapshots) }
 
   var unmatched = Set<Fact>()
   loop {
     costs = usable_facts(job, goal, rules, unmatched, survey)
     tags = tags_by_position(costs.keys(), job, goal, survey)
-    var search = Search { job, goal, costs, tags }
+    var search = Search { job, goal, costs, tags, texts }
     var outcome = search.cheapest(max_attempts, edit survey)
     if edit outcome.description is some(description) {
       search.tag_positions(edit description, edit survey)
@@ -113,9 +116,8 @@ fn from_seed(
 
 // The contained texts that a chosen element or its ancestors give, and that the rules allow.
 fn usable_texts(chosen: Chosen, rules: Rules, survey: Survey) -> List<ClueId> {
-  chosen.lineage
-    .flat_map(profile => survey.contained_ids(profile))
-    .filter(id => rules.allows(survey.clue(id)))
+  ids = Set.of(chosen.lineage.flat_map(profile => survey.contained_ids(profile)))
+  ids.keys().filter(id => rules.allows(survey.clue(id)))
 }
 
 // A row that's too large to give its name may be small enough in another snapshot, and the clue
@@ -218,7 +220,9 @@ fn Search.cheapest(edit self, max_attempts: Size, edit survey: Survey) -> Outcom
 }
 
 fn Search.gain(self, description: Description, survey: Survey) -> Int {
-  @goal.pending.count(at => description.fits(@job.chosen[at].lineage, survey))
+  @goal.pending.count(
+    at => description.fits(@job.chosen[at].lineage, survey) and not @out_of_reach.has(at)
+  )
 }
 
 // A position is charged for its tag at once, so the tag is free if a conflict then asks for it. The
@@ -389,6 +393,10 @@ fn Search.examine(edit self, description: Description, edit survey: Survey) -> V
     unwanted = @ask_caller(description, survey) else return :too_narrow
     rivals = unwanted.map(place => survey.rival_lineage(place))
     @rivals.extend(rivals)
+    if not @texts.is_empty() {
+      @note_out_of_reach(rivals, survey)
+      if @goal.groups.any(group => group.all(at => @out_of_reach.has(at))) { return :impossible }
+    }
   }
 
   for rival in rivals {
@@ -398,6 +406,41 @@ fn Search.examine(edit self, description: Description, edit survey: Survey) -> V
   }
 
   :needs_one_of(@smallest_unmet_conflict(description) else return :exact)
+}
+
+// One row's text seems to be shared by every chosen row, since the wrappers around them all contain
+// it. The search would spend its attempts on that, unless it saw that those rows have nothing
+// usable that a rival lacks.
+fn Search.note_out_of_reach(edit self, rivals: [Lineage], survey: Survey) {
+  usable = Set.of(@costs.filter_map((fact, _) => if fact.detail is :clue(id) { id } else { none }))
+  for at, chosen in @job.chosen {
+    if @out_of_reach.has(at) { continue }
+    if rivals.any(rival => @has_all_of(rival, chosen.lineage, usable, survey)) {
+      @out_of_reach.add(at)
+    }
+  }
+}
+
+// Whether each usable clue that's true in `own` is true at the same level of the rival.
+fn Search.has_all_of(
+  self,
+  rival: Lineage,
+  own: Lineage,
+  usable: Set<ClueId>,
+  survey: Survey,
+) -> Bool {
+  for level, profile in own {
+    other = rival.get(level) else return false
+
+    // From a common ancestor up, they're the same.
+    if profile.unread is some(place) and other.unread == place { break }
+    if profile.clues.any(id => not survey.is_true_of(id, other) and usable.has(id)) { return false }
+    if @texts.any(id => survey.is_true_of(id, profile) and not survey.is_true_of(id, other)) {
+      return false
+    }
+  }
+
+  true
 }
 
 fn Search.smallest_unmet_conflict(self, description: Description) -> List<Fact>? {
@@ -435,10 +478,15 @@ fn Search.conflict(self, description: Description, rival: Lineage, survey: Surve
 fn Search.ask_caller(self, description: Description, survey: Survey) -> List<Place>? {
   selector = Selector { paths: [description.path(survey)] }
   expected = @job.chosen.filter(chosen => description.fits(chosen.lineage, survey))
+  var unwanted = List<Place>()
   for snapshot in @job.snapshots {
     places = Pages.matches(snapshot, selector).map(element => Place { snapshot, element })
-    unwanted = @nearest_unwanted(places)
-    if not unwanted.is_empty() { return unwanted }
+    unwanted.append(@nearest_unwanted(places))
+    if not unwanted.is_empty() {
+      // `note_out_of_reach` needs rivals from every snapshot, since their wrappers may differ.
+      if @texts.is_empty() { break }
+      continue
+    }
 
     matched = Set.of(places)
     if expected.any(chosen => chosen.place.snapshot == snapshot and not matched.has(chosen.place)) {
@@ -446,7 +494,7 @@ fn Search.ask_caller(self, description: Description, survey: Survey) -> List<Pla
     }
   }
 
-  List<Place>()
+  unwanted
 }
 
 // The unwanted matches on either side of a chosen element tend to be the most like it, so they give
