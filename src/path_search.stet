@@ -143,12 +143,20 @@ fn usable_facts(
   unmatched: Set<Fact>,
   survey: Survey,
 ) -> Map<Fact, Int> {
-  var priced = List<(Fact, Int)>()
+  var priced = List<(Fact, Int)>(), is_shared = Map<Fact, Bool>()
   for fact in facts_of(job.chosen[goal.seed()].lineage) {
     if unmatched.has(fact) { continue }
 
     cost = fact_cost(fact, rules, survey) else continue
-    if is_wide_enough(Description().plus(fact), job, goal, survey) { priced.push((fact, cost)) }
+
+    // Alone, a fact means the same at every level above the parent, and wrappers repeat their
+    // clues.
+    alone = Fact { ..fact, level: min(fact.level, 2) }
+    if not is_shared.has(alone) {
+      is_shared[alone] = is_wide_enough(Description().plus(alone), job, goal, survey)
+    }
+
+    if is_shared[alone] { priced.push((fact, cost)) }
   }
 
   // A child step needs a clue on each side, and a contained text needs one beside it.
@@ -363,7 +371,8 @@ fn Search.texts_before(self, text: Fact, exact: Description, survey: Survey) -> 
 
 // `examine` can't judge a swap, since the conflicts only know each text at the levels that give it.
 fn Search.can_replace(self, swapped: Description, exact: Description, survey: Survey) -> Bool {
-  given = @job.chosen[@goal.seed()].lineage.map(profile => Profile { clues: profile.clues })
+  given =
+    @job.chosen[@goal.seed()].lineage.map(profile => Frozen.of(Profile { clues: profile.clues }))
   swapped.fits(given, survey)
     and is_wide_enough(swapped, @job, @goal, survey)
     and @gain(swapped, survey) >= @gain(exact, survey)

@@ -12,24 +12,30 @@ pub type ClueId = distinct Int
 // What the search knows of one element.
 pub data Profile {
   // Contained texts are in the order of the page.
-  clues: Frozen<List<ClueId>>,
+  clues: List<ClueId>,
   // Its place, if it may contain texts that `clues` leaves out. `Survey.locate` finds those.
   unread: Place? = none,
 }
 
 // The profile of an element, then that of its parent, and so on up to the root. An index into this
 // is called a level.
-pub type Lineage = List<Profile>
+pub type Lineage = List<Frozen<Profile>>
 
 type Node {
   place: Place,
-  clues: Frozen<List<ClueId>>,
+  // This has no clue from text.
+  profile: Frozen<Profile>,
   // What a typed-in field's value makes it match, though it's no clue to the field.
   typed: List<Clue>,
-  // This isn't among `clues`, since an ancestor can make it private. It's none with text off.
+  // An ancestor may still make this private. It's none with text off.
   text: Quotable?,
   is_private: Bool,
   parent: ElementId?,
+}
+
+fn Node.profile_with(self, more: [ClueId], is_unread: Bool) -> Frozen<Profile> {
+  if more.is_empty() and not is_unread { return @profile }
+  Frozen.of(Profile { clues: @profile.clues + more, unread: if is_unread { @place } else { none } })
 }
 
 // A forbidden clue never gets a number, so the search has no way to mention one.
@@ -57,7 +63,7 @@ pub fn Survey.clue(self, id: ClueId) -> read Clue {
 // The lineage of a chosen element, which has the clues that a selector may use.
 pub fn Survey.lineage(edit self, place: Place) -> Lineage {
   nodes = @nodes_to_root(place)
-  var lineage = nodes.map(node => Profile { clues: node.clues })
+  var lineage = nodes.map(node => node.profile)
   if not @use_text { return lineage }
 
   last_private = nodes.find_last_where(node => node.is_private) else -1
@@ -70,12 +76,9 @@ pub fn Survey.lineage(edit self, place: Place) -> Lineage {
       clues.append(contained)
     } else {
       is_large = true
-      lineage[level].unread = node.place
     }
 
-    if not clues.is_empty() {
-      lineage[level].clues = Frozen.of(node.clues[..] + @number(clues))
-    }
+    lineage[level] = node.profile_with(@number(clues), is_unread: is_large)
   }
 
   lineage
@@ -141,8 +144,7 @@ pub fn Survey.rival_lineage(edit self, place: Place) -> Lineage {
     var others = copy node.typed
     if node.text is some(text) { others.push(:own_text(text)) }
     ids = others.filter_map(clue => @clues.position(clue)).map(at => ClueId(at))
-    clues = if ids.is_empty() { node.clues } else { Frozen.of(node.clues[..] + ids) }
-    Profile { clues, unread: if @use_text { node.place } else { none } }
+    node.profile_with(ids, is_unread: @use_text)
   })
 }
 
@@ -177,10 +179,10 @@ fn Survey.node(edit self, place: Place) -> Node {
   element = Pages.element(place.snapshot, place.element) else fail Problem.unknown_element(place)
   node = Node {
     place,
-    clues: Frozen.of(@number(clues_of(element))),
+    profile: Frozen.of(Profile { clues: @number(clues_of(element)) }),
     typed: typed_clues_of(element),
     text: if @use_text { Quotable.of(element.text) } else { none },
-    is_private: is_private(element),
+    is_private: @use_text and is_private(element),
     parent: element.parent,
   }
 
