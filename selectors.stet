@@ -105,6 +105,26 @@ export fn find(targets: [Target], options: Options) -> Found fails Problem {
     }
   }
 
+  // **Text once.**
+  claim if succeeds {
+    every at, backup in result.backups {
+      if backup.selector.uses_text() {
+        not result.best.selector.uses_text()
+          and every earlier in 0..at { not result.backups[earlier].selector.uses_text() }
+      }
+    }
+  }
+
+  // **Text declared.**
+  claim if succeeds {
+    every choice in result.choices() { choice.uses_text == choice.selector.uses_text() }
+  }
+
+  // **Text on request.**
+  claim if succeeds and not options.use_text {
+    every choice in result.choices() { not choice.selector.uses_text() }
+  }
+
   var finder = Finder.new(targets, options.unstable, options.use_text, options.max_attempts)
   selector = without_position(edit finder, [])
     else finder.search(Rules { stability: :positional })
@@ -127,6 +147,7 @@ export fn find(targets: [Target], options: Options) -> Found fails Problem {
 
 fn without_position(edit finder: Finder, spent: [Clue]) -> Selector? {
   claim finder.unstable() == old finder.unstable() and finder.limit() == old finder.limit()
+  claim finder.may_use_text() == old finder.may_use_text()
   claim if succeeds {
     finder.was_cut_short == (old finder.was_cut_short or any_search_was_cut_short())
   }
@@ -135,6 +156,7 @@ fn without_position(edit finder: Finder, spent: [Clue]) -> Selector? {
   claim if succeeds and result is some(selector) {
     finder.unstable().allows(selector)
       and selector.is_readable()
+      and (finder.may_use_text() or not selector.uses_text())
       and not selector.uses_position()
       and every clue in spent { not selector.relies_on(clue) }
   }
@@ -152,6 +174,7 @@ fn find_backups(edit finder: Finder, best: Selector, count: Size) -> List<Select
     every at, backup in result {
       (old finder.unstable()).allows(backup)
         and backup.is_readable()
+        and (old finder.may_use_text() or not backup.uses_text())
         and not backup.uses_position()
         and are_independent(best, backup)
         and every earlier in 0..at { are_independent(result[earlier], backup) }
@@ -180,6 +203,7 @@ fn confirm(take selector: Selector, targets: [Target]) -> Choice {
     result.selector == old selector
       and result.css == to_css(result.selector)
       and (result.stability is :positional) == result.selector.uses_position()
+      and result.uses_text == result.selector.uses_text()
   }
 
   claim if succeeds {

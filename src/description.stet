@@ -110,6 +110,7 @@ fn place_run(run: [Fact], lineage: Lineage, first_free: Int, survey: Survey) -> 
 pub fn Description.path(self, survey: Survey) -> Path {
   require @unnamed_level(survey) is none
   claim survey.unstable.allows_path(result) and result.is_readable()
+  claim survey.use_text or not result.uses_text()
 
   var steps = List<Step>(), is_child = false
   for facts in reverse @facts.chunks_by(fact => fact.level).list() {

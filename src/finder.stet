@@ -28,12 +28,16 @@ pub fn Finder.new(
     result.unstable() == unstable and result.limit() == max_attempts and not result.was_cut_short
   }
 
+  claim if succeeds { result.may_use_text() == use_text }
+
   var survey = Survey.new(unstable, use_text)
   job = Job.new(targets, edit survey)
   Finder { job, survey, max_attempts }
 }
 
 pub spec fn Finder.unstable(self) -> Unstable { @survey.unstable }
+
+pub spec fn Finder.may_use_text(self) -> Bool { @survey.use_text }
 
 pub spec fn Finder.limit(self) -> Int { @max_attempts }
 
@@ -64,6 +68,7 @@ pub spec fn any_search_was_cut_short() -> Bool {
 // Returns a selector for all the chosen elements that keeps to the rules, if it finds one.
 pub fn Finder.search(edit self, rules: Rules) -> Selector? {
   claim @unstable() == old @unstable() and @limit() == old @limit()
+  claim @may_use_text() == old @may_use_text()
   claim if succeeds {
     @was_cut_short == (old @was_cut_short or any_search_was_cut_short())
   }
@@ -75,6 +80,7 @@ pub fn Finder.search(edit self, rules: Rules) -> Selector? {
   claim if succeeds and result is some(selector) {
     @unstable().allows(selector)
       and selector.is_readable()
+      and (@may_use_text() or not selector.uses_text())
       and (rules.stability is :positional or not selector.uses_position())
       and every clue in rules.spent { not selector.relies_on(clue) }
   }
@@ -89,6 +95,10 @@ pub fn Finder.search(edit self, rules: Rules) -> Selector? {
 
 // One path is better than a list, since it's likelier to fit the elements that are added later.
 fn Finder.descriptions(edit self, rules: Rules) -> List<Description>? {
+  claim if succeeds {
+    @was_cut_short == (old @was_cut_short or any_search_was_cut_short())
+  }
+
   if @path_for(@job.whole_goal(), rules) is some(description) { return [description] }
   @list_of_paths(rules)
 }

@@ -86,6 +86,16 @@ pub spec fn Selector.uses_position(self) -> Bool {
   }
 }
 
+pub spec fn Path.uses_text(self) -> Bool {
+  any step in @steps {
+    any clue in step.clues { is_from_text(clue) }
+  }
+}
+
+pub spec fn Selector.uses_text(self) -> Bool {
+  any path in @paths { path.uses_text() }
+}
+
 pub fn Selector.clues(self) -> List<Clue> {
   claim every clue: Clue {
     if @mentions(clue) { result.has(clue) }

@@ -2,7 +2,7 @@
 
 import ./pages { Element, ElementId, Pages, Place, SnapshotId }
 import ./problem { Problem }
-import ./selector { Attribute, Clue, Selector, fits_length_limit }
+import ./selector { Attribute, Clue, Selector, fits_length_limit, is_from_text }
 import ./texts { Quotable, is_private }
 import ./unstable { Unstable }
 
@@ -49,6 +49,7 @@ pub type Survey {
   containers: Map<ClueId, Set<Place>> = Map(),
 }
   claim every clue in @clues { not @unstable.marks(clue) and fits_length_limit(clue) }
+  claim every clue in @clues { @use_text or not is_from_text(clue) }
 
 pub fn Survey.new(unstable: Unstable, use_text: Bool = false) -> Survey {
   Survey { unstable, use_text }
@@ -56,6 +57,7 @@ pub fn Survey.new(unstable: Unstable, use_text: Bool = false) -> Survey {
 
 pub fn Survey.clue(self, id: ClueId) -> read Clue {
   claim not @unstable.marks(result) and fits_length_limit(result)
+  claim @use_text or not is_from_text(result)
 
   @clues.key_at(Int(id))
 }
@@ -90,6 +92,10 @@ const max_descendants = 50
 // Returns the clues from the texts inside an element that isn't private, in the order of the page.
 // Returns none if it's too large to give any.
 fn Survey.contained_texts(edit self, place: Place) -> List<Clue>? {
+  claim if succeeds and result is some(clues) {
+    every clue in clues { fits_length_limit(clue) }
+  }
+
   var clues = List<Clue>(), descendants = 0
   var waiting: List<(ElementId, Bool)> = [(place.element, false)]
   while waiting.pop() is some((element, has_private_parent)) {
@@ -192,6 +198,10 @@ fn Survey.node(edit self, place: Place) -> Node {
 
 // Returns the number of each clue that isn't forbidden, in order and without repeats.
 fn Survey.number(edit self, clues: [Clue]) -> List<ClueId> {
+  proved require every clue in clues {
+    fits_length_limit(clue) and (@use_text or not is_from_text(clue))
+  }
+
   var ids = Set<ClueId>()
   for clue in clues {
     if @unstable.forbids(clue) { continue }
@@ -203,7 +213,7 @@ fn Survey.number(edit self, clues: [Clue]) -> List<ClueId> {
 }
 
 fn clues_of(element: Element) -> List<Clue> {
-  claim every clue in result { fits_length_limit(clue) }
+  claim every clue in result { fits_length_limit(clue) and not is_from_text(clue) }
   claim if is_typed_in_field(element) {
     every clue in result { not is_about_value(clue) }
   }
@@ -237,7 +247,7 @@ const html_spaces = ascii_set(" \t\n\r\u{c}")
 const max_value_bytes = 200
 
 fn attribute_clues(attribute: Attribute) -> List<Clue> {
-  claim every clue in result { fits_length_limit(clue) }
+  claim every clue in result { fits_length_limit(clue) and not is_from_text(clue) }
   claim every clue in result {
     if is_about_value(clue) { attribute.name.equals_no_case_ascii("value") }
   }
