@@ -718,6 +718,14 @@ test "the first snapshot with a chosen element gives the order of texts" {
   expect by_text([others, by_role, by_name]) == [`tr:has(:text-is("Admin")) .del stable`]
 }
 
+test "the first snapshot gives a list's order too, though another has fewer chosen" {
+  others = "table{row("Ann Lee", "Editor")}"
+  first = "{others}{row("Bob Fitzgerald", "Admin")} <-{row("Cy", "Editor")} <-"
+  later = "{others}\n tr\n  td | Admin\n  td | Bob Fitzgerald\n  button .del | Delete <-"
+  expect by_text([first, later])
+    == [`tr:has(:text-is("Bob Fitzgerald")) .del, tr:has(:text-is("Cy")) .del stable`]
+}
+
 test "an earlier text beats a nearer ancestor only if the paths differ in nothing else" {
   card = "\n div\n  b | Ann\n  div\n   i | Editor\n   a"
   page = "main{card}{card.replace("Ann", "Bob").replace("Editor", "Admin")} <-"

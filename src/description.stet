@@ -2,7 +2,7 @@
 // Adding a fact never makes a description match more, and the whole search rests on that.
 
 import ./selector { Clue, Path, Step }
-import ./survey { ClueId, Lineage, Survey }
+import ./survey { ClueId, Lineage, Profile, Survey }
 
 // `parent` says that the ancestor is directly above the one at the level below, as `>` does.
 pub type Detail = parent | clue(ClueId)
@@ -87,6 +87,24 @@ pub fn Description.fits(self, lineage: Lineage, survey: Survey) -> Bool {
   }
 
   true
+}
+
+// Returns the nearest element of a lineage that the step at this level stands for, and those above
+// it that have the clues that name the step. The description has to fit the lineage.
+pub fn Description.elements_for_step(
+  self,
+  level: Int,
+  lineage: Lineage,
+  survey: Survey,
+) -> List<Frozen<Profile>> {
+  lower = Description { facts: @facts.filter(fact => fact.level <= level) }
+  var nearest = 0
+  while not lower.fits(copy lineage[..=nearest], survey) { nearest += 1 }
+
+  names = @facts.filter(fact => fact.level == level and fact.names_step(survey))
+  lineage[nearest..].filter(
+    profile => names.all(fact => fact.detail is :clue(id) and profile.clues.has(id))
+  )
 }
 
 fn height(run: [Fact]) -> Int { run[run.size - 1].level - run[0].lowest() + 1 }

@@ -102,9 +102,7 @@ fn from_seed(
     var outcome = search.cheapest(max_attempts, edit survey)
     if edit outcome.description is some(description) {
       search.tag_positions(edit description, edit survey)
-      while search.with_earlier_text(description, rules, survey) is some(better) {
-        description = better
-      }
+      description = search.with_earliest_texts(description, rules, edit survey)
     }
 
     if outcome.description is not none or search.unmatched.is_empty() { return outcome }
@@ -326,38 +324,56 @@ fn Search.tag_positions(edit self, edit exact: Description, edit survey: Survey)
   }
 }
 
-// Swaps one contained text for one that comes earlier in the page, if that's as good, since the
-// first is usually the row's name. The queue's order can't do this, because `div:has(…) a` may get
-// its earlier text from a farther `div`.
-fn Search.with_earlier_text(
+// Swaps each contained text for the earliest in the page that's as good, since that's usually the
+// row's name. The queue's order can't do this, because `div:has(…) a` may get its earlier text from
+// a farther `div`, and the seed of a list needn't be in the first snapshot.
+fn Search.with_earliest_texts(
   self,
   exact: Description,
   rules: Rules,
-  survey: Survey,
-) -> Description? {
-  for fact in exact.facts {
-    if not fact.is_contained_text(survey) { continue }
+  edit survey: Survey,
+) -> Description {
+  var best = copy exact, has_changed = true
+  while has_changed {
+    has_changed = false
+    for fact in best.facts.filter(fact => fact.is_contained_text(survey)) {
+      giver = @first_giver(exact, survey)
+      for id in texts_before(fact, exact.elements_for_step(fact.level, giver, survey), survey) {
+        earlier = Fact { ..fact, detail: :clue(id) }
+        if fact_cost(earlier, rules, survey) != fact_cost(fact, rules, survey) { continue }
 
-    for earlier in @texts_before(fact, exact, survey) {
-      if fact_cost(earlier, rules, survey) != fact_cost(fact, rules, survey) { continue }
-
-      var swapped = exact.plus(earlier)
-      swapped.remove(fact)
-      if @can_replace(swapped, exact, survey) { return swapped }
+        var swapped = best.plus(earlier)
+        swapped.remove(fact)
+        survey.locate(id, @job.snapshots)
+        if swapped.fits(giver, survey) and @can_replace(swapped, best, survey) {
+          (best, has_changed) = (swapped, true)
+          break
+        }
+      }
     }
   }
 
-  none
+  best
 }
 
-// Returns the seed's contained texts that come before this one, as facts at its level. Each counts
-// where it is in the nearest element that suits the step, even if an earlier row has it too.
-fn Search.texts_before(self, text: Fact, exact: Description, survey: Survey) -> List<Fact> {
-  step = exact.facts.filter(fact => fact.level == text.level and fact.names_step(survey))
-  var before = List<ClueId>(), nearer = List<ClueId>()
-  for profile in @job.chosen[@goal.seed()].lineage[text.level..] {
-    if not step.all(fact => fact.detail is :clue(id) and profile.clues.has(id)) { continue }
+// Returns the lineage of the first chosen element that gives all of the description's clues,
+// without the texts that its large ancestors only match.
+fn Search.first_giver(self, description: Description, survey: Survey) -> Lineage {
+  for chosen in @job.chosen {
+    if not description.fits(chosen.lineage, survey) { continue }
 
+    given = chosen.lineage.map(profile => Frozen.of(Profile { clues: profile.clues }))
+    if description.fits(given, survey) { return given }
+  }
+
+  panic("the seed gives them all")
+}
+
+// Returns the texts that come before this one in some nested elements, of which the innermost is
+// first. Each counts where it is in the innermost that has it, even if an earlier row has it too.
+fn texts_before(text: Fact, nested: [Frozen<Profile>], survey: Survey) -> List<ClueId> {
+  var before = List<ClueId>(), nearer = List<ClueId>()
+  for profile in nested {
     inside = survey.contained_ids(profile)
     if inside.find_where(id => text.detail == :clue(id)) is some(end) {
       before = inside[..end].filter(id => not nearer.has(id)) + before
@@ -366,15 +382,12 @@ fn Search.texts_before(self, text: Fact, exact: Description, survey: Survey) -> 
     nearer = inside
   }
 
-  before.map(id => Fact { ..text, detail: :clue(id) })
+  before
 }
 
 // `examine` can't judge a swap, since the conflicts only know each text at the levels that give it.
 fn Search.can_replace(self, swapped: Description, exact: Description, survey: Survey) -> Bool {
-  given =
-    @job.chosen[@goal.seed()].lineage.map(profile => Frozen.of(Profile { clues: profile.clues }))
-  swapped.fits(given, survey)
-    and is_wide_enough(swapped, @job, @goal, survey)
+  is_wide_enough(swapped, @job, @goal, survey)
     and @gain(swapped, survey) >= @gain(exact, survey)
     and not @rivals.any(rival => swapped.fits(rival, survey))
     and @ask_caller(swapped, survey) is some([])
