@@ -755,10 +755,10 @@ test "with text off, a page's texts make no difference" (seed: u64) {
   expect answer(site) == answer(blank)
 }
 
-test "nothing is missed for one element, as those around it cross the limit on size" (seed: u64) {
-  var site = made_up_site(seed, each(1..=3), 10, :inbox), rng = random.new(seed)
-  for at, edit elements in site.pages.snapshots {
-    site.pages.targets[at].elements.truncate(1)
+// An inbox in which some elements are on either side of the limit on descendants.
+fn padded_inbox(seed: u64, snapshot_count: Int) -> Site {
+  var site = made_up_site(seed, snapshot_count, 10, :inbox), rng = random.new(seed)
+  for edit elements in site.pages.snapshots {
     parent = ElementId(u64(rng.below(elements.size)))
     for _ in 0..42 + rng.below(9) {
       position = children_in(elements, parent).size + 1
@@ -766,6 +766,26 @@ test "nothing is missed for one element, as those around it cross the limit on s
     }
   }
 
+  site
+}
+
+test "every text in a selector is one that a chosen element or an ancestor may give" (seed: u64) {
+  count = each(1..=3)
+  site = each(made_up_site(seed, count, 10, :inbox), padded_inbox(seed, count))
+  result = find_in(site, each(2_000, 3)) catch :no_selector | :gave_up { return }
+
+  given = model.chosen_places(site.pages)
+    .flat_map(places => places)
+    .flat_map(place => [place] + model.ancestors(site.pages, place))
+    .flat_map(place => model.clues_at(site.pages, place))
+  for choice in [result.best] + result.backups {
+    expect model.clues_in(choice.selector).all(clue => given.has(clue))
+  }
+}
+
+test "nothing is missed for one element, as those around it cross the limit on size" (seed: u64) {
+  var site = padded_inbox(seed, each(1..=3))
+  for edit target in site.pages.targets { target.elements.truncate(1) }
   result = find_in(site, 1_000_000) catch :no_selector {
     expect first_round(site, []) is none
     return
