@@ -32,7 +32,7 @@
 - Own text costs 26 plus the usual amount for length, and contained text 28 whatever its length. A text with an ASCII digit is fragile, and like any fragile clue costs 100 in place of those. Any other text is stable.
 - Only an element with at most 50 descendants gives a contained text, but the clue matches an element of any size. Its step also needs a clue that isn't a contained text.
 - So a row only has to be that small in one snapshot. A path takes its contained texts from the first chosen element that it's for. If that gives no path, one other chosen element of each snapshot is tried.
-- The library doesn't read a larger element, so a contained text matches it even where the text in it is private. The clue itself always comes from a text that isn't.
+- A text that's private on one chosen element isn't taken as shared with another on which it's plain. The exception is an element of over 50 descendants, which isn't read, so a contained text matches it even where the text is private. The clue itself always comes from a plain text.
 - Of two equally cheap paths that differ only in one contained text, the one whose text comes first in the page wins, going by the first snapshot with a chosen element. If the row is missing or too large there, the next snapshot counts. This outranks nearer ancestors. A text counts where it is in the row, even if an earlier row has it too.
 - Every step has a clue, so `*` never appears. A position is written with its tag, unless the chosen elements differ in it or the caller can't match it.
 - A position's cost includes its tag's, if every chosen element has that pair, on itself or on an ancestor as the step requires. That holds even where the rest of the path keeps the tag from being written.

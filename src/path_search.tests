@@ -319,7 +319,10 @@ test "with text, no path is cheaper, or as cheap with an earlier text" (seed: u6
   round = each(Stability.stable, Stability.fragile)
   found = search(pages, round, 1_000_000, use_text: true) else return
 
+  // A text that's plain on the first chosen element may be private on another.
+  replayed = model.before_typing(pages)
   exact = exact_paths(pages, model_cost(found), clue => Int(stability_in_site(clue)) <= Int(round))
+    .filter(other => matches_all_chosen(other.path, replayed))
   alike = exact.filter(other => {
     is_same_selector(without_contained_texts(other.path), without_contained_texts(found))
   })
