@@ -1,5 +1,8 @@
 # Notes
 
+## Open questions
+- Should a text with a digit cost 100, like every other fragile clue? The ticket gives 26 and 28 beside a class's 18, and a fragile class costs 100, so it does for now. At 26, a selector that needs position anyway would prefer a price to more position.
+
 ## Rules that must always hold
 1. **Exact.** Every selector that I get, backups included, matches the elements that I chose and no others, in every snapshot that I supplied.
 2. **Nothing unstable.** An attribute, a class or a text that I marked as unstable is never in a selector.

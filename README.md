@@ -17,9 +17,10 @@ Add `--unstable id` to see what it does without ids. Its HTML reader only takes 
 
 ## Use it
 
-Add `stet_selectors = { path = "dist/rust" }` to your dependencies, and implement the two methods of `Pages`, as [hosts/rust/src/lib.rs](hosts/rust/src/lib.rs) does:
+Add `stet_selectors = { path = "dist/rust" }` to your dependencies, and implement the three methods of `Pages`, as [hosts/rust/src/lib.rs](hosts/rust/src/lib.rs) does:
 
-- `element` gives an element's tag, attributes, parent and position among its siblings. The library compares spellings exactly, so give one spelling to whatever your matching treats as the same, such as `method="post"` and `method="POST"`.
+- `element` gives an element's tag, attributes, parent, position among its siblings and [text](#text). The library compares spellings exactly, so give one spelling to whatever your matching treats as the same, such as `method="post"` and `method="POST"`.
+- `children` lists an element's children in document order. It's only called with text on.
 - `matches` lists the elements that a selector matches. If you have a CSS engine, give it `to_css(&selector)`.
 
 ```rust
@@ -51,14 +52,47 @@ A target may have several elements, or none if nothing should match in that snap
 | Option | Default | Meaning |
 |-|-|-|
 | `unstable.attributes`, `unstable.classes` | none | Names that are never used. A final `*` stands for any ending. |
+| `unstable.texts` | none | Texts that are never used, marked in the same way. |
+| `use_text` | off | Whether [text](#text) is a clue. |
 | `max_backups` | 2 | There are fewer if the page runs out of clues. |
 | `max_attempts` | 2,000 | How many combinations the search for one path tries in cost order. After that it takes a greedy answer, and sets `was_cut_short`. |
 
 With several snapshots, a search that's cut short can miss a selector. So try again with a higher `max_attempts`, such as 100,000, if `find` fails with `GaveUp`, or if the best is `Positional` and `was_cut_short` is set.
 
+## Text
+
+Set `options.use_text = true` to pick an element by what it says, or by what its row says. The sample recorder's switch is `--text`, and `--unstable-text 'bob*'` marks a text:
+
+    cargo run --quiet -- --text pages/customers.html
+    best    tr:has(:text-is("Bob Fitzgerald")) .del  (stable, uses text)
+
+Without the switch, that's `tr:nth-child(2) .del`. There are two clues, and both compare texts exactly:
+
+- `:text-is("Save")` says that the element has this text.
+- `:has(:text-is("Bob"))` says that one of its descendants has. Only an element with at most 50 descendants gives this clue, and its step always has another kind of clue too.
+
+Neither is plain CSS, so only a choice whose `uses_text` is false can go straight to a browser. At most one selector of a result uses text, since a translation changes every text at once. A text with an ASCII digit is fragile. A text is no clue if it's marked or empty, has a NUL or more than 200 bytes, or is *private*: in a `textarea`, `script` or `style`, or in anything with a `contenteditable` attribute.
+
+### What an existing caller has to add
+
+- **`Element.text`** is what's written directly in the element, and not in its children: the pieces joined, each run of HTML white space made one space, and the ends trimmed.
+- **`Pages::children`** lists its children.
+- **`Clue::OwnText` and `Clue::ContainedText`** have to be handled by `matches`, for elements of any size. The library also asks about a contained text on its own.
+- **`use_text` and `texts`** are needed where you build `Options` or `Unstable` without `..Default::default()`.
+
+If you leave text off, an empty text and an empty list will do, and you're never asked about the two clues.
+
+### The limits of text
+
+- **A row's first distinguishing text may not be its name.** It can be a role or a status that happens to be unique today. Mark such a text, or supply a snapshot in which it differs.
+- **A text may be personal data,** such as a customer's name, or typed text that the page repeats in a preview. It ends up in your committed test, so record with made-up data, or mark it.
+- A row of more than 50 descendants is found by its text only if it's smaller in some snapshot. If it's too large in one, and a snapshot has several chosen elements, its text can be missed.
+- Choosing many rows gives a list with a path for each, even where one position would match them all. With text, 500 of 2,000 rows take about 1 s, and 2,500 of 10,000 about a minute. One of 10,000 takes about 10 ms.
+- The sample recorder knows few named entities. A text with another, such as `&eacute;`, is no clue.
+
 ## How it chooses
 
-Each clue has a cost ([src/scoring.stet](src/scoring.stet)). Test hooks such as `data-testid` are cheapest, then ids, names and roles, classes, tags and other attributes. The search combines an element's clues with its ancestors', cheapest first. When a selector matches something unwanted, the search asks about that element, and then tries only the clues that could exclude it.
+Each clue has a cost ([src/scoring.stet](src/scoring.stet)). Test hooks such as `data-testid` are cheapest, then ids, names and roles, classes, tags and other attributes. Text, if it's on, comes just after attributes such as `type` and `href`. The search combines an element's clues with its ancestors', cheapest first. When a selector matches something unwanted, the search asks about that element, and then tries only the clues that could exclude it.
 
 It goes through three rounds, and each choice's `stability` says what it needed:
 
@@ -87,23 +121,27 @@ Spelling can't settle whether a name was generated, so the guess ([NOTES.md](NOT
 These hold of every result of `find`, and they trust your `Pages` to tell the truth. None of them says that a call succeeds, or that it finds any backups.
 
 - **Exact.** For each selector and each snapshot, your `matches` returned the chosen elements and no others. This is checked on every call, and it's proved that the check can't be skipped. `css` is `to_css` of that same selector. That the text means the same as the selector is only tested.
-- **Nothing unstable.** No selector has an attribute or a class that's marked, whether by its name or by a mark such as `data-v-*`, and whatever the case of its ASCII letters. That every unmarked clue reaches the search is only tested.
-- **Nothing huge.** No class or attribute value in a selector has more than 200 bytes. That shorter ones are kept is only tested.
-- **Nothing typed, in part.** The function that lists an element's clues gives none from the `value` of a typed-in field. That a selector is made of those clues alone is only tested.
+- **Nothing unstable.** No selector has an attribute, a class or a text that's marked, whether by its name or by a mark such as `data-v-*`, and whatever the case of its ASCII letters. That every unmarked clue reaches the search is only tested.
+- **Nothing huge.** No class, attribute value or text in a selector has more than 200 bytes. That shorter ones are kept is only tested.
+- **Nothing typed, in part.** The function that lists an element's clues gives none from the `value` of a typed-in field. That a selector is made of those clues alone is only tested, and so is leaving out private texts.
 - **Position last.** The best selector has position only if two searches came back empty: that for one path to all the chosen elements, and, if a snapshot has several, that for a path of a list. Their rules allowed every unmarked clue but position, and they had your `max_attempts`. The proof stops at `find_path`: that it's given the right elements, and finds a path when there is one, is only tested. Backups never have position, which rests on a check on every call that a search kept to its allowed clues.
 - **Position declared.** A choice is `Positional` exactly when its selector has position.
 - **Independent backups.** No clue is in two of the selectors, where `[name]` and `[name="card"]` count as one. This rests on the same check on every call.
+- **Text once.** At most one of the selectors uses text. This rests on that check too.
+- **Text declared.** A choice's `uses_text` is set exactly when its selector has a text.
+- **Text on request.** With text off, no selector has a text. That a page's texts then make no difference at all is only tested.
 - `was_cut_short` is set exactly when one of the searches reported that it was. That a search reports it is only tested.
 
 ## What's only tested
 
-Most of these run on made-up sites: one to four small snapshots of a page that changes, with wildcard marks and names that need escaping. Some are forms, with typed values and long ones.
+Most of these run on made-up sites: one to four small snapshots of a page that changes, with wildcard marks and names that need escaping. Some are forms, with typed values and long ones, and some have texts and editors.
 
 - **The CSS text.** A reader that was written from the CSS standard reads it back as the same selector, and that's matched against the pages. The text hasn't been run through a browser. A browser also ignores the case of HTML's tags and of some values, such as `type`'s, so the text is only exact there if your `matches` does too, as the sample recorder's does.
 - **That no selector relies on a typed value.** Each is still exact once the typed-in fields are emptied, even where a radio button has the same value.
-- **That nothing is missed.** Position, a fragile clue, a missing backup and `NoSelector` each come only where a slow model finds nothing better. With one snapshot, that holds even if the search is cut short. With several, a search that's cut short can miss a selector, and then `was_cut_short` is set or the call fails with `GaveUp`.
+- **Which texts are clues.** Each text in a selector is one that a chosen element or an ancestor may give, so it's never only a private one, or only in an element of more than 50 descendants. No step has contained texts alone.
+- **That nothing is missed.** Position, a fragile clue, a missing backup and `NoSelector` each come only where a slow model finds nothing better. With one snapshot, that holds even if the search is cut short. With several, a search that's cut short can miss a selector, and then `was_cut_short` is set or the call fails with `GaveUp`. Around the limit of 50 descendants, it's tested with one chosen element in each snapshot.
 - **Clues that your `matches` can't match,** such as `xlink:href` in a browser, are as good as absent.
-- **That a single path is the cheapest,** in each of the three rounds, unless the search was cut short. It's compared with trying every path. A position's cost includes its tag's.
+- **That a single path is the cheapest,** in each of the three rounds, unless the search was cut short. It's compared with trying every path. A position's cost includes its tag's. With text, that's tested in the first two rounds, along with the earlier text winning a tie.
 - **Lists.** Each path is needed, and has position only if one of its elements needs it. A list is built a path at a time, and may not be the cheapest.
 - The scores and the `Fragile` label, the latter on names drawn as build tools make them.
 - The Rust recorder, and large pages. test/hosts.sh runs those tests.
