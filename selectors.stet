@@ -184,6 +184,7 @@ fn find_backups(edit finder: Finder, best: Selector, count: Size) -> List<Select
   var backups = List<Selector>(), spent = best.clues()
   for _ in 0..count {
     invariant every earlier in backups { is_within(earlier, spent) }
+
     // A new backup avoids all that's spent, and so is independent of those before it.
     invariant every at, backup in backups {
       every earlier in 0..at { are_independent(backups[earlier], backup) }
