@@ -1,7 +1,7 @@
 # Notes
 
 ## Open questions
-- Should a text with a digit cost 100, like every other fragile clue? The ticket gives 26 and 28 beside a class's 18, and a fragile class costs 100, so it does for now. At 26, a selector that needs position anyway would prefer a price to more position.
+- Should a previous selector that's still exact be kept even where it breaks rule 2, 3, 6, 7 or 10 below? The ticket doesn't name those rules, so for now they win, and it isn't kept. The likeliest case is `tr:nth-child(2) button`, which is replaced once the button gains an id, or once text is turned on and tells the rows apart.
 
 ## Rules that must always hold
 1. **Exact.** Every selector that I get, backups included, matches the elements that I chose and no others, in every snapshot that I supplied.
@@ -14,6 +14,8 @@
 8. **Text once.** At most one selector of a result uses text.
 9. **Text declared.** A choice says that it uses text exactly when it does.
 10. **Text on request.** With text off, which is the default, no selector has text.
+11. **Kept means the same.** When a result says that my previous selector was kept, the best is that very selector.
+12. **Kept on request.** With no previous selector, which is the default, a result never says that one was kept.
 
 ## Other rules
 - A typed-in field is a `textarea`, any element whose `type` is `password`, or an `input` unless its type is `radio`, `checkbox`, `submit`, `button` or `reset`. The case of ASCII letters is ignored in the tag, the attribute names and the type. If `type` is reported twice, either one can make it typed-in.
@@ -44,3 +46,13 @@
 - A tag or an attribute with a NUL in it is no clue, since CSS can't write one.
 - An element that's listed twice counts once. A snapshot that's in two targets is refused.
 - Where the caller's matching differs from what its attributes imply, as by ignoring case, its matching decides what's exact. But a clue that's spelled differently on two chosen elements isn't taken as shared. A clue that it reports and can't match, such as `xlink:href` in a browser, is passed over.
+
+### A previous selector
+- It's kept as the best, just as it was given, if it's still exact and breaks none of the rules that must always hold. Otherwise the call answers, or fails, as it would without one.
+- So it isn't kept if it has a marked or huge clue, or a text while text is off.
+- One with position is kept only if the search finds no selector without position, not even a fragile one. A list is judged whole, so it may keep a position that one of its elements no longer needs.
+- It takes a clue from something typed if a chosen element is only matched through a typed-in field's value or a private text, or if one of its paths only matches through those. That goes for a row of any size. A path that matches nothing takes no clue from anything.
+- The other rules above on a selector's shape only bind the search. A kept selector may be `#old, #new`, or have a needless path, a `*`, or the text of a row that has grown past 50 descendants.
+- `[class="a b"]` has the classes `a` and `b`, both for marks and for backups, and `[class]` counts as the same clue as any class. The search writes neither.
+- The result says that it was kept exactly when the best is equal to it, in the order of its paths and clues too.
+- A value that's no selector, such as one with no path, is refused as `to_css` refuses it. No result gives one.
