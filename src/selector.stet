@@ -8,6 +8,14 @@ pub type Position = Int where it >= 1
 
 pub data Attribute { name: Name, value: Text }
 
+const html_spaces = ascii_set(" \t\n\r\u{c}")
+
+// The words of a `class` attribute. Any other attribute has none.
+pub fn Attribute.classes(self) -> List<Str> {
+  if not @name.equals_no_case_ascii("class") { return [] }
+  @value.split_in(html_spaces).filter(word => not word.is_empty())
+}
+
 // One thing that's true of an element.
 pub type Clue =
   // It has this tag, as in `button`.
@@ -112,13 +120,22 @@ pub fn overlap(a: Clue, b: Clue) -> Bool {
   match (a, b) {
     (:has_attribute(name), :attribute(attribute)) => name == attribute.name
     (:attribute(attribute), :has_attribute(name)) => name == attribute.name
+    (:has_attribute(name), :class(_)) | (:class(_), :has_attribute(name)) =>
+      name.equals_no_case_ascii("class")
+    (:attribute(attribute), :class(name)) | (:class(name), :attribute(attribute)) =>
+      attribute.classes().has(name)
     else => a == b or (a.is_text() and b.is_text())
   }
 }
 
 // What NOTES.md means by "the same clue". Keep this apart from `overlap`, which it judges.
 pub spec fn count_as_one(a: Clue, b: Clue) -> Bool {
-  a == b or gives_value(a, b) or gives_value(b, a) or (is_from_text(a) and is_from_text(b))
+  a == b
+    or gives_value(a, b)
+    or gives_value(b, a)
+    or takes_in_class(a, b)
+    or takes_in_class(b, a)
+    or (is_from_text(a) and is_from_text(b))
 }
 
 // What NOTES.md means by text. Keep this apart from `Clue.is_text`, which it judges.
@@ -127,6 +144,13 @@ pub spec fn is_from_text(clue: Clue) -> Bool { clue is :own_text(_) or clue is :
 // Whether `full` is the attribute that `bare` names, with a value.
 spec fn gives_value(full: Clue, bare: Clue) -> Bool {
   full is :attribute(attribute) and bare is :has_attribute(name) and attribute.name == name
+}
+
+// Whether `part` is a class, and `whole` is `[class]` or a `[class="…"]` that has it.
+spec fn takes_in_class(whole: Clue, part: Clue) -> Bool {
+  part is :class(class)
+    and ((whole is :has_attribute(name) and name.equals_no_case_ascii("class"))
+      or (whole is :attribute(attribute) and attribute.classes().has(class)))
 }
 
 // Whether the selector relies on this clue, or on one that counts as the same.

@@ -241,8 +241,6 @@ fn typed_clues_of(element: Element) -> List<Clue> {
     .flat_map(attribute_clues)
 }
 
-const html_spaces = ascii_set(" \t\n\r\u{c}")
-
 // Nobody could read a selector with a longer class or value.
 const max_value_bytes = 200
 
@@ -256,8 +254,8 @@ fn attribute_clues(attribute: Attribute) -> List<Clue> {
   if attribute.name.has(0) or attribute.value.has(0) { return clues }
 
   if attribute.name.equals_no_case_ascii("class") {
-    for name in attribute.value.split_in(html_spaces) {
-      if 0 < name.size <= max_value_bytes { clues.push(:class(name)) }
+    for name in attribute.classes() {
+      if name.size <= max_value_bytes { clues.push(:class(name)) }
     }
   } else {
     if attribute.value.size <= max_value_bytes { clues.push(:attribute(attribute)) }

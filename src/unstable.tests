@@ -31,3 +31,11 @@ test "texts have their own marks" {
   expect not Unstable { attributes: ["*"], classes: ["*"], texts: ["Bob"] }.forbids(clue)
   expect not Unstable { texts: ["*"] }.forbids(each(Clue.class("bob"), Clue.has_attribute("bob")))
 }
+
+test "a marked class is ruled out as part of a whole class attribute too" {
+  unstable = Unstable { classes: ["css-*"] }
+  name = each("class", "CLASS")
+  expect unstable.forbids(:attribute(Attribute { name, value: "pay\tcss-1" }))
+  expect not unstable.forbids(:attribute(Attribute { name, value: "pay no-css-1" }))
+  expect not unstable.forbids(:attribute(Attribute { name: "title", value: "css-1" }))
+}
