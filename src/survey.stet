@@ -25,6 +25,7 @@ type Node {
   place: Place,
   // This has no clue from text.
   profile: Frozen<Profile>,
+  is_typed_in: Bool,
   // What a typed-in field's value makes it match, though it's no clue to the field.
   typed: List<Clue>,
   // An ancestor may still make this private. It's none with text off.
@@ -154,6 +155,22 @@ pub fn Survey.rival_lineage(edit self, place: Place) -> Lineage {
   })
 }
 
+// Which parts of an element may hold what someone typed.
+pub data Privacy { place: Place, has_typed_value: Bool, has_private_text: Bool }
+
+// Returns that of an element, then that of its parent, and so on up to the root.
+pub fn Survey.privacy_to_root(edit self, place: Place) -> List<Privacy> {
+  require @use_text
+
+  nodes = @nodes_to_root(place)
+  last_private = nodes.find_last_where(node => node.is_private) else -1
+  List.filled_by(nodes.size, level => Privacy {
+    place: nodes[level].place,
+    has_typed_value: nodes[level].is_typed_in,
+    has_private_text: level <= last_private,
+  })
+}
+
 fn Survey.nodes_to_root(edit self, place: Place) -> List<Node> {
   var nodes = List<Node>(), visited = Set<ElementId>(), next: ElementId? = place.element
   while next is some(element) {
@@ -183,10 +200,12 @@ fn Survey.node(edit self, place: Place) -> Node {
   if @nodes.get(place) is some(known) { return known }
 
   element = Pages.element(place.snapshot, place.element) else fail Problem.unknown_element(place)
+  is_typed_in = is_typed_into(element)
   node = Node {
     place,
     profile: Frozen.of(Profile { clues: @number(clues_of(element)) }),
-    typed: typed_clues_of(element),
+    is_typed_in,
+    typed: if is_typed_in { value_clues_of(element) } else { [] },
     text: if @use_text { Quotable.of(element.text) } else { none },
     is_private: @use_text and is_private(element),
     parent: element.parent,
@@ -233,9 +252,7 @@ fn clues_of(element: Element) -> List<Clue> {
   clues
 }
 
-fn typed_clues_of(element: Element) -> List<Clue> {
-  if not is_typed_into(element) { return [] }
-
+fn value_clues_of(element: Element) -> List<Clue> {
   element.attributes
     .filter(attribute => attribute.name.equals_no_case_ascii("value"))
     .flat_map(attribute_clues)

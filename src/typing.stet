@@ -1,0 +1,100 @@
+// Judges whether a selector from the caller relies on what someone typed. The spelling can't tell,
+// since `[value="on"]` is a clue to a radio button, and none to a text field.
+
+import ./pages { Pages, Place, Target }
+import ./selector { Clue, Path, Selector }
+import ./survey { Privacy, Survey }
+import ./unstable { Unstable }
+
+// Whether it takes a typed-in field's value or a private text for an exact selector to match one of
+// the chosen elements, or for one of its paths to match at all.
+pub fn relies_on_typing(selector: Selector, targets: [Target]) -> Bool {
+  if not selector.has_clue(clue => clue.is_text() or names_value(clue)) { return false }
+
+  // The survey is a new one, so that nothing that's asked here can sway a search.
+  var matcher = Matcher { targets, survey: Survey.new(Unstable {}, use_text: true) }
+  var reached = Set<Place>()
+  for path in selector.paths {
+    matched = places_matching(Selector { paths: [path] }, targets)
+    untyped = matched.filter(place => matcher.fits(path, place))
+    if untyped.is_empty() and not matched.is_empty() { return true }
+    reached.extend(untyped)
+  }
+
+  targets.any(target => {
+    target.elements.any(element => not reached.has(Place { snapshot: target.snapshot, element }))
+  })
+}
+
+// Matches as the caller does, except that nothing that may have been typed counts.
+type Matcher {
+  targets: [Target],
+  survey: Survey,
+  // The elements that each clue matches. For a contained text, only those where it isn't private.
+  places: Map<Clue, Set<Place>> = Map(),
+}
+
+fn Matcher.fits(edit self, path: Path, place: Place) -> Bool {
+  lineage = @lineage(place)
+
+  // The levels of the lineage that the step may stand for.
+  var levels: List<Int> = [0]
+  for step in reverse path.steps {
+    levels.retain(level => {
+      lineage.get(level) is some(element) and step.clues.all(clue => @holds(clue, element))
+    })
+
+    nearest = levels.first() else return false
+    levels = if step.is_child {
+      levels.map(level => level + 1)
+    } else {
+      List.filled_by(lineage.size - nearest - 1, above => nearest + 1 + above)
+    }
+  }
+
+  true
+}
+
+fn Matcher.holds(edit self, clue: Clue, element: Privacy) -> Bool {
+  if element.has_typed_value and names_value(clue) { return false }
+  if element.has_private_text and clue.is_text() { return false }
+
+  if not @places.has(clue) { @places[clue] = Set.of(@locate(clue)) }
+  @places[clue].has(element.place)
+}
+
+// Going up from a text takes fewer questions than reading a row, which may be of any size.
+fn Matcher.locate(edit self, clue: Clue) -> List<Place> {
+  :contained_text(text) = clue else return places_matching(Selector.of_clue(clue), @targets)
+
+  var containers = List<Place>()
+  for place in places_matching(Selector.of_clue(:own_text(text)), @targets) {
+    lineage = @lineage(place)
+    if lineage.first() is some(holder) and not holder.has_private_text {
+      containers.append(lineage[1..].map(ancestor => ancestor.place))
+    }
+  }
+
+  containers
+}
+
+// An element that the caller can't trace to a root may be private, so it matches nothing here. It's
+// no failure, since the search might never have asked about it.
+fn Matcher.lineage(edit self, place: Place) -> List<Privacy> {
+  @survey.privacy_to_root(place) catch :unknown_element(_) | :parent_cycle(_) { [] }
+}
+
+fn places_matching(selector: Selector, targets: [Target]) -> List<Place> {
+  targets.flat_map(target => {
+    Pages.matches(target.snapshot, selector)
+      .map(element => Place { snapshot: target.snapshot, element })
+  })
+}
+
+fn names_value(clue: Clue) -> Bool {
+  match clue {
+    :attribute(attribute) => attribute.name.equals_no_case_ascii("value")
+    :has_attribute(name) => name.equals_no_case_ascii("value")
+    else => false
+  }
+}
