@@ -8,6 +8,8 @@ import ./src/problem { Problem }
 import ./src/rules { Rules }
 import ./src/scoring { Stability }
 import ./src/selector { Clue, Selector }
+import ./src/survey { is_huge }
+import ./src/typing { relies_on_typing }
 import ./src/unstable { Unstable }
 
 pub data Options {
@@ -18,6 +20,9 @@ pub data Options {
   max_attempts: Size = 2_000,
   // Whether an element's text, and the texts inside it, are clues. Those aren't plain CSS.
   use_text: Bool = false,
+  // The best selector of an earlier result. It stays the best while it's exact, unless it has a
+  // clue that no selector may have, or position that's no longer needed.
+  previous: Selector? = none,
 }
 
 // A selector that matches exactly the chosen elements in every snapshot.
@@ -39,6 +44,8 @@ pub data Found {
   // Whether a search reached `Options.max_attempts`. The selectors are still exact, but a higher
   // limit may find cheaper or more stable ones.
   was_cut_short: Bool,
+  // Whether `best` is `Options.previous`, just as it was given.
+  was_previous_kept: Bool,
 }
 
 // Finds a selector that matches each target's elements, and nothing else in its snapshot.
@@ -126,8 +133,13 @@ export fn find(targets: [Target], options: Options) -> Found fails Problem {
   }
 
   var finder = Finder.new(targets, options.unstable, options.use_text, options.max_attempts)
-  selector = without_position(edit finder, [])
-    else finder.search(Rules { stability: :positional })
+  previous = if options.previous is some(given) and still_works(given, targets, options) {
+    options.previous
+  } else {
+    none
+  }
+
+  selector = find_best(edit finder, previous)
     else fail if finder.was_cut_short { Problem.gave_up } else { Problem.no_selector }
   best = confirm(selector, targets)
 
@@ -142,7 +154,36 @@ export fn find(targets: [Target], options: Options) -> Found fails Problem {
     backups.push(confirm(backup, targets))
   }
 
-  Found { best, backups, was_cut_short: finder.was_cut_short }
+  was_previous_kept = options.previous == best.selector
+  Found { best, backups, was_cut_short: finder.was_cut_short, was_previous_kept }
+}
+
+// A previous selector that still works beats any other, but position comes last even for that one.
+fn find_best(edit finder: Finder, previous: Selector?) -> Selector? {
+  if previous is some(selector) and stability_of(selector) is not :positional { return selector }
+
+  without_position(edit finder, [])
+    else previous
+    else finder.search(Rules { stability: :positional })
+}
+
+// Whether a selector from the caller is exact, and has no clue that's ruled out.
+fn still_works(selector: Selector, targets: [Target], options: Options) -> Bool {
+  // This comes first, since a caller with text off is never asked about a text.
+  has_banned_clue = selector.has_clue(clue => {
+    options.unstable.forbids(clue) or is_huge(clue) or (clue.is_text() and not options.use_text)
+  })
+
+  not has_banned_clue and is_exact(selector, targets) and not relies_on_typing(selector, targets)
+}
+
+fn is_exact(selector: Selector, targets: [Target]) -> Bool {
+  for target in targets {
+    matched = Pages.matches(target.snapshot, selector)
+    if Set.of(matched) != Set.of(target.elements) { return false }
+  }
+
+  true
 }
 
 fn without_position(edit finder: Finder, spent: [Clue]) -> Selector? {
@@ -218,10 +259,7 @@ fn confirm(take selector: Selector, targets: [Target]) -> Choice {
     }
   }
 
-  for target in targets {
-    matched = Pages.matches(target.snapshot, selector)
-    if Set.of(matched) != Set.of(target.elements) { fail Problem.inconsistent_matches }
-  }
+  if not is_exact(selector, targets) { fail Problem.inconsistent_matches }
 
   uses_text = selector.has_clue(clue => clue.is_text())
   Choice { css: to_css(selector), stability: stability_of(selector), uses_text, selector }

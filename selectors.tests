@@ -808,3 +808,185 @@ test "the large wrappers around several chosen rows don't use up the attempts" {
   expect by_text([page]) == expected
   expect by_text([page, wrapped]) == expected
 }
+
+// Returns all that a call with this previous selector gives, as in `kept: .active (fragile); #pay`.
+fn again(previous: Str, outlines: [Str], options: Options = Options {}) -> Text {
+  selector = read_css(previous)
+  result = found(outlines, Options { ..options, previous: selector })
+  expect result.was_previous_kept == (result.best.selector == selector)
+  summary(result)
+}
+
+fn summary(result: Found) -> Text {
+  choices = ([result.best] + result.backups).map(choice => {
+    label = if choice.stability is :stable { "" } else { " ({choice.stability.name})" }
+    choice.css + label + if choice.uses_text { " (text)" } else { "" }
+  })
+
+  (if result.was_previous_kept { "kept: " } else { "new: " }) + choices.join("; ")
+}
+
+const checkout = """
+  form #checkout
+   button type=button | Cancel
+   button #pay .primary type=submit | Pay <-
+  """
+
+test "one result's best is kept by the next call" {
+  first = found([checkout])
+  expect summary(first) == `new: #pay; .primary; [type="submit"]`
+
+  second = found([checkout], Options { previous: first.best.selector })
+  expect summary(second) == `kept: #pay; .primary; [type="submit"]`
+}
+
+test "a previous selector beats a cheaper one, and gets backups of its own" {
+  expect again("#checkout .primary", [checkout])
+    == `kept: #checkout .primary; #pay; [type="submit"]`
+  expect again("#checkout .primary", [checkout], Options { max_backups: 0 })
+    == "kept: #checkout .primary"
+}
+
+test "a previous selector that isn't exact is passed over" {
+  previous = each("#buy", "button", `[type="button"]`)
+  expect again(previous, [checkout]) == `new: #pay; .primary; [type="submit"]`
+}
+
+test "a previous selector doesn't excuse bad targets" with Pages = FakePages.new([checkout]) {
+  expect again("#buy", [checkout.replace("<-", "")]) fails :nothing_chosen
+
+  twice = Pages.targets + Pages.targets
+  expect find(twice, Options { previous: read_css("#pay") }) fails :repeated_snapshot(_)
+}
+
+test "a previous selector has to be exact in every snapshot" {
+  both_primary = checkout.replace("type=button", ".primary type=button")
+  expect again(".primary", [checkout, both_primary]) == `new: #pay; [type="submit"]`
+  expect again(".primary", [checkout, "form #checkout\n a .primary"])
+    == `new: #pay; [type="submit"]; button.primary`
+}
+
+test "a fragile previous selector beats stable ones" {
+  page = checkout.replace(".primary", ".css-1x9fq2")
+  expect again(".css-1x9fq2", [page]) == `kept: .css-1x9fq2 (fragile); #pay; [type="submit"]`
+}
+
+test "a previous selector with text is the only one that has any" {
+  options = Options { use_text: true, max_backups: 5 }
+  expect again(`:text-is("Pay")`, [checkout], options)
+    == `kept: :text-is("Pay") (text); #pay; .primary; [type="submit"]`
+}
+
+test "a previous list is kept whole and in its order, or not at all" {
+  page = "ul\n li #tea .sale <-\n li #jam\n li #oil .sale"
+  expect again("#oil, #tea", [page + " <-"]) == "kept: #oil, #tea; .sale"
+  expect again("#oil, #tea", [page]) == "new: #tea"
+  expect again("#gone, #tea, #tea", [page]) == "kept: #gone, #tea, #tea"
+}
+
+const two_rows = """
+  table
+   tbody
+    tr
+     td
+      button .del | Delete
+    tr
+     td
+      button .del | Delete <-
+  """
+
+test "a previous selector with position is kept while position is needed" {
+  expect summary(found([two_rows])) == "new: tr:nth-child(2) .del (positional)"
+  expect again("tr:nth-child(2) button", [two_rows]) == "kept: tr:nth-child(2) button (positional)"
+}
+
+test "a previous selector with position loses to any without" {
+  previous = "li:nth-child(2)"
+  expect again(previous, ["ul\n li\n li #oil <-"]) == "new: #oil"
+  expect again(previous, ["ul\n li\n li .active <-"]) == "new: .active (fragile)"
+  expect again(previous, ["ul\n li\n li | Oil <-"], Options { use_text: true })
+    == `new: :text-is("Oil") (text)`
+}
+
+test "a previous list keeps all its positions while one is needed" {
+  previous = "li:nth-child(1), li:nth-child(3)"
+  expect again(previous, ["ul\n li #tea <-\n li\n li <-"]) == "kept: {previous} (positional)"
+}
+
+test "a previous selector with a marked clue isn't kept" {
+  unstable = Unstable { attributes: ["TYPE"], classes: ["prim*"], texts: ["*"] }
+  previous = each(
+    `[type="submit"]`,
+    "#pay[type]",
+    ".primary",
+    `[class="primary"]`,
+    `:text-is("Pay")`,
+    "#pay, .prime",
+  )
+  expect again(previous, [checkout], Options { unstable, use_text: true }) == "new: #pay"
+}
+
+test "with text off, a previous selector's text isn't kept or asked about"
+    with Pages = FakePages.new([checkout]) {
+  previous = read_css(each(`:text-is("Pay")`, `form:has(:text-is("Pay")) #pay`))
+  expect summary(find(Pages.targets, Options { previous }))
+    == `new: #pay; .primary; [type="submit"]`
+  expect not Pages.matches.calls.any(call => call.args.selector.has_clue(clue => clue.is_text()))
+}
+
+test "a previous selector's clue may have 200 bytes, and no more" {
+  (css, markup) = each(
+    (".X", ".X <-"),
+    ("#X", "#X <-"),
+    (`:text-is("X")`, "| X <-"),
+    (`a:has(:text-is("X"))`, "<-\n  b | X"),
+  )
+  for (name, expected) in [
+    ("é".repeat(100), "kept: "),
+    ("é".repeat(100) + "b", "new: a:nth-child(2) "),
+  ] {
+    page = "div\n a\n a {markup.replace("X", name)}"
+    expect again(css.replace("X", name), [page], Options { use_text: true }).starts_with(expected)
+  }
+}
+
+test "a previous selector isn't kept once its value is typed in" {
+  page = "form\n input\n input type=radio value=on <-"
+  expect again(`[value="on"]`, [page]) == `kept: [value="on"] (fragile); [type="radio"]`
+  expect again(`[value="on"]`, [page.replace("radio", "text")]) == `new: [type="text"]`
+}
+
+test "a previous selector isn't kept once its text is private" {
+  page = "div contenteditable\n p\n p | hello <-"
+  expect again(`:text-is("hello")`, [page], Options { use_text: true })
+    == "new: p:nth-child(2) (positional)"
+}
+
+test "a previous selector is kept though the search wouldn't make it" {
+  by_name = `section:has(:text-is("Oil")) button`
+  grown = "div{section("Tea", "", 49)}{section("Oil", "<-", 49)}"
+  expect again(by_name, [grown], Options { use_text: true }) == "kept: {by_name} (text)"
+
+  renamed = ["p\n a #old <-\n a", "p\n a\n a #new <-"]
+  expect found(renamed) fails :no_selector
+  expect again("#old, #new", renamed) == "kept: #old, #new"
+}
+
+test "a previous selector isn't tidied" {
+  last = Step { clues: [:class("primary"), :tag("button"), :class("primary")], is_child: true }
+  previous = Selector { paths: [Path { steps: [Step { clues: [] }, last] }] }
+  result = found([checkout], Options { previous })
+  expect result.best.selector == previous
+  expect summary(result) == `kept: * > button.primary.primary; #pay; [type="submit"]`
+}
+
+test "a backup doesn't use a class of a previous selector's class attribute" {
+  previous = each(`[class="primary"]`, "[class]")
+  expect again(previous, [checkout]) == "kept: {previous}; " + `#pay; [type="submit"]`
+}
+
+test "a kept selector is cut short only by the searches that it still needs" {
+  hurried = Options { max_attempts: 0, max_backups: 0, previous: read_css("#pay") }
+  expect not found([checkout], hurried).was_cut_short
+  expect found([checkout], Options { ..hurried, max_backups: 1 }).was_cut_short
+}

@@ -3,7 +3,7 @@
 import ./pages { Element, ElementId, Pages, Place, SnapshotId }
 import ./problem { Problem }
 import ./selector { Attribute, Clue, Selector, fits_length_limit, is_from_text }
-import ./texts { Quotable, is_private }
+import ./texts { Quotable, is_private, max_text_bytes }
 import ./unstable { Unstable }
 
 // A clue's number in a Survey. The search compares these, and not the text.
@@ -260,6 +260,15 @@ fn value_clues_of(element: Element) -> List<Clue> {
 
 // Nobody could read a selector with a longer class or value.
 const max_value_bytes = 200
+
+pub fn is_huge(clue: Clue) -> Bool {
+  match clue {
+    :class(name) => name.size > max_value_bytes
+    :attribute(attribute) => attribute.value.size > max_value_bytes
+    :own_text(text) | :contained_text(text) => text.size > max_text_bytes
+    :tag(_) | :has_attribute(_) | :root | :position(_) => false
+  }
+}
 
 fn attribute_clues(attribute: Attribute) -> List<Clue> {
   claim every clue in result { fits_length_limit(clue) and not is_from_text(clue) }

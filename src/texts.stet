@@ -3,7 +3,7 @@
 import ./pages { Element }
 
 // Nobody could read a selector with a longer text.
-const max_text_bytes = 200
+pub const max_text_bytes = 200
 
 // A text that a selector can hold. CSS has no way to write a NUL.
 pub type Quotable = Text where 0 < it.size <= max_text_bytes and not it.has(0)
