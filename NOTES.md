@@ -54,5 +54,6 @@
 - It takes a clue from something typed if a chosen element is only matched through a typed-in field's value or a private text, or if one of its paths only matches through those. That goes for a row of any size. A path that matches nothing takes no clue from anything.
 - The other rules above on a selector's shape only bind the search. A kept selector may be `#old, #new`, or have a needless path, a `*`, or the text of a row that has grown past 50 descendants.
 - `[class="a b"]` has the classes `a` and `b`, both for marks and for backups, and `[class]` counts as the same clue as any class. The search writes neither.
-- The result says that it was kept exactly when the best is equal to it, in the order of its paths and clues too.
+- The result says that it was kept exactly when the best is equal to it, in the order of its paths and clues too. That includes one that the search finds again, though its text is private in a large row.
+- `was_cut_short` only speaks of the searches that were made, and keeping a selector spares some.
 - A value that's no selector, such as one with no path, is refused as `to_css` refuses it. No result gives one.

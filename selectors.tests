@@ -289,12 +289,18 @@ test "the greedy search recovers from a clue that's at different levels in two s
   }
 }
 
-fn find_in(site: Site, max_attempts: Size, unmatched: [Clue] = []) -> Found {
+fn find_in(
+  site: Site,
+  max_attempts: Size,
+  unmatched: [Clue] = [],
+  previous: Selector? = none,
+) -> Found {
   options = Options {
     unstable: copy site.unstable,
     max_backups: 3,
     max_attempts,
     use_text: site.use_text,
+    previous,
   }
 
   with Pages = StrictPages { pages: site.pages, unmatched } { find(site.pages.targets, options) }
@@ -339,8 +345,13 @@ fn first_round(site: Site, spent: [Clue], unmatched: [Clue] = []) -> Stability? 
 
 // Expects each selector to be as stable as any could be, and none to be missing.
 fn expect_nothing_missed(site: Site, result: Found, unmatched: [Clue] = []) {
-  var spent = List<Clue>()
-  for choice in [result.best] + result.backups {
+  expect result.best.stability == first_round(site, [], unmatched)
+  expect_no_backup_missed(site, result, unmatched)
+}
+
+fn expect_no_backup_missed(site: Site, result: Found, unmatched: [Clue] = []) {
+  var spent = model.clues_in(result.best.selector)
+  for choice in result.backups {
     expect choice.stability == first_round(site, spent, unmatched)
     spent.extend(model.clues_in(choice.selector))
   }
@@ -741,8 +752,8 @@ test "an earlier text doesn't win if it's fragile" {
 
 type Answer = found(Found) | refused(Problem)
 
-fn answer(site: Site) -> Answer {
-  Answer.found(find_in(site, 2_000)) catch e { Answer.refused(e) }
+fn answer(site: Site, max_attempts: Size = 2_000, previous: Selector? = none) -> Answer {
+  Answer.found(find_in(site, max_attempts, previous: previous)) catch e { Answer.refused(e) }
 }
 
 test "with text off, a page's texts make no difference" (seed: u64) {
@@ -989,4 +1000,97 @@ test "a kept selector is cut short only by the searches that it still needs" {
   hurried = Options { max_attempts: 0, max_backups: 0, previous: read_css("#pay") }
   expect not found([checkout], hurried).was_cut_short
   expect found([checkout], Options { ..hurried, max_backups: 1 }).was_cut_short
+}
+
+test "a best that's passed back is kept, with the same backups" (seed: u64) {
+  count = each(1..=3)
+  site = if each(false, true) {
+    padded_inbox(seed, count)
+  } else {
+    made_up_site(seed, count, 10, each(Theme.all))
+  }
+
+  max_attempts = each(2_000, 3)
+  first = find_in(site, max_attempts) catch :no_selector | :gave_up { return }
+  expect not first.was_previous_kept
+
+  second = find_in(site, max_attempts, previous: first.best.selector)
+  expect second.was_previous_kept and second.best == first.best and second.backups == first.backups
+
+  // The second call makes only some of the first one's searches.
+  expect first.was_cut_short or not second.was_cut_short
+}
+
+test "a text that's private in a large row is kept only if the search finds it again" {
+  small = "div{section("Tea", "", 0)}{section("Oil", "<-", 0)}"
+  edited = "div{section("Oil", "<-", 49).replace("h2", "textarea")}{section("Tea", "", 0)}"
+  (previous, options) = (`section:has(:text-is("Oil")) button`, Options { use_text: true })
+  expect again(previous, [small, edited], options) == "kept: {previous} (text)"
+  expect again("div {previous}", [small, edited], options) == "new: {previous} (text)"
+}
+
+// Makes up a selector that matches at least the chosen elements, with no regard for the rules.
+fn made_up_selector(seed: u64, pages: FakePages) -> Selector {
+  var rng = random.new(seed), paths = List<Path>()
+  may_use_position = rng.below(3) == 0
+  for place in model.chosen_places(pages).flat_map(places => places) {
+    is_covered = paths.any(path => model.matched_places(pages, path).has(place))
+    if is_covered and rng.below(4) > 0 { continue }
+
+    var steps = List<Step>(), is_child = false
+    for above in reverse [place] + model.ancestors(pages, place) {
+      var clues = model.all_true_of(pages, above)
+      clues.retain(clue => if clue is :position(_) { may_use_position } else { rng.below(2) == 0 })
+      is_used = above == place or rng.below(2) == 0
+      if is_used { steps.push(Step { clues, is_child }) }
+      is_child = is_used
+    }
+
+    paths.push(Path { steps })
+  }
+
+  Selector { paths }
+}
+
+test "a previous selector is kept if the rules allow, and otherwise makes no difference" (
+  seed: u64,
+) {
+  count = each(1..=3)
+  var site = if each(false, true) {
+    padded_inbox(seed, count)
+  } else {
+    made_up_site(seed, count, 10, each(Theme.all))
+  }
+
+  if seed % 4 == 0 { site.use_text = false }
+
+  previous = made_up_selector(seed, site.pages)
+  afresh = answer(site)
+  is_position_needless = model.clues_in(previous).any(clue => clue is :position(_))
+    and afresh is :found(other)
+    and other.best.stability != :positional
+  is_allowed = model.may_keep(site.pages, previous, site.unstable, site.use_text)
+  is_found_again = afresh is :found(same) and same.best.selector == previous
+  if (is_allowed and not is_position_needless) or is_found_again {
+    result = find_in(site, 2_000, previous: previous)
+    expect result.was_previous_kept and result.best.selector == previous
+  } else {
+    expect answer(site, previous: previous) == afresh
+  }
+}
+
+test "a kept selector's backups are independent of it, and none is missed" (seed: u64) {
+  site = made_up_site(seed, each(1..=3), 10, each(Theme.all))
+  previous = made_up_selector(seed, site.pages)
+  result = find_in(site, 1_000_000, previous: previous) catch :no_selector { return }
+  if not result.was_previous_kept { return }
+
+  expect_no_backup_missed(site, result)
+  for clue in result.backups.flat_map(backup => model.clues_in(backup.selector)) {
+    expect not model.clues_in(previous).any(own => model.is_same_clue(own, clue))
+  }
+
+  if result.best.stability is :positional {
+    expect first_round(site, []) is none | some(:positional)
+  }
 }

@@ -156,8 +156,7 @@ fn public_text(pages: FakePages, place: Place) -> Text? {
   if text.is_empty() or is_private(pages, place) { none } else { text }
 }
 
-pub fn clues_at(pages: FakePages, place: Place) -> List<Clue> {
-  element = emptied(element_at(pages, place))
+fn markup_clues(element: Element) -> List<Clue> {
   var clues: List<Clue> = [:tag(element.tag), :position(element.position)]
   if element.parent is none { clues.push(:root) }
   for attribute in element.attributes {
@@ -168,6 +167,11 @@ pub fn clues_at(pages: FakePages, place: Place) -> List<Clue> {
     }
   }
 
+  clues
+}
+
+pub fn clues_at(pages: FakePages, place: Place) -> List<Clue> {
+  var clues = markup_clues(emptied(element_at(pages, place)))
   if public_text(pages, place) is some(text) { clues.push(:own_text(text)) }
   inside = descendants(pages, place)
   for below in inside {
@@ -176,11 +180,43 @@ pub fn clues_at(pages: FakePages, place: Place) -> List<Clue> {
     }
   }
 
-  clues.filter(clue => match clue {
+  clues.filter(is_readable)
+}
+
+fn is_readable(clue: Clue) -> Bool {
+  match clue {
     :own_text(text) | :contained_text(text) => text.size <= 200 and not text.has(0)
     :class(name) => name.size <= 200
     :attribute(attribute) => attribute.value.size <= 200
     else => true
+  }
+}
+
+// Returns every clue that matches the element, even those that no selector may have.
+pub fn all_true_of(pages: FakePages, place: Place) -> List<Clue> {
+  element = element_at(pages, place)
+  contained =
+    descendants(pages, place).map(below => Clue.contained_text(element_at(pages, below).text))
+  clues = markup_clues(element) + [Clue.own_text(element.text)] + contained
+  clues.filter(clue => not (text_of(clue) is some(text) and (text.is_empty() or text.has(0))))
+}
+
+// Whether a previous selector is exact and breaks no rule, leaving aside that position comes last.
+pub fn may_keep(pages: FakePages, selector: Selector, unstable: Unstable, use_text: Bool) -> Bool {
+  replayed = before_typing(pages)
+  matches_chosen(pages, selector)
+    and matches_chosen(replayed, selector)
+    and selector.paths.all(path => {
+      matched_places(pages, path).is_empty() == matched_places(replayed, path).is_empty()
+    })
+    and clues_in(selector).all(clue => {
+      not is_marked(clue, unstable) and is_readable(clue) and (use_text or text_of(clue) is none)
+    })
+}
+
+fn matches_chosen(pages: FakePages, selector: Selector) -> Bool {
+  pages.targets.all(target => {
+    select_all(pages.snapshots[Int(u64(target.snapshot))], selector) == target.elements
   })
 }
 
