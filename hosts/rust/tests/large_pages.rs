@@ -7,7 +7,7 @@ fn find_exact(name: &str, pages: &[String]) -> Found {
     find_timed(name, pages, &Options::default()).0
 }
 
-/// Finds selectors, and checks each against every snapshot.
+/// Finds selectors, checks each against every snapshot, and checks that the best is then kept.
 fn find_timed(name: &str, pages: &[String], options: &Options) -> (Found, Duration) {
     let mut recorder = Recorder::default();
     pages.iter().for_each(|page| recorder.record(page).unwrap());
@@ -22,6 +22,12 @@ fn find_timed(name: &str, pages: &[String], options: &Options) -> (Found, Durati
             assert_eq!(matched, target.elements);
         }
     }
+
+    let options = Options { previous: Some(found.best.selector.clone()), ..options.clone() };
+    let start = Instant::now();
+    let again = recorder.find(&options).unwrap();
+    println!("{name}, kept: {:.1?}", start.elapsed());
+    assert!(again.was_previous_kept && again.best == found.best && again.backups == found.backups);
     (found, time)
 }
 

@@ -97,3 +97,26 @@ fn a_filled_in_login_form_leaks_nothing() {
     let all: Vec<_> = [&found.best].into_iter().chain(&found.backups).map(|c| &c.css).collect();
     assert_eq!(all, [r#"[name="pw"]"#, r#"[type="password"]"#]);
 }
+
+#[test]
+fn the_last_recordings_selector_is_kept_until_it_breaks() {
+    let last = recorder(&[MONDAY]).find(&Options::default()).unwrap();
+    assert!(!last.was_previous_kept);
+    let options = Options { previous: Some(last.best.selector.clone()), ..Options::default() };
+
+    let hooked = FRIDAY.replace("data-chosen", r#"data-testid="pay" data-chosen"#);
+    let found = recorder(&[&hooked]).find(&options).unwrap();
+    assert!(found.was_previous_kept);
+    assert_eq!(found.best, last.best);
+    assert_eq!(found.backups[0].css, r#"[data-testid="pay"]"#);
+
+    let renamed = recorder(&[&hooked.replace("checkout", "payment")]);
+    assert_eq!(renamed.find(&options).unwrap(), renamed.find(&Options::default()).unwrap());
+}
+
+#[test]
+fn a_previous_selector_that_css_cannot_say_is_refused() {
+    let options = Options { previous: Some(Selector { paths: vec![] }), ..Options::default() };
+    let result = recorder(&[MONDAY]).find(&options);
+    assert!(matches!(result, Err(Error::Call(_))), "{result:?}");
+}
