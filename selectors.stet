@@ -8,7 +8,7 @@ import ./src/problem { Problem }
 import ./src/rules { Rules }
 import ./src/scoring { Stability }
 import ./src/selector { Clue, Selector }
-import ./src/survey { is_huge }
+import ./src/survey { is_about_value, is_huge }
 import ./src/typing { relies_on_typing }
 import ./src/unstable { Unstable }
 
@@ -132,6 +132,16 @@ export fn find(targets: [Target], options: Options) -> Found fails Problem {
     every choice in result.choices() { not choice.selector.uses_text() }
   }
 
+  // **Kept means the same,** and **Kept on request.**
+  claim if succeeds {
+    result.was_previous_kept == (options.previous is some(given) and result.best.selector == given)
+  }
+
+  // Nobody has to review a change from a selector that breaks no rule, unless it stopped matching.
+  claim if succeeds and options.previous is some(given) and result.best.selector != given {
+    may_break_a_rule(given, options.unstable) or was_inexact(given, targets)
+  }
+
   var finder = Finder.new(targets, options.unstable, options.use_text, options.max_attempts)
   previous = if options.previous is some(given) and still_works(given, targets, options) {
     options.previous
@@ -169,6 +179,16 @@ fn find_best(edit finder: Finder, previous: Selector?) -> Selector? {
 
 // Whether a selector from the caller is exact, and has no clue that's ruled out.
 fn still_works(selector: Selector, targets: [Target], options: Options) -> Bool {
+  claim if succeeds and result {
+    options.unstable.allows(selector)
+      and selector.is_readable()
+      and (options.use_text or not selector.uses_text())
+  }
+
+  claim if succeeds and not result {
+    may_break_a_rule(selector, options.unstable) or was_inexact(selector, targets)
+  }
+
   // This comes first, since a caller with text off is never asked about a text.
   has_banned_clue = selector.has_clue(clue => {
     options.unstable.forbids(clue) or is_huge(clue) or (clue.is_text() and not options.use_text)
@@ -274,6 +294,25 @@ spec fn Found.choices(self) -> [Choice] { [@best] + @backups }
 
 spec fn same_elements(a: [ElementId], b: [ElementId]) -> Bool {
   (every element in a { b.has(element) }) and (every element in b { a.has(element) })
+}
+
+spec fn was_inexact(selector: Selector, targets: [Target]) -> Bool {
+  any target in targets {
+    any Pages.matches(snapshot, asked) returned matched {
+      snapshot == target.snapshot
+        and asked == selector
+        and not same_elements(matched, target.elements)
+    }
+  }
+}
+
+// Whether it has a clue that's ruled out, or one that may be, depending on the pages and options.
+spec fn may_break_a_rule(selector: Selector, unstable: Unstable) -> Bool {
+  not unstable.allows(selector)
+    or not selector.is_readable()
+    or selector.uses_position()
+    or selector.uses_text()
+    or any clue: Clue { selector.mentions(clue) and is_about_value(clue) }
 }
 
 spec fn are_independent(earlier: Selector, later: Selector) -> Bool {

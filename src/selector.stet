@@ -12,8 +12,17 @@ const html_spaces = ascii_set(" \t\n\r\u{c}")
 
 // The words of a `class` attribute. Any other attribute has none.
 pub fn Attribute.classes(self) -> List<Str> {
+  claim result == @class_words()
+
   if not @name.equals_no_case_ascii("class") { return [] }
   @value.split_in(html_spaces).filter(word => not word.is_empty())
+}
+
+// The same, for claims. Keep this apart from the code that it judges.
+pub spec fn Attribute.class_words(self) -> [Str] {
+  opaque
+  words = @value.split_in(html_spaces).filter(word => word.size > 0)
+  if @name.equals_no_case_ascii("class") { words } else { [] }
 }
 
 // One thing that's true of an element.
@@ -150,7 +159,7 @@ spec fn gives_value(full: Clue, bare: Clue) -> Bool {
 spec fn takes_in_class(whole: Clue, part: Clue) -> Bool {
   part is :class(class)
     and ((whole is :has_attribute(name) and name.equals_no_case_ascii("class"))
-      or (whole is :attribute(attribute) and attribute.classes().has(class)))
+      or (whole is :attribute(attribute) and attribute.class_words().has(class)))
 }
 
 // Whether the selector relies on this clue, or on one that counts as the same.

@@ -262,6 +262,8 @@ fn value_clues_of(element: Element) -> List<Clue> {
 const max_value_bytes = 200
 
 pub fn is_huge(clue: Clue) -> Bool {
+  claim result != fits_length_limit(clue)
+
   match clue {
     :class(name) => name.size > max_value_bytes
     :attribute(attribute) => attribute.value.size > max_value_bytes
@@ -333,7 +335,7 @@ spec fn has_fixed_value(input_type: Str) -> Bool {
     or input_type.equals_no_case_ascii("reset")
 }
 
-spec fn is_about_value(clue: Clue) -> Bool {
+pub spec fn is_about_value(clue: Clue) -> Bool {
   (clue is :attribute(attribute) and attribute.name.equals_no_case_ascii("value"))
     or (clue is :has_attribute(name) and name.equals_no_case_ascii("value"))
 }

@@ -34,7 +34,7 @@ pub fn Unstable.forbids(self, clue: Clue) -> Bool {
 pub spec fn Unstable.marks(self, clue: Clue) -> Bool {
   match clue {
     :attribute(attribute) => is_listed(attribute.name, @attributes)
-      or any name in attribute.classes() { is_listed(name, @classes) }
+      or any name in attribute.class_words() { is_listed(name, @classes) }
     :has_attribute(name) => is_listed(name, @attributes)
     :class(name) => is_listed("class", @attributes) or is_listed(name, @classes)
     :own_text(text) | :contained_text(text) => is_listed(text, @texts)
