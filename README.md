@@ -54,10 +54,38 @@ A target may have several elements, or none if nothing should match in that snap
 | `unstable.attributes`, `unstable.classes` | none | Names that are never used. A final `*` stands for any ending. |
 | `unstable.texts` | none | Texts that are never used, marked in the same way. |
 | `use_text` | off | Whether [text](#text) is a clue. |
+| `previous` | none | A selector to [keep while it still works](#keeping-a-selector). |
 | `max_backups` | 2 | There are fewer if the page runs out of clues. |
 | `max_attempts` | 2,000 | How many combinations the search for one path tries in cost order. After that it takes a greedy answer, and sets `was_cut_short`. |
 
 With several snapshots, a search that's cut short can miss a selector. So try again with a higher `max_attempts`, such as 100,000, if `find` fails with `GaveUp`, or if the best is `Positional` and `was_cut_short` is set.
+
+## Keeping a selector
+
+When you record a test again, pass the last result's best as `previous`. It stays the best while it still matches exactly the chosen elements in every snapshot, even if the page has gained a cheaper or more stable clue.
+
+```rust
+let last = find(&old_targets, &Options::default(), old_pages)?;
+
+let options = Options { previous: Some(last.best.selector), ..Options::default() };
+let found = find(&targets, &options, pages)?;
+if !found.was_previous_kept {
+    println!("{} is now {}", last.best.css, found.best.css);
+}
+```
+
+It comes back just as you gave it, and a list is kept whole or not at all. Its backups are searched for afresh. If it isn't kept, the call gives the same selectors, or the same failure, as it would without it.
+
+The rules for every selector come first, so even an exact one isn't kept if it:
+
+- has a clue that's marked as unstable, or one of more than 200 bytes.
+- has a text, and text is off.
+- relies on a typed-in field's `value`, or on a private text.
+- has position, and the search now finds a selector without.
+
+Save `best.selector` as well as its CSS, since the library can't read CSS. If you build one yourself, spell its clues as your `element` does, or a backup may repeat one in another spelling. `find` rejects one that `to_css` would.
+
+Keeping a list of 2,500 rows by their texts, out of 10,000, takes about 6 s.
 
 ## Text
 
@@ -118,7 +146,7 @@ Spelling can't settle whether a name was generated, so the guess ([NOTES.md](NOT
 
 ## What's proved
 
-These hold of every result of `find`, and they trust your `Pages` to tell the truth. None of them says that a call succeeds, or that it finds any backups.
+These hold of every result of `find`, with or without a previous selector, and they trust your `Pages` to tell the truth. None of them says that a call succeeds, or that it finds any backups.
 
 - **Exact.** For each selector and each snapshot, your `matches` returned the chosen elements and no others. This is checked on every call, and it's proved that the check can't be skipped. `css` is `to_css` of that same selector. That the text means the same as the selector is only tested.
 - **Nothing unstable.** No selector has an attribute, a class or a text that's marked, whether by its name or by a mark such as `data-v-*`, and whatever the case of its ASCII letters. That every unmarked clue reaches the search is only tested.
@@ -130,12 +158,15 @@ These hold of every result of `find`, and they trust your `Pages` to tell the tr
 - **Text once.** At most one of the selectors uses text. This rests on that check too.
 - **Text declared.** A choice's `uses_text` is set exactly when its selector has a text.
 - **Text on request.** With text off, no selector has a text. That a page's texts then make no difference at all is only tested.
+- **Kept means the same.** `was_previous_kept` is set exactly when you gave a previous selector and the best is that very selector.
+- **Kept while it works, in part.** A previous selector with no position, text or `value`, and nothing marked or huge, is replaced only if your `matches` gave other elements than the chosen ones for it. When one with position, text or `value` is kept is only tested.
 - `was_cut_short` is set exactly when one of the searches reported that it was. That a search reports it is only tested.
 
 ## What's only tested
 
-Most of these run on made-up sites: one to four small snapshots of a page that changes, with wildcard marks and names that need escaping. Some are forms, with typed values and long ones, and some have texts and editors.
+Most of these run on made-up sites: one to four small snapshots of a page that changes, with wildcard marks and names that need escaping. Some are forms, with typed values and long ones, and some have texts and editors. The first is about a previous selector, and the rest are about those that the search finds.
 
+- **A previous selector** is kept exactly when a slow model says so, and otherwise makes no difference to the answer. That includes not keeping one that relies on something typed. None of a kept one's backups is missed.
 - **The CSS text.** A reader that was written from the CSS standard reads it back as the same selector, and that's matched against the pages. The text hasn't been run through a browser. A browser also ignores the case of HTML's tags and of some values, such as `type`'s, so the text is only exact there if your `matches` does too, as the sample recorder's does.
 - **That no selector relies on a typed value.** Each is still exact once the typed-in fields are emptied, even where a radio button has the same value.
 - **Which texts are clues.** Each text in a selector is one that a chosen element or an ancestor may give, so it's never only a private one, or only in an element of more than 50 descendants. No step has contained texts alone.
