@@ -8,7 +8,7 @@ pub type Position = Int where it >= 1
 
 pub data Attribute { name: Name, value: Text }
 
-const html_spaces = ascii_set(" \t\n\r\u{c}")
+pub const html_spaces = ascii_set(" \t\n\r\u{c}")
 
 // The words of a `class` attribute. Any other attribute has none.
 pub fn Attribute.classes(self) -> List<Str> {

@@ -2,7 +2,7 @@
 
 import ./pages { Element, ElementId, Pages, Place, SnapshotId }
 import ./problem { Problem }
-import ./selector { Attribute, Clue, Selector, fits_length_limit, is_from_text }
+import ./selector { Attribute, Clue, Selector, fits_length_limit, html_spaces, is_from_text }
 import ./texts { Quotable, is_private, max_text_bytes }
 import ./unstable { Unstable }
 
@@ -282,8 +282,8 @@ fn attribute_clues(attribute: Attribute) -> List<Clue> {
   if attribute.name.has(0) or attribute.value.has(0) { return clues }
 
   if attribute.name.equals_no_case_ascii("class") {
-    for name in attribute.classes() {
-      if name.size <= max_value_bytes { clues.push(:class(name)) }
+    for name in attribute.value.split_in(html_spaces) {
+      if 0 < name.size <= max_value_bytes { clues.push(:class(name)) }
     }
   } else {
     if attribute.value.size <= max_value_bytes { clues.push(:attribute(attribute)) }

@@ -63,7 +63,7 @@ pub spec fn Unstable.allows(self, selector: Selector) -> Bool {
   every path in selector.paths { @allows_path(path) }
 }
 
-fn is_marked(name: Str, marks: [Text]) -> Bool { marks.any(mark => covers(mark, name)) }
+inline fn is_marked(name: Str, marks: [Text]) -> Bool { marks.any(mark => covers(mark, name)) }
 
 fn covers(mark: Str, name: Str) -> Bool {
   claim result == stands_for(mark, name)
