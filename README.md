@@ -146,21 +146,21 @@ Spelling can't settle whether a name was generated, so the guess ([NOTES.md](NOT
 
 ## What's proved
 
-These hold of every result of `find`, with or without a previous selector, and they trust your `Pages` to tell the truth. None of them says that a call succeeds, or that it finds any backups.
+These hold of every result of `find`, with or without a previous selector, and they trust your `Pages` to tell the truth. That a call succeeds, and that the search sees every clue it may use and misses no selector or backup, is [only tested](#whats-only-tested).
 
-- **Exact.** For each selector and each snapshot, your `matches` returned the chosen elements and no others. This is checked on every call, and it's proved that the check can't be skipped. `css` is `to_css` of that same selector. That the text means the same as the selector is only tested.
-- **Nothing unstable.** No selector has an attribute, a class or a text that's marked, whether by its name or by a mark such as `data-v-*`, and whatever the case of its ASCII letters. That every unmarked clue reaches the search is only tested.
-- **Nothing huge.** No class, attribute value or text in a selector has more than 200 bytes. That shorter ones are kept is only tested.
-- **Nothing typed, in part.** The function that lists an element's clues gives none from the `value` of a typed-in field. That a selector is made of those clues alone is only tested, and so is leaving out private texts.
-- **Position last.** The best selector has position only if two searches came back empty: that for one path to all the chosen elements, and, if a snapshot has several, that for a path of a list. Their rules allowed every unmarked clue but position, and they had your `max_attempts`. The proof stops at `find_path`: that it's given the right elements, and finds a path when there is one, is only tested. Backups never have position, which rests on a check on every call that a search kept to its allowed clues.
+- **Exact.** For each selector and each snapshot, your `matches` returned the chosen elements and no others. This is checked on every call, and it's proved that the check can't be skipped. `css` is `to_css` of that same selector, but that the CSS means the same is only tested.
+- **Nothing unstable.** No selector has an attribute, a class or a text that's marked, whether by its name or by a mark such as `data-v-*`, and whatever the case of its ASCII letters. A mark on a text doesn't cover the same words in an attribute, such as `[aria-label="Bob"]`.
+- **Nothing huge.** No class, attribute value or text in a selector has more than 200 bytes.
+- **Nothing typed, in part.** No selector takes a clue from a typed-in field's `value` or from a private text. All that's proved is that the `value` is left out when a field's clues are listed. The rest is only tested, for found and kept selectors alike.
+- **Position last, in part.** The best selector has position only after a search without position found nothing, both for one path and, if a snapshot has several chosen elements, for a list. That search may have stopped at your `max_attempts`. Backups never have position, which is checked on every call.
 - **Position declared.** A choice is `Positional` exactly when its selector has position.
-- **Independent backups.** No clue is in two of the selectors, where `[name]` and `[name="card"]` count as one. This rests on the same check on every call.
-- **Text once.** At most one of the selectors uses text. This rests on that check too.
+- **Independent backups.** No clue is in two of the selectors. Clues are compared by their exact spelling, and `[name]` and `[name="card"]` count as one. This is checked on every call.
+- **Text once.** At most one of the selectors uses text. This is checked on every call.
 - **Text declared.** A choice's `uses_text` is set exactly when its selector has a text.
 - **Text on request.** With text off, no selector has a text. That a page's texts then make no difference at all is only tested.
 - **Kept means the same.** `was_previous_kept` is set exactly when you gave a previous selector and the best is that very selector.
-- **Kept while it works, in part.** A previous selector with no position, text or `value`, and nothing marked or huge, is replaced only if your `matches` gave other elements than the chosen ones for it. When one with position, text or `value` is kept is only tested.
-- `was_cut_short` is set exactly when one of the searches reported that it was. That a search reports it is only tested.
+- **Kept while it works, in part.** A previous selector that [breaks no rule](#keeping-a-selector) is replaced only if it no longer matches exactly the chosen elements. That's proved for one with no position, text or `value`, and only tested for the others.
+- **Cut short, in part.** `was_cut_short` is set exactly when one of the searches reported that it reached `max_attempts`. That a search reports it is only tested.
 
 ## What's only tested
 
