@@ -38,3 +38,40 @@ README.md or NOTES.md names or allows each of these, so I don't count them as bu
 5. **Turning text on can turn an answer into `GaveUp`.** That was 4 of the random sites. Each had an answer again with `max_attempts` at 100,000.
 6. **Private or marked words can still reach a test.** With every text marked, the best can be `[aria-label="Delete Bob"]`. A link inside a `contenteditable` gives its `href`. A previous `button, [value="hunter2"]` is kept, since its second path matches nothing.
 7. **React's generated ids `«r1»` and `:R1m:` pass as stable,** and beat `[name="email"]`.
+
+## 2027-01-07, at 145357c
+
+### What I tried
+I looked where the review above didn't, through a release build and Rust callers that aren't committed. Again there was no browser, so what one would do is from the HTML standard.
+
+- 100,000 sites built from a known answer: a random selector's matches were chosen in one to five snapshots. Some had huge element ids, or `matches` in reverse order. Nothing panicked, the known selector was kept when passed back, and `NoSelector` never came.
+- About 3,300 pages of nested `div`s with shared utility classes, as Tailwind gives, and a small change between snapshots. I retried with `max_attempts` at 100,000, as README.md advises.
+- Up to 200 snapshots in a call, and about 55 handwritten pages for the recorder's HTML reader and for names of passing states.
+
+### Bugs, worst first
+1. **The retry that README.md advises can turn an answer into `GaveUp`.** It happened on 8 of about 2,900 such pages.
+   - Input: two snapshots of a grid. Each word below is a `div` whose classes are its letters, outermost first, so `b abhi` is `<div class="b"><div class="a b h i">`. The page is `e` around three rows. Each row is `b abhi` around three cards, and each card is `adej cij e bei eg` around a `<button></button>`. The first two buttons of row 1 and the first of row 2 are chosen. In the second snapshot, the very first card is `adej cij e abdf bei eg`.
+   - With default options, the best is `div:nth-child(1) > .a div:nth-child(1) .c button, div:nth-child(1) > .h div:nth-child(2) button, div:nth-child(2) div.d:nth-child(1) button`, and `was_cut_short` is set. So README.md says to try again with 100,000.
+   - Right answer at 100,000: that selector or a better one. A higher limit is offered as the way to miss less, and as the cure for `GaveUp`.
+   - It failed with `no selector was found within max_attempts`.
+2. **The sample recorder prints a selector that matches nothing if a value has a Windows line end.**
+   - Input: `<div><a title="one\r\ntwo" data-chosen></a><a title="x"></a></div>`, with a real CR and LF, as when a saved snapshot is checked out on Windows.
+   - Right answer: `[title="one\a two"]`, which it gives for LF alone. HTML reads CR LF as LF, so the element's value has no CR.
+   - It printed `best    [title="one\d \a two"]  (stable)`.
+3. **The sample recorder refuses a page with a `param`.** This one is minor, since the element is obsolete.
+   - Input: `<div><object><param name="a" value="b"></object><a data-chosen></a></div>`.
+   - Right answer: `a`. A browser saves `param` with no end tag.
+   - It failed with `unexpected </object>`.
+4. **The sample recorder misreads an entity with no semicolon.** This is minor too, since a page saved from the browser's tree has none.
+   - Input: `--text`, and `<div><a data-chosen>Save&nbsp</a><a>x</a></div>`.
+   - Right answer: the text with a no-break space, as HTML reads it, or else no clue from that text.
+   - It printed `:text-is("Save&nbsp")`, as stable, which matches nothing.
+
+### For the owner to decide
+README.md or NOTES.md names or allows each of these. I saw each one happen.
+
+1. **A small grid can give `GaveUp` at both 2,000 and 100,000 attempts, though it has a selector.** In the notation of bug 1, the page is `h bfh bgjk`, a row is `a e` and a card is `o ego bh`. The first button of row 1 and the first two of row 2 are chosen, and the very first card becomes `o ego hi bh`. With `class` marked as unstable, the call finds a positional list in 20 ms.
+2. **The advised retry is costly, and README.md doesn't say so.** On two snapshots of about 100 elements it took up to 2.3 GB and 11 s, against about 40 MB and 0.1 s by default. Of 300 grids, 221 called for it, and it rid none of them of position.
+3. **Common passing states count as stable:** `.isActive`, `.has-error`, `.focus-visible` and `[data-active="true"]`. A test that's recorded with one fails when it's replayed in another state. README.md's limits of the guess speak only of generated names.
+4. **A custom element isn't a typed-in field.** `<ion-input value="hunter2">` beside an empty one gives `[value]`, as fragile, which matches nothing before the test has typed.
+5. **Marking `id` as unstable leaves the attributes that repeat an id.** A label still gets `[for="abc"]`, as stable.
