@@ -41,3 +41,48 @@ fn a_card_that_gains_a_wrapper_does_not_make_it_give_up() {
         assert_exact_and_positional(&grid, max_attempts);
     }
 }
+
+struct Dice(u64);
+
+impl Dice {
+    fn below(&mut self, limit: usize) -> usize {
+        self.0 = self.0.wrapping_mul(6364136223846793005).wrapping_add(1442695040888963407);
+        (self.0 >> 33) as usize % limit
+    }
+
+    fn word(&mut self) -> String {
+        (0..=self.below(4)).map(|_| char::from(b'a' + self.below(12) as u8)).collect()
+    }
+
+    fn words(&mut self, most: usize) -> Vec<String> {
+        (0..=self.below(most)).map(|_| self.word()).collect()
+    }
+}
+
+/// A grid whose first card is chosen, along with up to two others, and gains a wrapper.
+fn made_up_grid(seed: u64) -> Recorder {
+    let mut dice = Dice(seed);
+    let [page, row, card] = [3, 2, 5].map(|most| dice.words(most));
+    let mut changed = card.clone();
+    changed.insert(dice.below(card.len() + 1), dice.word());
+    let [page, row, card, changed] = [page, row, card, changed].map(|words| words.join(" "));
+    grid([&page, &row, &card, &changed], &[0, dice.below(9), dice.below(9)])
+}
+
+fn options(max_attempts: usize, marks_class: bool) -> Options {
+    let mut options = Options { max_attempts, ..Options::default() };
+    options.unstable.attributes.extend(marks_class.then(|| "class".into()));
+    options
+}
+
+/// Lists the made-up grids that have an answer with `before`, and none with `after`.
+fn lost_answers(before: &Options, after: &Options) -> Vec<u64> {
+    let is_lost = |grid: Recorder| grid.find(after).is_err() && grid.find(before).is_ok();
+    (0..150).filter(|&seed| is_lost(made_up_grid(seed))).collect()
+}
+
+#[test]
+fn it_never_gives_up_where_marking_class_would_give_an_answer() {
+    let lost = [0, 30, 2_000].map(|it| lost_answers(&options(it, true), &options(it, false)));
+    assert!(lost.iter().all(Vec::is_empty), "{lost:?}");
+}
