@@ -175,6 +175,16 @@ fn find_best(edit finder: Finder, previous: Selector?) -> Selector? {
   without_position(edit finder, [])
     else previous
     else finder.search(Rules { stability: :positional })
+    else search_again(edit finder)
+}
+
+// Classes that wrappers share can use up the attempts, and then lead the greedy search astray. This
+// makes the very searches that a call with `class` marked would, so it finds whatever that finds.
+fn search_again(edit finder: Finder) -> Selector? {
+  if not finder.was_cut_short { return none }
+
+  spent: List<Clue> = [:has_attribute("class")]  // That counts as the same clue as any class.
+  without_position(edit finder, spent) else finder.search(Rules { stability: :positional, spent })
 }
 
 // Whether a selector from the caller is exact, and has no clue that's ruled out.
