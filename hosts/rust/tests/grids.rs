@@ -2,17 +2,25 @@
 use recorder::Recorder;
 use stet_selectors::*;
 
-/// Each word stands for a `div` whose classes are its letters, outermost first.
-fn wrap(words: &str, inside: &str) -> String {
-    words.split(' ').rfold(inside.to_string(), |inner, word| {
-        let classes: Vec<_> = word.chars().map(String::from).collect();
-        format!("<div class=\"{}\">{inner}</div>", classes.join(" "))
-    })
+/// Writes a word's letters as the attributes of a `div`.
+type Markup = fn(&str) -> String;
+
+fn classes(word: &str) -> String {
+    format!("class=\"{}\"", word.chars().map(String::from).collect::<Vec<_>>().join(" "))
+}
+
+/// These mislead a search as classes do, and leaving out classes is no way around them.
+fn flags(word: &str) -> String {
+    word.chars().map(|letter| format!(" data-{letter}")).collect()
 }
 
 /// Records three rows of three cards, and then the same with the very first card changed. The
-/// cards are numbered from 0, row by row.
-fn grid([page, row, card, changed]: [&str; 4], chosen: &[usize]) -> Recorder {
+/// cards are numbered from 0, row by row. Each word stands for a `div`, outermost first.
+fn grid(markup: Markup, [page, row, card, changed]: [&str; 4], chosen: &[usize]) -> Recorder {
+    let wrap = |words: &str, inside: &str| {
+        let div = |inner, word| format!("<div {}>{inner}</div>", markup(word));
+        words.split(' ').rfold(inside.to_string(), div)
+    };
     let mut recorder = Recorder::default();
     for first in [card, changed] {
         let card = |at| {
@@ -36,9 +44,21 @@ fn assert_exact_and_positional(grid: &Recorder, max_attempts: usize) {
 
 #[test]
 fn a_card_that_gains_a_wrapper_does_not_make_it_give_up() {
-    let grid = grid(["h bfh bgjk", "a e", "o ego bh", "o ego hi bh"], &[0, 3, 4]);
+    let grid = grid(classes, ["h bfh bgjk", "a e", "o ego bh", "o ego hi bh"], &[0, 3, 4]);
     for max_attempts in [0, 2_000, 100_000] {
         assert_exact_and_positional(&grid, max_attempts);
+    }
+}
+
+#[test]
+fn trying_again_with_more_attempts_does_not_lose_the_answer() {
+    for grid in [
+        grid(classes, ["e", "b abhi", "adej cij e bei eg", "adej cij e abdf bei eg"], &[0, 1, 3]),
+        grid(flags, ["da hjlc", "lie", "b hb i lb", "b hb i lcj lb"], &[0, 3, 5]),
+    ] {
+        for max_attempts in [2_000, 10_000, 100_000] {
+            assert_exact_and_positional(&grid, max_attempts);
+        }
     }
 }
 
@@ -66,7 +86,7 @@ fn made_up_grid(seed: u64) -> Recorder {
     let mut changed = card.clone();
     changed.insert(dice.below(card.len() + 1), dice.word());
     let [page, row, card, changed] = [page, row, card, changed].map(|words| words.join(" "));
-    grid([&page, &row, &card, &changed], &[0, dice.below(9), dice.below(9)])
+    grid(classes, [&page, &row, &card, &changed], &[0, dice.below(9), dice.below(9)])
 }
 
 fn options(max_attempts: usize, marks_class: bool) -> Options {
