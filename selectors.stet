@@ -170,6 +170,11 @@ export fn find(targets: [Target], options: Options) -> Found fails Problem {
 
 // A previous selector that still works beats any other, but position comes last even for that one.
 fn find_best(edit finder: Finder, previous: Selector?) -> Selector? {
+  // However high the limit, it doesn't give up without the last search that the default would make.
+  claim if succeeds and result is none {
+    has_searched_in_vain(:positional, [], min(old finder.limit(), 2_000))
+  }
+
   if previous is some(selector) and stability_of(selector) is not :positional { return selector }
 
   without_position(edit finder, [])

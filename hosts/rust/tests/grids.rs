@@ -80,13 +80,13 @@ impl Dice {
 }
 
 /// A grid whose first card is chosen, along with up to two others, and gains a wrapper.
-fn made_up_grid(seed: u64) -> Recorder {
+fn made_up_grid(markup: Markup, seed: u64) -> Recorder {
     let mut dice = Dice(seed);
     let [page, row, card] = [3, 2, 5].map(|most| dice.words(most));
     let mut changed = card.clone();
     changed.insert(dice.below(card.len() + 1), dice.word());
     let [page, row, card, changed] = [page, row, card, changed].map(|words| words.join(" "));
-    grid(classes, [&page, &row, &card, &changed], &[0, dice.below(9), dice.below(9)])
+    grid(markup, [&page, &row, &card, &changed], &[0, dice.below(9), dice.below(9)])
 }
 
 fn options(max_attempts: usize, marks_class: bool) -> Options {
@@ -96,13 +96,21 @@ fn options(max_attempts: usize, marks_class: bool) -> Options {
 }
 
 /// Lists the made-up grids that have an answer with `before`, and none with `after`.
-fn lost_answers(before: &Options, after: &Options) -> Vec<u64> {
+fn lost_answers(markup: Markup, before: &Options, after: &Options) -> Vec<u64> {
     let is_lost = |grid: Recorder| grid.find(after).is_err() && grid.find(before).is_ok();
-    (0..150).filter(|&seed| is_lost(made_up_grid(seed))).collect()
+    (0..150).filter(|&seed| is_lost(made_up_grid(markup, seed))).collect()
 }
 
 #[test]
 fn it_never_gives_up_where_marking_class_would_give_an_answer() {
-    let lost = [0, 30, 2_000].map(|it| lost_answers(&options(it, true), &options(it, false)));
+    let lost =
+        [0, 30, 2_000].map(|it| lost_answers(classes, &options(it, true), &options(it, false)));
+    assert!(lost.iter().all(Vec::is_empty), "{lost:?}");
+}
+
+#[test]
+fn more_attempts_than_the_default_never_fail_where_the_default_succeeds() {
+    let more = options(5_000, false);
+    let lost = [classes, flags].map(|markup| lost_answers(markup, &Options::default(), &more));
     assert!(lost.iter().all(Vec::is_empty), "{lost:?}");
 }
