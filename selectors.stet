@@ -142,21 +142,21 @@ export fn find(targets: [Target], options: Options) -> Found fails Problem {
     may_break_a_rule(given, options.unstable) or was_inexact(given, targets)
   }
 
-  var finder = Finder.new(targets, options.unstable, options.use_text, options.max_attempts)
+  var finder = Finder.new(targets, options.unstable, options.use_text)
   previous = if options.previous is some(given) and still_works(given, targets, options) {
     options.previous
   } else {
     none
   }
 
-  selector = find_best(edit finder, previous)
+  selector = find_best(edit finder, previous, options.max_attempts)
     else fail if finder.was_cut_short { Problem.gave_up } else { Problem.no_selector }
   best = confirm(selector, targets)
 
   // If the best needed position, there's nothing else for a backup to use.
   count = if best.stability is :positional { 0 } else { options.max_backups }
   var backups = List<Choice>()
-  selectors = find_backups(edit finder, best.selector, count)
+  selectors = find_backups(edit finder, best.selector, count, options.max_attempts)
   for at, backup in selectors {
     invariant backups.size == at
       and every done in 0..at { backups[done].selector == selectors[done] }
@@ -169,27 +169,28 @@ export fn find(targets: [Target], options: Options) -> Found fails Problem {
 }
 
 // A previous selector that still works beats any other, but position comes last even for that one.
-fn find_best(edit finder: Finder, previous: Selector?) -> Selector? {
+fn find_best(edit finder: Finder, previous: Selector?, max_attempts: Size) -> Selector? {
   // However high the limit, it doesn't give up without the last search that the default would make.
   claim if succeeds and result is none {
-    has_searched_in_vain(:positional, [], min(old finder.limit(), 2_000))
+    has_searched_in_vain(:positional, [], min(max_attempts, 2_000))
   }
 
   if previous is some(selector) and stability_of(selector) is not :positional { return selector }
 
-  without_position(edit finder, [])
+  without_position(edit finder, [], max_attempts)
     else previous
-    else finder.search(Rules { stability: :positional })
-    else search_again(edit finder)
+    else finder.search(Rules { stability: :positional, max_attempts })
+    else search_again(edit finder, max_attempts)
 }
 
 // Classes that wrappers share can use up the attempts, and then lead the greedy search astray. This
 // makes the very searches that a call with `class` marked would, so it finds whatever that finds.
-fn search_again(edit finder: Finder) -> Selector? {
+fn search_again(edit finder: Finder, max_attempts: Size) -> Selector? {
   if not finder.was_cut_short { return none }
 
   spent: List<Clue> = [:has_attribute("class")]  // That counts as the same clue as any class.
-  without_position(edit finder, spent) else finder.search(Rules { stability: :positional, spent })
+  without_position(edit finder, spent, max_attempts)
+    else finder.search(Rules { stability: :positional, spent, max_attempts })
 }
 
 // Whether a selector from the caller is exact, and has no clue that's ruled out.
@@ -221,14 +222,14 @@ fn is_exact(selector: Selector, targets: [Target]) -> Bool {
   true
 }
 
-fn without_position(edit finder: Finder, spent: [Clue]) -> Selector? {
-  claim finder.unstable() == old finder.unstable() and finder.limit() == old finder.limit()
+fn without_position(edit finder: Finder, spent: [Clue], max_attempts: Size) -> Selector? {
+  claim finder.unstable() == old finder.unstable()
   claim finder.may_use_text() == old finder.may_use_text()
   claim if succeeds {
     finder.was_cut_short == (old finder.was_cut_short or any_search_was_cut_short())
   }
 
-  claim if succeeds and result is none { has_searched_in_vain(:fragile, spent, finder.limit()) }
+  claim if succeeds and result is none { has_searched_in_vain(:fragile, spent, max_attempts) }
   claim if succeeds and result is some(selector) {
     finder.unstable().allows(selector)
       and selector.is_readable()
@@ -237,11 +238,16 @@ fn without_position(edit finder: Finder, spent: [Clue]) -> Selector? {
       and every clue in spent { not selector.relies_on(clue) }
   }
 
-  finder.search(Rules { stability: :stable, spent })
-    else finder.search(Rules { stability: :fragile, spent })
+  finder.search(Rules { stability: :stable, spent, max_attempts })
+    else finder.search(Rules { stability: :fragile, spent, max_attempts })
 }
 
-fn find_backups(edit finder: Finder, best: Selector, count: Size) -> List<Selector> {
+fn find_backups(
+  edit finder: Finder,
+  best: Selector,
+  count: Size,
+  max_attempts: Size,
+) -> List<Selector> {
   claim if succeeds {
     finder.was_cut_short == (old finder.was_cut_short or any_search_was_cut_short())
   }
@@ -266,7 +272,7 @@ fn find_backups(edit finder: Finder, best: Selector, count: Size) -> List<Select
       every earlier in 0..at { are_independent(backups[earlier], backup) }
     }
 
-    backup = without_position(edit finder, spent) else break
+    backup = without_position(edit finder, spent, max_attempts) else break
     prove every earlier in backups { are_independent(earlier, backup) }
     spent.append(backup.clues())
     backups.push(backup)

@@ -11,52 +11,37 @@ import ./survey { Survey }
 import ./unstable { Unstable }
 
 // What all the searches of one call share.
-pub type Finder {
-  job: Job,
-  survey: Survey,
-  max_attempts: Size,
-  pub readonly was_cut_short: Bool = false,
-}
+pub type Finder { job: Job, survey: Survey, pub readonly was_cut_short: Bool = false }
 
-pub fn Finder.new(
-  targets: [Target],
-  unstable: Unstable,
-  use_text: Bool,
-  max_attempts: Size,
-) -> Finder {
-  claim if succeeds {
-    result.unstable() == unstable and result.limit() == max_attempts and not result.was_cut_short
-  }
-
+pub fn Finder.new(targets: [Target], unstable: Unstable, use_text: Bool) -> Finder {
+  claim if succeeds { result.unstable() == unstable and not result.was_cut_short }
   claim if succeeds { result.may_use_text() == use_text }
 
   var survey = Survey.new(unstable, use_text)
   job = Job.new(targets, edit survey)
-  Finder { job, survey, max_attempts }
+  Finder { job, survey }
 }
 
 pub spec fn Finder.unstable(self) -> Unstable { @survey.unstable }
 
 pub spec fn Finder.may_use_text(self) -> Bool { @survey.use_text }
 
-pub spec fn Finder.limit(self) -> Int { @max_attempts }
-
 // Whether `find_path` was given these rules and this limit, and came back with nothing, both for
 // one path to all the chosen elements and for a path of a list. It takes two elements to need a
 // list.
 pub spec fn has_searched_in_vain(stability: Stability, spent: [Clue], limit: Int) -> Bool {
-  (any find_path(job, goal, rules, attempts, _) returned outcome {
+  (any find_path(job, goal, rules, _) returned outcome {
     outcome.description is none
       and rules.stability == stability
       and rules.spent == spent
-      and attempts == limit
+      and rules.max_attempts == limit
       and goal.is_whole(job)
   })
-    and (any find_path(job, goal, rules, attempts, _) returned outcome {
+    and (any find_path(job, goal, rules, _) returned outcome {
       outcome.description is none
         and rules.stability == stability
         and rules.spent == spent
-        and attempts == limit
+        and rules.max_attempts == limit
         and (job.has_one_per_snapshot() or not goal.is_whole(job))
     })
 }
@@ -67,14 +52,14 @@ pub spec fn any_search_was_cut_short() -> Bool {
 
 // Returns a selector for all the chosen elements that keeps to the rules, if it finds one.
 pub fn Finder.search(edit self, rules: Rules) -> Selector? {
-  claim @unstable() == old @unstable() and @limit() == old @limit()
+  claim @unstable() == old @unstable()
   claim @may_use_text() == old @may_use_text()
   claim if succeeds {
     @was_cut_short == (old @was_cut_short or any_search_was_cut_short())
   }
 
   claim if succeeds and result is none {
-    has_searched_in_vain(rules.stability, rules.spent, @limit())
+    has_searched_in_vain(rules.stability, rules.spent, rules.max_attempts)
   }
 
   claim if succeeds and result is some(selector) {
@@ -126,16 +111,15 @@ fn Finder.list_of_paths(edit self, rules: Rules) -> List<Description>? {
 fn Finder.most_stable_path_for(edit self, goal: Goal, rules: Rules) -> Description? {
   for stability in Stability.all {
     if not rules.stability.allows(stability) { break }
-    if @path_for(goal, Rules { stability, spent: copy rules.spent }) is some(description) {
-      return description
-    }
+    round = Rules { ..copy rules, stability }
+    if @path_for(goal, round) is some(description) { return description }
   }
 
   none
 }
 
 fn Finder.path_for(edit self, goal: Goal, rules: Rules) -> Description? {
-  outcome = find_path(@job, goal, rules, @max_attempts, edit @survey)
+  outcome = find_path(@job, goal, rules, edit @survey)
   if outcome.was_cut_short { @was_cut_short = true }
   outcome.description
 }

@@ -64,18 +64,12 @@ fn comes_first(a: Candidate, b: Candidate) -> Bool {
   (a.cost * b.gain, a.height) < (b.cost * a.gain, b.height)
 }
 
-pub fn find_path(
-  job: Job,
-  goal: Goal,
-  rules: Rules,
-  max_attempts: Size,
-  edit survey: Survey,
-) -> Outcome {
-  var outcome = from_seed(job, goal, rules, max_attempts, edit survey)
+pub fn find_path(job: Job, goal: Goal, rules: Rules, edit survey: Survey) -> Outcome {
+  var outcome = from_seed(job, goal, rules, edit survey)
   if outcome.description is not none { return outcome }
 
   for other in other_seeds(job, goal, rules, survey) {
-    retry = from_seed(job, goal.seeded_by(other), rules, max_attempts, edit survey)
+    retry = from_seed(job, goal.seeded_by(other), rules, edit survey)
     outcome = Outcome { ..retry, was_cut_short: outcome.was_cut_short or retry.was_cut_short }
     if outcome.description is not none { break }
   }
@@ -83,13 +77,7 @@ pub fn find_path(
   outcome
 }
 
-fn from_seed(
-  job: Job,
-  goal: Goal,
-  rules: Rules,
-  max_attempts: Size,
-  edit survey: Survey,
-) -> Outcome {
+fn from_seed(job: Job, goal: Goal, rules: Rules, edit survey: Survey) -> Outcome {
   // `fits` has to know all that these match, in rivals and in large ancestors.
   texts = usable_texts(job.chosen[goal.seed()], rules, survey)
   for id in texts { survey.locate(id, job.snapshots) }
@@ -99,7 +87,7 @@ fn from_seed(
     costs = usable_facts(job, goal, rules, unmatched, survey)
     tags = tags_by_position(costs.keys(), job, goal, survey)
     var search = Search { job, goal, costs, tags, texts }
-    var outcome = search.cheapest(max_attempts, edit survey)
+    var outcome = search.cheapest(rules.max_attempts, edit survey)
     if edit outcome.description is some(description) {
       search.tag_positions(edit description, edit survey)
       description = search.with_earliest_texts(description, rules, edit survey)

@@ -18,7 +18,7 @@ fn search(
   var survey = Survey.new(unstable, use_text)
   with Pages = pages {
     job = Job.new(pages.targets, edit survey)
-    outcome = find_path(job, job.whole_goal(), Rules { stability }, max_attempts, edit survey)
+    outcome = find_path(job, job.whole_goal(), Rules { stability, max_attempts }, edit survey)
     (try outcome.description).path(survey)
   }
 }
@@ -97,7 +97,8 @@ test "unwanted matches guide the search past clues that don't help" {
   var survey = Survey.new(Unstable {})
   with Pages = pages {
     job = Job.new(pages.targets, edit survey)
-    found = find_path(job, job.whole_goal(), Rules { stability: :stable }, 20, edit survey)
+    rules = Rules { stability: :stable, max_attempts: 20 }
+    found = find_path(job, job.whole_goal(), rules, edit survey)
     expect found.description?.facts.size == 2 and not found.was_cut_short
     expect Pages.matches.calls.size == 2
     expect Pages.element.calls.size <= 10
@@ -291,7 +292,8 @@ test "a typed-in field with the same value guides the search like any other unwa
   var survey = Survey.new(Unstable { attributes: ["type"] })
   with Pages = pages {
     job = Job.new(pages.targets, edit survey)
-    found = find_path(job, job.whole_goal(), Rules { stability: :fragile }, 2_000, edit survey)
+    rules = Rules { stability: :fragile, max_attempts: 2_000 }
+    found = find_path(job, job.whole_goal(), rules, edit survey)
     expect Pages.matches.calls.size <= 2
     expect found.description is none and not found.was_cut_short
   }
@@ -351,7 +353,8 @@ test "a large wrapper that contains the text guides the search like any other un
   var survey = Survey.new(Unstable {}, use_text: true)
   with Pages = pages {
     job = Job.new(pages.targets, edit survey)
-    found = find_path(job, job.whole_goal(), Rules { stability: :stable }, 2_000, edit survey)
+    rules = Rules { stability: :stable, max_attempts: 2_000 }
+    found = find_path(job, job.whole_goal(), rules, edit survey)
     path = (found.description else panic("there is a path")).path(survey)
     expect to_css(Selector { paths: [path] }).contains(`:has(:text-is("Bob")) > .`)
     expect Pages.matches.calls.size <= 3

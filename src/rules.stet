@@ -1,11 +1,13 @@
 import ./scoring { Stability }
 import ./selector { Clue, count_as_one, overlap }
 
-// Which clues one search may use.
+// Which clues one search may use, and how far it may go.
 pub data Rules {
   stability: Stability,
   // The clues that earlier selectors rely on.
   spent: List<Clue> = [],
+  // How many combinations it tries in cost order for each path.
+  max_attempts: Size,
 }
 
 pub fn Rules.allows(self, clue: Clue) -> Bool {
