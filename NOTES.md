@@ -17,6 +17,7 @@
 11. **Kept means the same.** When a result says that my previous selector was kept, the best is that very selector.
 12. **Kept on request.** With no previous selector, which is the default, a result never says that one was kept.
 13. **Classes lose no answer.** A call never gives up where it would succeed with `class` marked as unstable.
+14. **More attempts lose no answer.** With more attempts than the default, a call never fails where it would succeed with the default.
 
 ## Other rules
 - A typed-in field is a `textarea`, any element whose `type` is `password`, or an `input` unless its type is `radio`, `checkbox`, `submit`, `button` or `reset`. The case of ASCII letters is ignored in the tag, the attribute names and the type. If `type` is reported twice, either one can make it typed-in.
@@ -31,7 +32,7 @@
 - One element isn't named differently for each snapshot, as by `#old, #new`. Each path of a list has to match in every snapshot that has the most chosen elements. Where nothing else works, position is used, or the call fails.
 - A list has no limit on its paths, and there's no `:not()`.
 - `max_attempts` is 2,000 by default. A search that's cut short says so, and it's for the caller to try again with more.
-- A call that would give up first searches again without classes. A call that has a best, even a positional or a kept one, doesn't.
+- Before a call fails, it searches again: with the default attempts if it was given more, and then, if a search was cut short, without classes at each limit. A call that has a best, even a positional or a kept one, doesn't. Only the first searches decide between `GaveUp` and `NoSelector`.
 - A tag counts as a clue, so a backup for `#cart a` can't use `a`. `[name]` and `[name="card"]` count as the same clue.
 - Clues come from an element and its ancestors, and with text on, from the texts inside those. The attributes of siblings aren't used.
 - A private text is that of a `textarea`, `script` or `style`, of an element with a `contenteditable` attribute of any value, or of anything inside those. The case of ASCII letters is ignored in these names, and marking `contenteditable` changes nothing.

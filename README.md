@@ -58,7 +58,9 @@ A target may have several elements, or none if nothing should match in that snap
 | `max_backups` | 2 | There are fewer if the page runs out of clues. |
 | `max_attempts` | 2,000 | How many combinations the search for one path tries in cost order. After that it takes a greedy answer, and sets `was_cut_short`. |
 
-With several snapshots, a search that's cut short can miss a selector. So try again with a higher `max_attempts`, such as 100,000, if `find` fails with `GaveUp`, or if the best is `Positional` and `was_cut_short` is set.
+With several snapshots, a search that's cut short can miss a selector. So try again with a higher `max_attempts`, such as 100,000, if `find` fails with `GaveUp`, or if the best is `Positional` and `was_cut_short` is set. That can take seconds and gigabytes, even on a small page. It never fails where the default succeeds, but its selector may be no better.
+
+Before it gives up, `find` searches again without classes, and with the default attempts if you gave it more. So it only fails with `GaveUp` when a search was cut short, and neither marking `class` nor going back to the default would give an answer. There may still be a selector. Missing one takes several snapshots, and typically look-alike elements whose wrappers differ between them, as when one card of a grid gains a wrapper.
 
 ## Keeping a selector
 
@@ -171,6 +173,7 @@ Most of these run on made-up sites: one to four small snapshots of a page that c
 - **That no selector relies on a typed value.** Each is still exact once the typed-in fields are emptied, even where a radio button has the same value.
 - **Which texts are clues.** Each text in a selector is one that a chosen element or an ancestor may give, so it's never only a private one, or only in an element of more than 50 descendants. No step has contained texts alone.
 - **That nothing is missed.** Position, a fragile clue, a missing backup and `NoSelector` each come only where a slow model finds nothing better. With one snapshot, that holds even if the search is cut short. With several, a search that's cut short can miss a selector, and then `was_cut_short` is set or the call fails with `GaveUp`. Around the limit of 50 descendants, it's tested with one chosen element in each snapshot.
+- **That no answer is lost** to classes, or to more attempts than the default. Calls are compared on made-up grids of look-alike cards.
 - **Clues that your `matches` can't match,** such as `xlink:href` in a browser, are as good as absent.
 - **That a single path is the cheapest,** in each of the three rounds, unless the search was cut short. It's compared with trying every path. A position's cost includes its tag's. With text, that's tested in the first two rounds, along with the earlier text winning a tie.
 - **Lists.** Each path is needed, and has position only if one of its elements needs it. A list is built a path at a time, and may not be the cheapest.

@@ -12,12 +12,14 @@ import ./src/survey { is_about_value, is_huge }
 import ./src/typing { relies_on_typing }
 import ./src/unstable { Unstable }
 
+const default_attempts = 2_000
+
 pub data Options {
   unstable: Unstable = Unstable {},
   max_backups: Size = 2,
   // How many combinations of clues the search for one path tries in cost order, before it settles
   // for a greedy answer.
-  max_attempts: Size = 2_000,
+  max_attempts: Size = default_attempts,
   // Whether an element's text, and the texts inside it, are clues. Those aren't plain CSS.
   use_text: Bool = false,
   // The best selector of an earlier result. It stays the best while it's exact, unless it has a
@@ -150,7 +152,6 @@ export fn find(targets: [Target], options: Options) -> Found fails Problem {
   }
 
   selector = find_best(edit finder, previous, options.max_attempts)
-    else fail if finder.was_cut_short { Problem.gave_up } else { Problem.no_selector }
   best = confirm(selector, targets)
 
   // If the best needed position, there's nothing else for a backup to use.
@@ -169,26 +170,41 @@ export fn find(targets: [Target], options: Options) -> Found fails Problem {
 }
 
 // A previous selector that still works beats any other, but position comes last even for that one.
-fn find_best(edit finder: Finder, previous: Selector?, max_attempts: Size) -> Selector? {
+fn find_best(edit finder: Finder, previous: Selector?, max_attempts: Size) -> Selector {
   // However high the limit, it doesn't give up without the last search that the default would make.
-  claim if succeeds and result is none {
-    has_searched_in_vain(:positional, [], min(max_attempts, 2_000))
+  claim if fails {
+    Finder.search failed _ or has_searched_in_vain(:positional, [], min(max_attempts, 2_000))
   }
 
   if previous is some(selector) and stability_of(selector) is not :positional { return selector }
 
-  without_position(edit finder, [], max_attempts)
+  first = without_position(edit finder, [], max_attempts)
     else previous
     else finder.search(Rules { stability: :positional, max_attempts })
-    else search_again(edit finder, max_attempts)
+  if first is some(selector) { return selector }
+
+  // That a later search runs out of fewer attempts is no reason to ask for more.
+  problem = if finder.was_cut_short { Problem.gave_up } else { Problem.no_selector }
+  search_again(edit finder, max_attempts) else fail problem
 }
 
-// Classes that wrappers share can use up the attempts, and then lead the greedy search astray. This
-// makes the very searches that a call with `class` marked would, so it finds whatever that finds.
+// Classes that wrappers share can lead the greedy search astray, and so can what it learned from
+// more attempts. This makes the very searches that a call would with the default limit, or with
+// `class` marked, so it finds whatever those find.
 fn search_again(edit finder: Finder, max_attempts: Size) -> Selector? {
+  is_raised = max_attempts > default_attempts
+  if is_raised and in_any_round(edit finder, [], default_attempts) is some(selector) {
+    return selector
+  }
+
   if not finder.was_cut_short { return none }
 
-  spent: List<Clue> = [:has_attribute("class")]  // That counts as the same clue as any class.
+  classes: List<Clue> = [:has_attribute("class")]  // That counts as the same clue as any class.
+  in_any_round(edit finder, classes, max_attempts)
+    else if is_raised { in_any_round(edit finder, classes, default_attempts) } else { none }
+}
+
+fn in_any_round(edit finder: Finder, spent: [Clue], max_attempts: Size) -> Selector? {
   without_position(edit finder, spent, max_attempts)
     else finder.search(Rules { stability: :positional, spent, max_attempts })
 }

@@ -1,5 +1,6 @@
 //! Grids of look-alike cards with utility classes, on which a search runs out of attempts.
 use recorder::Recorder;
+use stet_selectors::stet::Error;
 use stet_selectors::*;
 
 /// Writes a word's letters as the attributes of a `div`.
@@ -60,6 +61,16 @@ fn trying_again_with_more_attempts_does_not_lose_the_answer() {
             assert_exact_and_positional(&grid, max_attempts);
         }
     }
+}
+
+#[test]
+fn more_attempts_can_still_show_that_there_is_no_selector() {
+    let words = ["i clkl", "dh hhi", "ga", "ga ek"];
+    let mut moved = grid(classes, words, &[0]);
+    moved.targets[1] = grid(classes, words, &[6]).targets[1].clone();
+    let find = |max_attempts| moved.find(&Options { max_attempts, ..Options::default() });
+    assert!(matches!(find(2_000), Err(Error::Failed(Problem::GaveUp))));
+    assert!(matches!(find(100_000), Err(Error::Failed(Problem::NoSelector))));
 }
 
 struct Dice(u64);
