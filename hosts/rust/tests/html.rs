@@ -39,6 +39,22 @@ fn svg_keeps_its_case_and_has_no_clue_in_a_namespace() {
 }
 
 #[test]
+fn an_attribute_with_a_colon_matches_an_svg_too() {
+    let page = r#"<div><button x-on:click="close()" data-chosen></button><button></button><svg x-on:click="close()"></svg></div>"#;
+    assert_eq!(all_css(page), [r"button[x-on\:click]"]);
+    assert_eq!(all_css(&page.replace("svg", "span")), [r"button[x-on\:click]"]);
+}
+
+#[test]
+fn an_attribute_with_a_colon_is_a_clue_to_an_svg_unless_it_is_in_a_namespace() {
+    let page = r#"<div><svg :class="a" data-chosen></svg><svg></svg></div>"#;
+    assert_eq!(all_css(page), [r"[\:class]"]);
+
+    let page = r##"<div><svg><use xlink:href="#a" data-chosen></use><use xlink:href="#b"></use></svg></div>"##;
+    assert_eq!(all_css(page), ["use:nth-child(1)"]);
+}
+
+#[test]
 fn what_it_cannot_read_as_a_browser_would_is_refused() {
     for html in ["<p><a data-chosen></a>", "<table><tr></tr></table>", "<a title=\"&euro;\"></a>"] {
         assert!(Recorder::default().record(html).is_err(), "{html}");
