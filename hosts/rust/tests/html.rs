@@ -61,11 +61,50 @@ fn what_it_cannot_read_as_a_browser_would_is_refused() {
     }
 }
 
-fn texts(html: &str) -> Vec<String> {
+fn elements(html: &str) -> Vec<Element> {
     let mut recorder = Recorder::default();
     recorder.record(html).unwrap();
-    let read = (0..).map_while(|id| recorder.element(SnapshotId(0), ElementId(id)).unwrap());
-    read.map(|element| element.text).collect()
+    (0..).map_while(|id| recorder.element(SnapshotId(0), ElementId(id)).unwrap()).collect()
+}
+
+/// The names follow the table under "adjust foreign attributes" in the HTML standard.
+#[test]
+fn svg_and_mathml_have_the_attributes_that_html_would_except_those_in_a_namespace() {
+    let mut wrong = Vec::new();
+    for prefix in ["", ":", "x-on:", "xlink:", "XLink:", "xml:", "xmlns:"] {
+        for local in
+            "actuate arcrole base href lang role show space title type xlink xmlns".split(' ')
+        {
+            let is_in_namespace = match prefix {
+                "xlink:" | "XLink:" => {
+                    !["base", "lang", "space", "xlink", "xmlns"].contains(&local)
+                }
+                "xml:" => local == "lang" || local == "space",
+                "xmlns:" => local == "xlink",
+                _ => prefix.is_empty() && local == "xmlns",
+            };
+            let name = format!("{prefix}{local}");
+            let in_html = vec![Attribute { name: name.to_lowercase(), value: "a".into() }];
+            let in_foreign = if is_in_namespace { vec![] } else { in_html.clone() };
+            for (page, expected) in [
+                ("<p @></p>", &in_html),
+                ("<svg @/>", &in_foreign),
+                ("<svg><g @/></svg>", &in_foreign),
+                ("<svg><foreignObject><p @></p></foreignObject></svg>", &in_html),
+                ("<math><mi @/></math>", &in_foreign),
+            ] {
+                let page = page.replace('@', &format!("{name}=\"a\""));
+                if elements(&page).last().unwrap().attributes != *expected {
+                    wrong.push(page);
+                }
+            }
+        }
+    }
+    assert!(wrong.is_empty(), "{} pages, such as {}", wrong.len(), wrong[0]);
+}
+
+fn texts(html: &str) -> Vec<String> {
+    elements(html).into_iter().map(|element| element.text).collect()
 }
 
 #[test]
