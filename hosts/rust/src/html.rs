@@ -7,6 +7,10 @@ const VOID_TAGS: &str = "area base br col embed hr img input link meta source tr
 /// What's inside these is text, or isn't part of the page.
 const OPAQUE_TAGS: &str = "iframe noscript script style template textarea title";
 
+/// On SVG and MathML, HTML puts these in a namespace, where a selector doesn't match them.
+const NAMESPACED: &str = "xlink:actuate xlink:arcrole xlink:href xlink:role xlink:show \
+    xlink:title xlink:type xml:lang xml:space xmlns xmlns:xlink";
+
 /// A browser ignores the case of these attributes' values when it matches a selector.
 const CASELESS_VALUES: &str = "accept accept-charset align alink axis bgcolor charset checked \
     clear codetype color compact declare defer dir direction disabled enctype face frame hreflang \
@@ -62,8 +66,11 @@ pub fn parse(html: &str) -> Result<Vec<Element>, String> {
             let (mut attributes, has_slash) = take_attributes(&mut rest)?;
             let is_foreign = parent.holds_foreign || is_in("svg math", &tag);
             if is_foreign {
-                // A browser doesn't match an attribute in a namespace, such as `xlink:href`.
-                attributes.retain(|own| own.name != "xmlns" && !own.name.contains(':'));
+                attributes.retain(|own| !is_in(NAMESPACED, &own.name));
+                // SVG has names with capitals, such as `viewBox`, but none of those has a colon.
+                for own in attributes.iter_mut().filter(|own| own.name.contains(':')) {
+                    own.name.make_ascii_lowercase();
+                }
             } else {
                 fold_case(&mut tag, &mut attributes);
             }
