@@ -21,6 +21,16 @@ fn a_value_has_its_entities_decoded() {
 }
 
 #[test]
+fn any_line_end_in_a_value_is_a_line_feed() {
+    let page =
+        |end| format!(r#"<div><a title="one{end}two" data-chosen></a><a title="x"></a></div>"#);
+    for end in ["\r\n", "\r", "\n"] {
+        assert_eq!(all_css(&page(end)), [r#"[title="one\a two"]"#]);
+    }
+    assert_eq!(all_css(&page("&#13;")), [r#"[title="one\d two"]"#]);
+}
+
+#[test]
 fn what_differs_only_in_case_is_a_look_alike() {
     let page = r#"<p><input type="submit" data-chosen><INPUT TYPE="SUBMIT"></p>"#;
     assert_eq!(all_css(page), ["input:nth-child(1)"]);
