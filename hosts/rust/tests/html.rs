@@ -138,12 +138,13 @@ struct Author {
 }
 
 /// Each attribute as it may be written, with the name and the value that a browser matches.
-const ATTRIBUTES: [(&[&str], &str, &str); 5] = [
+const ATTRIBUTES: [(&[&str], &str, &str); 6] = [
     (&["hidden", "HIDDEN", "hidden=\"\""], "hidden", ""),
     (&["type=\"submit\"", "Type=\"SUBMIT\""], "type", "submit"),
     (&["id=\"Pay\"", "ID=\"&#80;ay\""], "id", "Pay"),
     (&["href=\"/?a&b=1;/\"", "href=\"/?a&amp;b=1;&#x2F;\""], "href", "/?a&b=1;/"),
     (&["alt=\"<&quot;&amp;lt;>\"", "alt=\"&lt;&#34;&amp;lt;&gt;\""], "alt", "<\"&lt;>"),
+    (&["title=\"\na\n\n&#13;\n\"", "title=\"&#10;a\n&#10;&#xD;\n\""], "title", "\na\n\n\r\n"),
 ];
 
 impl Author {
@@ -205,7 +206,8 @@ fn a_page_reads_the_same_however_it_is_written_and_only_if_it_is_whole() {
     for seed in 0..500 {
         let mut author = Author { seed, html: String::new(), elements: Vec::new() };
         author.write_element("div", None, 1);
-        let html = author.html;
+        let line_end = author.pick(&["\n", "\r\n", "\r"]);
+        let html = author.html.replace('\n', line_end);
 
         let mut recorder = Recorder::default();
         recorder.record(&html).unwrap_or_else(|error| panic!("{error}: {html}"));
