@@ -50,6 +50,7 @@
 - An element that's listed twice counts once. A snapshot that's in two targets is refused.
 - Where the caller's matching differs from what its attributes imply, as by ignoring case, its matching decides what's exact. But a clue that's spelled differently on two chosen elements isn't taken as shared. A clue that it reports and can't match, such as `xlink:href` in a browser, is passed over.
 - On an SVG or MathML element, the sample recorder leaves out only the attributes that HTML puts in a namespace, such as `xlink:href`. Any other with a colon counts as on any element, with its name in lower case.
+- The sample recorder reads CR LF, and a CR alone, as one LF. `&#13;` is still a CR.
 
 ### A previous selector
 - It's kept as the best, just as it was given, if it's still exact and breaks none of the rules that must always hold. Otherwise the call answers, or fails, as it would without one.

@@ -44,7 +44,9 @@ struct Open {
 pub fn parse(html: &str) -> Result<Vec<Element>, String> {
     let mut elements: Vec<Element> = Vec::new();
     let mut open = vec![Open::default()];
-    let mut rest = html;
+    // HTML does this before it reads any entity, so `&#13;` is still a CR.
+    let html = html.replace("\r\n", "\n").replace('\r', "\n");
+    let mut rest = html.as_str();
     while let Some((piece, markup)) = rest.split_once('<') {
         let parent = open.last_mut().expect("the document stays open");
         if let Some(id) = parent.id {
