@@ -1094,3 +1094,28 @@ test "a kept selector's backups are independent of it, and none is missed" (seed
     expect first_round(site, []) is none | some(:positional)
   }
 }
+
+const letters: List<Text> = List.filled_by(26, at => "{Char(u8('a') + u8(at))}")
+
+// A list with an item for each of the first letters, which takes the place of `L`.
+fn items(count: Size, item: Str) -> Text {
+  "ul" + letters[..count].map(letter => "\n " + item.replace("L", letter)).join("")
+}
+
+fn paths(count: Size, path: Str) -> Text {
+  letters[..count].map(letter => path.replace("L", letter)).join(", ")
+}
+
+test "a backup may have 20 paths, and a longer one is passed over for the next" {
+  item = "li\n  a .name .css-1x9fq2 href=/u/L <-\n  a .edit href=/e/L"
+  addresses = paths(20, `[href="/u/L"]`)
+  expect summary(found([items(20, item)])) == "new: .name; {addresses}; .css-1x9fq2 (fragile)"
+  expect summary(found([items(21, item)])) == "new: .name; .css-1x9fq2 (fragile)"
+}
+
+test "the best has no limit on its paths, whether it's found or kept" {
+  (ids, on_sale) = (paths(21, "#L"), items(21, "li #L .sale <-") + "\n li")
+  expect summary(found([on_sale.replace(" .sale", "")])) == "new: {ids}"
+  expect again(ids, [on_sale]) == "kept: {ids}; .sale"
+  expect summary(found([on_sale])) == "new: .sale"
+}

@@ -145,3 +145,19 @@ fn one_of_ten_thousand_rows_by_its_name() {
     assert!(found.backups.is_empty() && !found.was_cut_short);
     assert!(time < Duration::from_secs(1), "{time:?}");
 }
+
+#[test]
+fn a_column_of_ten_thousand_links() {
+    let row = |at| {
+        let name = format!(r#"<a class="name" href="/u/{at}" data-chosen>User {at}</a>"#);
+        format!(r#"<tr><td>{name}</td><td><a class="edit" href="/e/{at}">Edit</a></td></tr>"#)
+    };
+    let page =
+        format!("<table><tbody>{}</tbody></table>", (1_000..11_000).map(row).collect::<String>());
+    for (snapshots, options) in [(1, Options::default()), (1, with_text()), (2, Options::default())]
+    {
+        let (found, time) = find_timed("column", &vec![page.clone(); snapshots], &options);
+        assert_eq!((found.best.css.as_str(), found.backups.len()), (".name", 0));
+        assert!(time < Duration::from_secs(10), "{time:?}");
+    }
+}
