@@ -107,6 +107,11 @@ export fn find(targets: [Target], options: Options) -> Found fails Problem {
     }
   }
 
+  // **Short backups.**
+  claim if succeeds {
+    every backup in result.backups { backup.selector.paths.size <= 20 }
+  }
+
   // **Position declared.**
   claim if succeeds {
     every choice in result.choices() {

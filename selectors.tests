@@ -1119,3 +1119,18 @@ test "the best has no limit on its paths, whether it's found or kept" {
   expect again(ids, [on_sale]) == "kept: {ids}; .sale"
   expect summary(found([on_sale])) == "new: .sale"
 }
+
+test "there's a backup exactly when 20 paths are enough for one" (seed: u64) {
+  var rng = random.new(seed), outline = "ul\n li", groups = Set<Text>()
+  (own, shared) = (each("data-testid=", "#", "style="), each(".kind-", ".css-"))
+  choices = 1 + rng.below(60)
+  for at in 0..18 + rng.below(20) {
+    group = "{shared}{rng.below(choices)}"
+    groups.add(group)
+    outline.add("\n li .all {own}{at} {group} <-")
+  }
+
+  backups = found([outline]).backups
+  expect backups.all(backup => backup.selector.paths.size <= 20)
+  expect backups.is_empty() == (groups.size > 20)
+}
