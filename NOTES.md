@@ -18,6 +18,7 @@
 12. **Kept on request.** With no previous selector, which is the default, a result never says that one was kept.
 13. **Classes lose no answer.** A call never gives up where it would succeed with `class` marked as unstable.
 14. **More attempts lose no answer.** With more attempts than the default, a call never fails where it would succeed with the default.
+15. **Short backups.** No backup has more than 20 paths.
 
 ## Other rules
 - A typed-in field is a `textarea`, any element whose `type` is `password`, or an `input` unless its type is `radio`, `checkbox`, `submit`, `button` or `reset`. The case of ASCII letters is ignored in the tag, the attribute names and the type. If `type` is reported twice, either one can make it typed-in.
@@ -30,7 +31,8 @@
 - A fragile clue comes before position. A caller who'd rather have position marks the clue as unstable.
 - A backup never uses position, since a wrong click is worse than a missing backup.
 - One element isn't named differently for each snapshot, as by `#old, #new`. Each path of a list has to match in every snapshot that has the most chosen elements. Where nothing else works, position is used, or the call fails.
-- A list has no limit on its paths, and there's no `:not()`.
+- The best, whether found or kept, has no limit on its paths. There's no `:not()`.
+- A backup of more than 20 paths is passed over, and uses up no clues. A list counts as too long once it has 21 paths of which none is needless. The search then tries a list in which each path matches as many of the remaining elements as it can, whatever its cost, and only then goes on to the next round.
 - `max_attempts` is 2,000 by default. A search that's cut short says so, and it's for the caller to try again with more.
 - Before a call fails, it searches again: with the default attempts if it was given more, and then, if a search was cut short, without classes at each limit. A call that has a best, even a positional or a kept one, doesn't. Only the first searches decide between `GaveUp` and `NoSelector`.
 - A tag counts as a clue, so a backup for `#cart a` can't use `a`. `[name]` and `[name="card"]` count as the same clue.

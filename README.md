@@ -55,7 +55,7 @@ A target may have several elements, or none if nothing should match in that snap
 | `unstable.texts` | none | Texts that are never used, marked in the same way. |
 | `use_text` | off | Whether [text](#text) is a clue. |
 | `previous` | none | A selector to [keep while it still works](#keeping-a-selector). |
-| `max_backups` | 2 | There are fewer if the page runs out of clues. |
+| `max_backups` | 2 | There are fewer if the page runs out of clues. A backup has at most 20 paths. |
 | `max_attempts` | 2,000 | How many combinations the search for one path tries in cost order. After that it takes a greedy answer, and sets `was_cut_short`. |
 
 With several snapshots, a search that's cut short can miss a selector. So try again with a higher `max_attempts`, such as 100,000, if `find` fails with `GaveUp`, or if the best is `Positional` and `was_cut_short` is set. That can take seconds and gigabytes, even on a small page. It never fails where the default succeeds, but its selector may be no better.
@@ -130,14 +130,14 @@ It goes through three rounds, and each choice's `stability` says what it needed:
 2. `Fragile` may have what looks generated (`.css-1x9fq2`, `.gzVnrw`, `#mat-input-1`) or passing (`.active`, `style`, a radio button's `value`). That's a guess from the spelling, whose limits are below.
 3. `Positional` has `:nth-child`. It comes with no backups.
 
-In each round it looks for one path, and then for a list such as `#tea, #oil`.
+In each round it looks for one path, and then for a list such as `#tea, #oil`. The best may have any number of paths. A backup of more than 20 is passed over for the next, which may use the same clues.
 
 Two things are no clue in any round, so position may take their place, or there may be no selector:
 
 - **The `value` of a typed-in field,** and that it has one. That's a `textarea`, anything with `type="password"`, and any `input` but a radio button, a checkbox or one of type `submit`, `button` or `reset`. If a page copies what's typed into another attribute, such as `data-value`, mark that as unstable.
 - **A class or an attribute's value of more than 200 bytes,** such as a `data:` URL. That the attribute is present, as in `[src]`, is still a clue.
 
-One button in three snapshots of 100,000 elements takes about 35 ms, including the recorder's matching. Lists take time that grows with the square of their length: 2,500 bare rows that each need their own position take about 4 s, and 800 deeply nested cards in three snapshots about 15 s.
+One button in three snapshots of 100,000 elements takes about 35 ms, including the recorder's matching. A column of 10,000 links that share a class takes under a second. A best that's a list takes time that grows with the square of its length: 2,500 bare rows that each need their own position take about 4 s, and 800 deeply nested cards in three snapshots about 15 s.
 
 ### The limits of the guess
 
@@ -157,6 +157,7 @@ These hold of every result of `find`, with or without a previous selector, and t
 - **Position last, in part.** The best selector has position only after a search without position found nothing, both for one path and, if a snapshot has several chosen elements, for a list. That search may have stopped at your `max_attempts`. Backups never have position, which is checked on every call.
 - **Position declared.** A choice is `Positional` exactly when its selector has position.
 - **Independent backups.** No clue is in two of the selectors. Clues are compared by their exact spelling, and `[name]` and `[name="card"]` count as one. This is checked on every call.
+- **Short backups.** No backup has more than 20 paths.
 - **Text once.** At most one of the selectors uses text. This is checked on every call.
 - **Text declared.** A choice's `uses_text` is set exactly when its selector has a text.
 - **Text on request.** With text off, no selector has a text. That a page's texts then make no difference at all is only tested.
@@ -172,7 +173,7 @@ Most of these run on made-up sites: one to four small snapshots of a page that c
 - **The CSS text.** A reader that was written from the CSS standard reads it back as the same selector, and that's matched against the pages. The text hasn't been run through a browser. A browser also ignores the case of HTML's tags and of some values, such as `type`'s, so the text is only exact there if your `matches` does too, as the sample recorder's does.
 - **That no selector relies on a typed value.** Each is still exact once the typed-in fields are emptied, even where a radio button has the same value.
 - **Which texts are clues.** Each text in a selector is one that a chosen element or an ancestor may give, so it's never only a private one, or only in an element of more than 50 descendants. No step has contained texts alone.
-- **That nothing is missed.** Position, a fragile clue, a missing backup and `NoSelector` each come only where a slow model finds nothing better. With one snapshot, that holds even if the search is cut short. With several, a search that's cut short can miss a selector, and then `was_cut_short` is set or the call fails with `GaveUp`. Around the limit of 50 descendants, it's tested with one chosen element in each snapshot.
+- **That nothing is missed.** Position, a fragile clue, a missing backup and `NoSelector` each come only where a slow model finds nothing better. With one snapshot, that holds even if the search is cut short. With several, a search that's cut short can miss a selector, and then `was_cut_short` is set or the call fails with `GaveUp`. Around the limit of 50 descendants, it's tested with one chosen element in each snapshot. With more than 20 chosen elements, a backup can be missed if it takes just the right paths to fit in 20. There it's tested on items that share classes in groups that don't overlap.
 - **That no answer is lost** to classes, or to more attempts than the default. Calls are compared on made-up grids of look-alike cards.
 - **Clues that your `matches` can't match,** such as `xlink:href` in a browser, are as good as absent.
 - **That a single path is the cheapest,** in each of the three rounds, unless the search was cut short. It's compared with trying every path. A position's cost includes its tag's. With text, that's tested in the first two rounds, along with the earlier text winning a tie.

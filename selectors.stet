@@ -41,7 +41,7 @@ pub data Choice {
 pub data Found {
   best: Choice,
   // In order of preference. None shares a clue with `best` or with another, or uses position.
-  // Of `best` and these, at most one uses text.
+  // None has more than 20 paths. Of `best` and these, at most one uses text.
   backups: List<Choice>,
   // Whether a search reached `Options.max_attempts`. The selectors are still exact, but a higher
   // limit may find cheaper or more stable ones.
@@ -175,7 +175,7 @@ export fn find(targets: [Target], options: Options) -> Found fails Problem {
 }
 
 // A previous selector that still works beats any other, but position comes last even for that one.
-fn find_best(edit finder: Finder, previous: Selector?, max_attempts: Size) -> Selector {
+fn find_best(edit finder: Finder, take previous: Selector?, max_attempts: Size) -> Selector {
   // However high the limit, it doesn't give up without the last search that the default would make.
   claim if fails {
     Finder.search failed _ or has_searched_in_vain(:positional, [], min(max_attempts, 2_000))
@@ -243,25 +243,37 @@ fn is_exact(selector: Selector, targets: [Target]) -> Bool {
   true
 }
 
-fn without_position(edit finder: Finder, spent: [Clue], max_attempts: Size) -> Selector? {
+fn without_position(
+  edit finder: Finder,
+  spent: [Clue],
+  max_attempts: Size,
+  max_paths: Size? = none,
+) -> Selector? {
   claim finder.unstable() == old finder.unstable()
   claim finder.may_use_text() == old finder.may_use_text()
   claim if succeeds {
     finder.was_cut_short == (old finder.was_cut_short or any_search_was_cut_short())
   }
 
-  claim if succeeds and result is none { has_searched_in_vain(:fragile, spent, max_attempts) }
+  claim if succeeds and result is none and max_paths is none {
+    has_searched_in_vain(:fragile, spent, max_attempts)
+  }
+
   claim if succeeds and result is some(selector) {
     finder.unstable().allows(selector)
       and selector.is_readable()
       and (finder.may_use_text() or not selector.uses_text())
       and not selector.uses_position()
+      and not (max_paths is some(most) and selector.paths.size > most)
       and every clue in spent { not selector.relies_on(clue) }
   }
 
-  finder.search(Rules { stability: :stable, spent, max_attempts })
-    else finder.search(Rules { stability: :fragile, spent, max_attempts })
+  finder.search(Rules { stability: :stable, spent, max_attempts, max_paths })
+    else finder.search(Rules { stability: :fragile, spent, max_attempts, max_paths })
 }
+
+// Nobody would commit a longer backup.
+const max_backup_paths = 20
 
 fn find_backups(
   edit finder: Finder,
@@ -279,6 +291,7 @@ fn find_backups(
         and backup.is_readable()
         and (old finder.may_use_text() or not backup.uses_text())
         and not backup.uses_position()
+        and backup.paths.size <= max_backup_paths
         and are_independent(best, backup)
         and every earlier in 0..at { are_independent(result[earlier], backup) }
     }
@@ -293,7 +306,7 @@ fn find_backups(
       every earlier in 0..at { are_independent(backups[earlier], backup) }
     }
 
-    backup = without_position(edit finder, spent, max_attempts) else break
+    backup = without_position(edit finder, spent, max_attempts, max_backup_paths) else break
     prove every earlier in backups { are_independent(earlier, backup) }
     spent.append(backup.clues())
     backups.push(backup)

@@ -1121,8 +1121,8 @@ test "the best has no limit on its paths, whether it's found or kept" {
 }
 
 test "there's a backup exactly when 20 paths are enough for one" (seed: u64) {
-  var rng = random.new(seed), outline = "ul\n li", groups = Set<Text>()
   (own, shared) = (each("data-testid=", "#", "style="), each(".kind-", ".css-"))
+  var rng = random.new(seed), outline = "ul\n li {own}other", groups = Set<Text>()
   choices = 1 + rng.below(60)
   for at in 0..18 + rng.below(20) {
     group = "{shared}{rng.below(choices)}"
@@ -1133,4 +1133,19 @@ test "there's a backup exactly when 20 paths are enough for one" (seed: u64) {
   backups = found([outline]).backups
   expect backups.all(backup => backup.selector.paths.size <= 20)
   expect backups.is_empty() == (groups.size > 20)
+}
+
+test "a backup that's passed over uses up no clues" {
+  // The list is `[href="/a"] .go`, `[href="/b"] .go` and so on.
+  item = "p href=/L\n  a .name .go .active <-\n  a .active"
+  page = items(21, item) + "\n p href=/z\n  a .go"
+  expect summary(found([page])) == "new: .name; .go.active (fragile)"
+}
+
+test "needless paths don't count toward a backup's 20" {
+  // Each of these test hooks is taken first, and then made needless by the class beside it.
+  pairs = items(18, "li .all .L data-testid=L <-\n li .all .L <-")
+  last = "\n li .all .z data-testid=y <-\n li .all .z data-testid=z <-\n li data-testid=x"
+  expect found([pairs + last]).backups[0].css
+    == paths(18, ".L") + `, [data-testid="y"], [data-testid="z"]`
 }

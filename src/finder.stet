@@ -58,13 +58,14 @@ pub fn Finder.search(edit self, rules: Rules) -> Selector? {
     @was_cut_short == (old @was_cut_short or any_search_was_cut_short())
   }
 
-  claim if succeeds and result is none {
+  claim if succeeds and result is none and rules.max_paths is none {
     has_searched_in_vain(rules.stability, rules.spent, rules.max_attempts)
   }
 
   claim if succeeds and result is some(selector) {
     @unstable().allows(selector)
       and selector.is_readable()
+      and not rules.is_too_long(selector.paths.size)
       and (@may_use_text() or not selector.uses_text())
       and (rules.stability is :positional or not selector.uses_position())
       and every clue in rules.spent { not selector.relies_on(clue) }
@@ -85,23 +86,39 @@ fn Finder.descriptions(edit self, rules: Rules) -> List<Description>? {
   }
 
   if @path_for(@job.whole_goal(), rules) is some(description) { return [description] }
-  @list_of_paths(rules)
+
+  cheapest = try @list_of_paths(rules, prefers_wide: false)
+  if not rules.is_too_long(cheapest.size) { return cheapest }
+
+  // Where each element has a cheap clue of its own, a few costlier ones may still cover them all.
+  widest = try @list_of_paths(rules, prefers_wide: true)
+  if rules.is_too_long(widest.size) { none } else { widest }
 }
 
 // Covers the chosen elements with several paths. Each has to match in all of the fullest snapshots.
-// Otherwise `#old, #new` would pass for an element whose id is known to change.
-fn Finder.list_of_paths(edit self, rules: Rules) -> List<Description>? {
+// Otherwise `#old, #new` would pass for an element whose id is known to change. A list that's
+// too long for the rules comes back unfinished, since thousands of paths would take minutes.
+fn Finder.list_of_paths(edit self, rules: Rules, prefers_wide: Bool) -> List<Description>? {
   by_snapshot = @job.chosen_by_snapshot()
   most = by_snapshot[by_snapshot.size - 1].size
   if most == 1 { return none }
 
   groups = by_snapshot.filter(group => group.size == most)
-  var goal = Goal { groups, pending: by_snapshot.flat_map(group => group) }
+  var goal = Goal { groups, pending: by_snapshot.flat_map(group => group), prefers_wide }
   var descriptions = List<Description>()
   while not goal.pending.is_empty() {
-    description = try @most_stable_path_for(goal, rules)
+    description = try if prefers_wide {
+      @path_for(goal, rules)
+    } else {
+      @most_stable_path_for(goal, rules)
+    }
+
     goal.pending.retain(at => not description.fits(@job.chosen[at].lineage, @survey))
     descriptions.push(description)
+    if rules.is_too_long(descriptions.size)
+        and rules.is_too_long(without_redundant(descriptions, @job, @survey).size) {
+      break
+    }
   }
 
   without_redundant(descriptions, @job, @survey)

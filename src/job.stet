@@ -38,6 +38,8 @@ pub data Goal {
   groups: List<List<Int>>,
   // The best path is the one with the lowest cost for each of these that it matches.
   pending: List<Int>,
+  // Whether it's the one that matches the most of them instead, and cost only breaks a tie.
+  prefers_wide: Bool = false,
 }
 
 // The element whose facts the path is made from.
@@ -47,7 +49,11 @@ pub fn Goal.seed(self) -> Int { @pending[0] }
 pub fn Goal.seeded_by(self, other: Int) -> Goal {
   var groups = copy @groups
   groups.push([@seed()])
-  Goal { groups, pending: [other] + @pending.filter(at => at != other) }
+  Goal {
+    groups,
+    pending: [other] + @pending.filter(at => at != other),
+    prefers_wide: @prefers_wide,
+  }
 }
 
 // The goal of a path that matches every chosen element.

@@ -60,7 +60,8 @@ type Candidate {
 }
 
 // Among equal costs, nearer ancestors are better, since less of the page can come between.
-fn comes_first(a: Candidate, b: Candidate) -> Bool {
+fn comes_first(a: Candidate, b: Candidate, prefers_wide: Bool) -> Bool {
+  if prefers_wide and a.gain != b.gain { return a.gain > b.gain }
   (a.cost * b.gain, a.height) < (b.cost * a.gain, b.height)
 }
 
@@ -186,12 +187,13 @@ fn is_wide_enough(description: Description, job: Job, goal: Goal, survey: Survey
 
 fn Search.cheapest(edit self, max_attempts: Size, edit survey: Survey) -> Outcome {
   var queue = Heap<Candidate>(), seen = Set<Description>()
-  queue.push(@candidate(Description(), @goal.pending.size), comes_first)
+  order = comes_first(_, _, @goal.prefers_wide)
+  queue.push(@candidate(Description(), @goal.pending.size), order)
   for _ in 0..max_attempts {
-    candidate = queue.pop(comes_first) else break
+    candidate = queue.pop(order) else break
     gain = @gain(candidate.description, survey)
     if gain < candidate.gain {
-      queue.push(Candidate { ..candidate, gain }, comes_first)
+      queue.push(Candidate { ..candidate, gain }, order)
       continue
     }
 
@@ -201,7 +203,7 @@ fn Search.cheapest(edit self, max_attempts: Size, edit survey: Survey) -> Outcom
       :too_narrow => {}
       :needs_one_of(facts) => for fact in facts {
         description = candidate.description.plus(fact)
-        if seen.add(description) { queue.push(@candidate(description, gain), comes_first) }
+        if seen.add(description) { queue.push(@candidate(description, gain), order) }
       }
     }
   }

@@ -8,7 +8,11 @@ pub data Rules {
   spent: List<Clue> = [],
   // How many combinations it tries in cost order for each path.
   max_attempts: Size,
+  // How many paths the selector may have, if there's a limit.
+  max_paths: Size? = none,
 }
+
+pub fn Rules.is_too_long(self, paths: Size) -> Bool { @max_paths is some(most) and paths > most }
 
 pub fn Rules.allows(self, clue: Clue) -> Bool {
   claim if result and clue is :position(_) { @stability is :positional }
