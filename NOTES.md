@@ -1,8 +1,5 @@
 # Notes
 
-## Open questions
-- Should a previous selector that's still exact be kept even where it breaks rule 2, 3, 6, 7 or 10 below? The ticket doesn't name those rules, so for now they win, and it isn't kept. The likeliest case is `tr:nth-child(2) button`, which is replaced once the button gains an id, or once text is turned on and tells the rows apart.
-
 ## Rules that must always hold
 1. **Exact.** Every selector that I get, backups included, matches the elements that I chose and no others, in every snapshot that I supplied.
 2. **Nothing unstable.** An attribute, a class or a text that I marked as unstable is never in a selector.
