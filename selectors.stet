@@ -5,7 +5,7 @@ import ./src/css_text { to_css }
 import ./src/finder { Finder, any_search_was_cut_short, has_searched_in_vain }
 import ./src/pages { ElementId, Pages, Target }
 import ./src/problem { Problem }
-import ./src/rules { Rules }
+import ./src/rules { PathLimit, Rules }
 import ./src/scoring { Stability }
 import ./src/selector { Clue, Selector }
 import ./src/survey { is_about_value, is_huge }
@@ -247,7 +247,7 @@ fn without_position(
   edit finder: Finder,
   spent: [Clue],
   max_attempts: Size,
-  max_paths: Size? = none,
+  max_paths: PathLimit? = none,
 ) -> Selector? {
   claim finder.unstable() == old finder.unstable()
   claim finder.may_use_text() == old finder.may_use_text()

@@ -1,6 +1,9 @@
 import ./scoring { Stability }
 import ./selector { Clue, count_as_one, overlap }
 
+// A selector has at least one path.
+pub type PathLimit = Int where it >= 1
+
 // Which clues one search may use, and how far it may go.
 pub data Rules {
   stability: Stability,
@@ -9,7 +12,7 @@ pub data Rules {
   // How many combinations it tries in cost order for each path.
   max_attempts: Size,
   // How many paths the selector may have, if there's a limit.
-  max_paths: Size? = none,
+  max_paths: PathLimit? = none,
 }
 
 pub fn Rules.is_too_long(self, paths: Size) -> Bool { @max_paths is some(most) and paths > most }
