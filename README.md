@@ -163,7 +163,7 @@ These hold of every result of `find`, with or without a previous selector, and t
 - **Text on request.** With text off, no selector has a text. That a page's texts then make no difference at all is only tested.
 - **Kept means the same.** `was_previous_kept` is set exactly when you gave a previous selector and the best is that very selector.
 - **Kept while it works, in part.** A previous selector that [breaks no rule](#keeping-a-selector) is replaced only if it no longer matches exactly the chosen elements. That's proved for one with no position, text or `value`, and only tested for the others.
-- **Cut short, in part.** `was_cut_short` is set exactly when one of the searches reported that it reached `max_attempts`. That a search reports it is only tested.
+- **Cut short, in part.** `was_cut_short` is set exactly when one of the searches reported that it ran out of attempts. That a search reports it is only tested.
 
 ## What's only tested
 
