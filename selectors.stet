@@ -197,6 +197,18 @@ fn find_best(edit finder: Finder, take previous: Selector?, max_attempts: Size) 
 // more attempts. This makes the very searches that a call would with the default limit, or with
 // `class` marked, so it finds whatever those find.
 fn search_again(edit finder: Finder, max_attempts: Size) -> Selector? {
+  claim finder.unstable() == old finder.unstable()
+  claim finder.may_use_text() == old finder.may_use_text()
+  claim if succeeds {
+    finder.was_cut_short == (old finder.was_cut_short or any_search_was_cut_short())
+  }
+
+  claim if succeeds and result is some(selector) {
+    finder.unstable().allows(selector)
+      and selector.is_readable()
+      and (finder.may_use_text() or not selector.uses_text())
+  }
+
   is_raised = max_attempts > default_attempts
   if is_raised and in_any_round(edit finder, [], default_attempts) is some(selector) {
     return selector
