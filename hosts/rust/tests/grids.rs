@@ -1,4 +1,7 @@
 //! Grids of look-alike cards with utility classes, on which a search runs out of attempts.
+mod common;
+
+use common::{assert_exact, recorder, Dice};
 use recorder::Recorder;
 use stet_selectors::stet::Error;
 use stet_selectors::*;
@@ -22,25 +25,20 @@ fn grid(markup: Markup, [page, row, card, changed]: [&str; 4], chosen: &[usize])
         let div = |inner, word| format!("<div {}>{inner}</div>", markup(word));
         words.split(' ').rfold(inside.to_string(), div)
     };
-    let mut recorder = Recorder::default();
-    for first in [card, changed] {
+    recorder(&[card, changed].map(|first| {
         let card = |at| {
             let mark = if chosen.contains(&at) { " data-chosen" } else { "" };
             wrap(if at == 0 { first } else { card }, &format!("<button{mark}></button>"))
         };
         let rows = [0, 3, 6].map(|at| wrap(row, &[at, at + 1, at + 2].map(card).concat()));
-        recorder.record(&wrap(page, &rows.concat())).unwrap();
-    }
-    recorder
+        wrap(page, &rows.concat())
+    }))
 }
 
 fn assert_exact_and_positional(grid: &Recorder, max_attempts: usize) {
     let found = grid.find(&Options { max_attempts, ..Options::default() }).unwrap();
     assert!(found.best.stability == Stability::Positional && found.was_cut_short);
-    for target in &grid.targets {
-        let matched = grid.matches(target.snapshot, found.best.selector.clone()).unwrap();
-        assert_eq!(matched, target.elements);
-    }
+    assert_exact(grid, &found);
 }
 
 #[test]
@@ -73,29 +71,20 @@ fn more_attempts_can_still_show_that_there_is_no_selector() {
     assert!(matches!(find(100_000), Err(Error::Failed(Problem::NoSelector))));
 }
 
-struct Dice(u64);
+fn word(dice: &mut Dice) -> String {
+    (0..=dice.below(4)).map(|_| char::from(b'a' + dice.below(12) as u8)).collect()
+}
 
-impl Dice {
-    fn below(&mut self, limit: usize) -> usize {
-        self.0 = self.0.wrapping_mul(6364136223846793005).wrapping_add(1442695040888963407);
-        (self.0 >> 33) as usize % limit
-    }
-
-    fn word(&mut self) -> String {
-        (0..=self.below(4)).map(|_| char::from(b'a' + self.below(12) as u8)).collect()
-    }
-
-    fn words(&mut self, most: usize) -> Vec<String> {
-        (0..=self.below(most)).map(|_| self.word()).collect()
-    }
+fn words(dice: &mut Dice, most: usize) -> Vec<String> {
+    (0..=dice.below(most)).map(|_| word(dice)).collect()
 }
 
 /// A grid whose first card is chosen, along with up to two others, and gains a wrapper.
 fn made_up_grid(markup: Markup, seed: u64) -> Recorder {
     let mut dice = Dice(seed);
-    let [page, row, card] = [3, 2, 5].map(|most| dice.words(most));
+    let [page, row, card] = [3, 2, 5].map(|most| words(&mut dice, most));
     let mut changed = card.clone();
-    changed.insert(dice.below(card.len() + 1), dice.word());
+    changed.insert(dice.below(card.len() + 1), word(&mut dice));
     let [page, row, card, changed] = [page, row, card, changed].map(|words| words.join(" "));
     grid(markup, [&page, &row, &card, &changed], &[0, dice.below(9), dice.below(9)])
 }

@@ -1,12 +1,26 @@
 //! The selectors are for a browser, so the recorder has to see the page that a browser would.
+mod common;
+
+use common::{choices, recorder, Dice};
 use recorder::Recorder;
 use stet_selectors::*;
 
 fn all_css(html: &str) -> Vec<String> {
-    let mut recorder = Recorder::default();
-    recorder.record(html).unwrap();
-    let found = recorder.find(&Options::default()).unwrap();
-    [found.best].into_iter().chain(found.backups).map(|choice| choice.css).collect()
+    let found = recorder(&[html]).find(&Options::default()).unwrap();
+    choices(&found).map(|choice| choice.css.clone()).collect()
+}
+
+fn elements(html: &str) -> Vec<Element> {
+    let recorder = recorder(&[html]);
+    (0..).map_while(|id| recorder.element(SnapshotId(0), ElementId(id)).unwrap()).collect()
+}
+
+fn texts(html: &str) -> Vec<String> {
+    elements(html).into_iter().map(|element| element.text).collect()
+}
+
+fn is_refused(html: &str) -> bool {
+    Recorder::default().record(html).is_err()
 }
 
 #[test]
@@ -65,16 +79,17 @@ fn an_attribute_with_a_colon_is_a_clue_to_an_svg_unless_it_is_in_a_namespace() {
 }
 
 #[test]
-fn what_it_cannot_read_as_a_browser_would_is_refused() {
-    for html in ["<p><a data-chosen></a>", "<table><tr></tr></table>", "<a title=\"&euro;\"></a>"] {
-        assert!(Recorder::default().record(html).is_err(), "{html}");
+fn untidy_html_is_refused() {
+    for html in ["<p></div>", "</p>", "<p", "<p a=\"b>", "<p a=b>", "<!-- "] {
+        assert!(is_refused(html), "{html}");
     }
 }
 
-fn elements(html: &str) -> Vec<Element> {
-    let mut recorder = Recorder::default();
-    recorder.record(html).unwrap();
-    (0..).map_while(|id| recorder.element(SnapshotId(0), ElementId(id)).unwrap()).collect()
+#[test]
+fn what_it_cannot_read_as_a_browser_would_is_refused() {
+    for html in ["<p><a data-chosen></a>", "<table><tr></tr></table>", "<a title=\"&euro;\"></a>"] {
+        assert!(is_refused(html), "{html}");
+    }
 }
 
 /// The names follow the table under "adjust foreign attributes" in the HTML standard.
@@ -113,10 +128,6 @@ fn svg_and_mathml_have_the_attributes_that_html_would_except_those_in_a_namespac
     assert!(wrong.is_empty(), "{} pages, such as {}", wrong.len(), wrong[0]);
 }
 
-fn texts(html: &str) -> Vec<String> {
-    elements(html).into_iter().map(|element| element.text).collect()
-}
-
 #[test]
 fn a_text_is_its_own_pieces_joined_with_tidy_spaces() {
     assert_eq!(texts("<p>\n Sa<b>x</b>v<!-- y -->e \t<br>\x0c\r it </p>"), ["Save it", "x", ""]);
@@ -132,7 +143,7 @@ fn an_opaque_element_has_text_only_if_that_is_part_of_the_page() {
 
 /// Makes up a page's elements, and writes them in any of the ways that mean the same.
 struct Author {
-    seed: u64,
+    dice: Dice,
     html: String,
     elements: Vec<Element>,
 }
@@ -148,13 +159,8 @@ const ATTRIBUTES: [(&[&str], &str, &str); 6] = [
 ];
 
 impl Author {
-    fn pick<T: Copy>(&mut self, choices: &[T]) -> T {
-        self.seed = self.seed.wrapping_mul(6364136223846793005).wrapping_add(1442695040888963407);
-        choices[(self.seed >> 33) as usize % choices.len()]
-    }
-
     fn write(&mut self, spellings: &[&str]) {
-        let text = self.pick(spellings);
+        let text = self.dice.pick(spellings);
         self.html += text;
     }
 
@@ -164,7 +170,7 @@ impl Author {
         self.write(&[&format!("<{tag}"), &format!("<{}", tag.to_uppercase())]);
         let mut attributes = Vec::new();
         for (spellings, name, value) in ATTRIBUTES {
-            if self.pick(&[true, false, false]) {
+            if self.dice.pick(&[true, false, false]) {
                 self.write(&[" ", "\n  "]);
                 self.write(spellings);
                 attributes.push(Attribute { name: name.into(), value: value.into() });
@@ -183,17 +189,17 @@ impl Author {
         }
         self.write(&[">", " >"]);
         if tag != "div" {
-            let text = self.pick(&["", "<b></b>", "a<b", "</div>"]);
+            let text = self.dice.pick(&["", "<b></b>", "a<b", "</div>"]);
             self.html += text;
             self.elements[at].text += text;
         } else if self.elements.len() < 12 {
-            for position in 1..=self.pick(&[0, 2, 3]) {
+            for position in 1..=self.dice.pick(&[0, 2, 3]) {
                 let (written, text) =
-                    self.pick(&[("", ""), ("a &euro; b", "a \0 b"), ("<!-- <b> -->", "")]);
+                    self.dice.pick(&[("", ""), ("a &euro; b", "a \0 b"), ("<!-- <b> -->", "")]);
                 self.html += written;
                 self.elements[at].text += text;
                 let tag =
-                    self.pick(&["div", "div", "input", "source", "wbr", "script", "textarea"]);
+                    self.dice.pick(&["div", "div", "input", "source", "wbr", "script", "textarea"]);
                 self.write_element(tag, id, position);
             }
         }
@@ -204,16 +210,14 @@ impl Author {
 #[test]
 fn a_page_reads_the_same_however_it_is_written_and_only_if_it_is_whole() {
     for seed in 0..500 {
-        let mut author = Author { seed, html: String::new(), elements: Vec::new() };
+        let mut author = Author { dice: Dice(seed), html: String::new(), elements: Vec::new() };
         author.write_element("div", None, 1);
-        let line_end = author.pick(&["\n", "\r\n", "\r"]);
+        let line_end = author.dice.pick(&["\n", "\r\n", "\r"]);
         let html = author.html.replace('\n', line_end);
 
-        let mut recorder = Recorder::default();
-        recorder.record(&html).unwrap_or_else(|error| panic!("{error}: {html}"));
-        let read = (0..).map_while(|id| recorder.element(SnapshotId(0), ElementId(id)).unwrap());
-        assert_eq!(read.collect::<Vec<_>>(), author.elements, "{html}");
+        assert_eq!(elements(&html), author.elements, "{html}");
 
+        let recorder = recorder(&[&html]);
         let ids = || (0..author.elements.len() as u64).map(ElementId);
         for id in ids() {
             let children = ids().filter(|own| author.elements[own.0 as usize].parent == Some(id));
@@ -221,7 +225,7 @@ fn a_page_reads_the_same_however_it_is_written_and_only_if_it_is_whole() {
         }
 
         for size in 1..html.len() {
-            assert!(Recorder::default().record(&html[..size]).is_err(), "{}", &html[..size]);
+            assert!(is_refused(&html[..size]), "{}", &html[..size]);
         }
     }
 }

@@ -1,5 +1,7 @@
 //! Pages as large and as awkward as real ones get. Add `-- --nocapture` to see the times.
-use recorder::Recorder;
+mod common;
+
+use common::{assert_exact, recorder, with_text};
 use std::time::{Duration, Instant};
 use stet_selectors::*;
 
@@ -9,19 +11,12 @@ fn find_exact(name: &str, pages: &[String]) -> Found {
 
 /// Finds selectors, checks each against every snapshot, and checks that the best is then kept.
 fn find_timed(name: &str, pages: &[String], options: &Options) -> (Found, Duration) {
-    let mut recorder = Recorder::default();
-    pages.iter().for_each(|page| recorder.record(page).unwrap());
+    let recorder = recorder(pages);
     let start = Instant::now();
     let found = recorder.find(options).unwrap();
     let time = start.elapsed();
     println!("{name}: {time:.1?}, {:.80}", found.best.css);
-
-    for choice in found.backups.iter().chain([&found.best]) {
-        for target in &recorder.targets {
-            let matched = recorder.matches(target.snapshot, choice.selector.clone()).unwrap();
-            assert_eq!(matched, target.elements);
-        }
-    }
+    assert_exact(&recorder, &found);
 
     let options = Options { previous: Some(found.best.selector.clone()), ..options.clone() };
     let start = Instant::now();
@@ -123,10 +118,6 @@ fn one_of_many_filled_in_fields() {
     let found = find_exact("filled-in fields", &[page.clone(), page.clone(), page]);
     assert_eq!(found.best.css, "input:nth-child(70001)");
     assert!(!found.was_cut_short);
-}
-
-fn with_text() -> Options {
-    Options { use_text: true, ..Options::default() }
 }
 
 #[test]

@@ -1,15 +1,12 @@
-use recorder::Recorder;
+//! The library as a Rust program sees it.
+mod common;
+
+use common::{choices, recorder};
 use stet_selectors::stet::{BoxError, Error};
 use stet_selectors::*;
 
 const MONDAY: &str = include_str!("../pages/monday.html");
 const FRIDAY: &str = include_str!("../pages/friday.html");
-
-fn recorder(pages: &[&str]) -> Recorder {
-    let mut recorder = Recorder::default();
-    pages.iter().for_each(|page| recorder.record(page).unwrap());
-    recorder
-}
 
 #[test]
 fn a_selector_from_monday_survives_fridays_deploy() {
@@ -66,13 +63,6 @@ fn the_callers_own_error_comes_back() {
 }
 
 #[test]
-fn untidy_html_is_refused() {
-    for html in ["<p></div>", "</p>", "<p", "<p a=\"b>", "<p a=b>", "<!-- "] {
-        assert!(Recorder::default().record(html).is_err(), "{html}");
-    }
-}
-
-#[test]
 fn a_selector_that_css_cannot_say_is_refused() {
     let path = |clues: Vec<Clue>| Path { steps: vec![Step { clues, is_child: false }] };
     let tag = |name: &str| Clue::Tag(name.into());
@@ -94,7 +84,7 @@ fn a_filled_in_login_form_leaks_nothing() {
     let page = r#"<form><input type="email" name="user" value="ann@example.com">
         <INPUT TYPE="Password" name="pw" VALUE="hunter2" data-chosen></form>"#;
     let found = recorder(&[page]).find(&Options::default()).unwrap();
-    let all: Vec<_> = [&found.best].into_iter().chain(&found.backups).map(|c| &c.css).collect();
+    let all: Vec<_> = choices(&found).map(|choice| &choice.css).collect();
     assert_eq!(all, [r#"[name="pw"]"#, r#"[type="password"]"#]);
 }
 

@@ -1,13 +1,17 @@
 //! Selectors that use text.
-use recorder::Recorder;
+mod common;
+
+use common::{recorder, with_text};
 use stet_selectors::*;
 
 fn matched(html: &str, clue: Clue) -> Vec<u64> {
-    let mut recorder = Recorder::default();
-    recorder.record(html).unwrap();
     let path = Path { steps: vec![Step { clues: vec![clue], is_child: false }] };
-    let ids = recorder.matches(SnapshotId(0), Selector { paths: vec![path] }).unwrap();
+    let ids = recorder(&[html]).matches(SnapshotId(0), Selector { paths: vec![path] }).unwrap();
     ids.iter().map(|id| id.0).collect()
+}
+
+fn best(html: &str) -> Choice {
+    recorder(&[html]).find(&with_text()).unwrap().best
 }
 
 #[test]
@@ -22,12 +26,6 @@ fn an_unknown_entity_matches_what_it_may_stand_for() {
     let page = "<p><a>Caf&eacute;</a><a>Café</a><a>Cafe</a></p>";
     assert_eq!(matched(page, Clue::OwnText("Café".into())), [1, 2]);
     assert_eq!(matched(page, Clue::OwnText("Cafe".into())), [3]);
-}
-
-fn best(html: &str) -> Choice {
-    let mut recorder = Recorder::default();
-    recorder.record(html).unwrap();
-    recorder.find(&Options { use_text: true, ..Options::default() }).unwrap().best
 }
 
 #[test]
