@@ -5,9 +5,14 @@ set -eu
 stet build --lib rust selectors.stet -o dist/rust
 cd hosts/rust
 cargo test --offline --quiet --release
-printed=$(cargo run --offline --quiet --release -- pages/monday.html pages/friday.html)
+
+shop() { cargo run --offline --quiet --release -- "$@" pages/monday.html pages/friday.html; }
+printed=$(shop)
 test "$printed" = 'best    #checkout .primary  (stable)
 backup  .actions [type="submit"]  (stable)'
+printed=$(shop --unstable id)
+test "$printed" = 'best    .actions .primary  (stable)
+backup  [action="/pay"] [type="submit"]  (stable)'
 
 customers() { cargo run --offline --quiet --release -- "$@" pages/customers.html; }
 test "$(customers)" = 'best    tr:nth-child(2) .del  (positional)'
