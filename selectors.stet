@@ -3,13 +3,12 @@
 
 import ./src/css_text { to_css }
 import ./src/finder { Finder, any_search_was_cut_short, has_searched_in_vain }
-import ./src/pages { ElementId, Pages, Target }
+import ./src/pages { Pages, Target, is_exact, same_elements }
+import ./src/previous { may_break_a_rule, still_works, was_inexact }
 import ./src/problem { Problem }
 import ./src/rules { PathLimit, Rules }
-import ./src/scoring { Stability }
+import ./src/scoring { Stability, stability_of }
 import ./src/selector { Clue, Selector }
-import ./src/survey { is_about_value, is_huge }
-import ./src/typing { relies_on_typing }
 import ./src/unstable { Unstable }
 
 const default_attempts = 2_000
@@ -150,7 +149,8 @@ export fn find(targets: [Target], options: Options) -> Found fails Problem {
   }
 
   var finder = Finder.new(targets, options.unstable, options.use_text)
-  previous = if options.previous is some(given) and still_works(given, targets, options) {
+  previous = if options.previous is some(given)
+      and still_works(given, targets, options.unstable, options.use_text) {
     options.previous
   } else {
     none
@@ -224,35 +224,6 @@ fn search_again(edit finder: Finder, max_attempts: Size) -> Selector? {
 fn in_any_round(edit finder: Finder, spent: [Clue], max_attempts: Size) -> Selector? {
   without_position(edit finder, spent, max_attempts)
     else finder.search(Rules { stability: :positional, spent, max_attempts })
-}
-
-// Whether a selector from the caller is exact, and has no clue that's ruled out.
-fn still_works(selector: Selector, targets: [Target], options: Options) -> Bool {
-  claim if succeeds and result {
-    options.unstable.allows(selector)
-      and selector.is_readable()
-      and (options.use_text or not selector.uses_text())
-  }
-
-  claim if succeeds and not result {
-    may_break_a_rule(selector, options.unstable) or was_inexact(selector, targets)
-  }
-
-  // This comes first, since a caller with text off is never asked about a text.
-  has_banned_clue = selector.has_clue(clue => {
-    options.unstable.forbids(clue) or is_huge(clue) or (clue.is_text() and not options.use_text)
-  })
-
-  not has_banned_clue and is_exact(selector, targets) and not relies_on_typing(selector, targets)
-}
-
-fn is_exact(selector: Selector, targets: [Target]) -> Bool {
-  for target in targets {
-    matched = Pages.matches(target.snapshot, selector)
-    if Set.of(matched) != Set.of(target.elements) { return false }
-  }
-
-  true
 }
 
 fn without_position(
@@ -352,35 +323,7 @@ fn confirm(take selector: Selector, targets: [Target]) -> Choice {
   Choice { css: to_css(selector), stability: stability_of(selector), uses_text, selector }
 }
 
-fn stability_of(selector: Selector) -> Stability {
-  if selector.has_clue(clue => clue is :position(_)) { return :positional }
-  if selector.has_clue(clue => scoring.stability(clue) is :fragile) { :fragile } else { :stable }
-}
-
 spec fn Found.choices(self) -> [Choice] { [@best] + @backups }
-
-spec fn same_elements(a: [ElementId], b: [ElementId]) -> Bool {
-  (every element in a { b.has(element) }) and (every element in b { a.has(element) })
-}
-
-spec fn was_inexact(selector: Selector, targets: [Target]) -> Bool {
-  any target in targets {
-    any Pages.matches(snapshot, asked) returned matched {
-      snapshot == target.snapshot
-        and asked == selector
-        and not same_elements(matched, target.elements)
-    }
-  }
-}
-
-// Whether it has a clue that's ruled out, or one that may be, depending on the pages and options.
-spec fn may_break_a_rule(selector: Selector, unstable: Unstable) -> Bool {
-  not unstable.allows(selector)
-    or not selector.is_readable()
-    or selector.uses_position()
-    or selector.uses_text()
-    or any clue: Clue { selector.mentions(clue) and is_about_value(clue) }
-}
 
 spec fn are_independent(earlier: Selector, later: Selector) -> Bool {
   every clue: Clue { not (earlier.mentions(clue) and later.relies_on(clue)) }

@@ -36,3 +36,17 @@ pub data Target { snapshot: SnapshotId, elements: List<ElementId> }
 
 // One element of one snapshot.
 pub data Place { snapshot: SnapshotId, element: ElementId }
+
+// Whether the caller says that the selector matches each target's elements, and no others.
+pub fn is_exact(selector: Selector, targets: [Target]) -> Bool {
+  for target in targets {
+    matched = Pages.matches(target.snapshot, selector)
+    if Set.of(matched) != Set.of(target.elements) { return false }
+  }
+
+  true
+}
+
+pub spec fn same_elements(a: [ElementId], b: [ElementId]) -> Bool {
+  (every element in a { b.has(element) }) and (every element in b { a.has(element) })
+}

@@ -168,3 +168,8 @@ fn looks_hashed(class: [u8]) -> Bool {
   hash = class.last_items(7).strip_prefix("__") else return false
   hash.size == 5 and hash.is_ascii() and hash.any(byte => byte is 'A'..='Z' | '0'..='9')
 }
+
+pub fn stability_of(selector: selector.Selector) -> Stability {
+  if selector.has_clue(clue => clue is :position(_)) { return :positional }
+  if selector.has_clue(clue => stability(clue) is :fragile) { :fragile } else { :stable }
+}

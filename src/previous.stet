@@ -1,14 +1,56 @@
-// Judges whether a selector from the caller relies on what someone typed. The spelling can't tell,
-// since `[value="on"]` is a clue to a radio button, and none to a text field.
+// Judges whether a previous selector, which comes from the caller, may be kept.
 
-import ./pages { Pages, Place, Target }
+import ./pages { Pages, Place, Target, is_exact, same_elements }
 import ./selector { Clue, Path, Selector }
-import ./survey { Privacy, Survey }
+import ./survey { Privacy, Survey, is_about_value, is_huge }
 import ./unstable { Unstable }
 
+// Whether a selector from the caller is exact, and has no clue that's ruled out.
+pub fn still_works(
+  selector: Selector,
+  targets: [Target],
+  unstable: Unstable,
+  use_text: Bool,
+) -> Bool {
+  claim if succeeds and result {
+    unstable.allows(selector) and selector.is_readable() and (use_text or not selector.uses_text())
+  }
+
+  claim if succeeds and not result {
+    may_break_a_rule(selector, unstable) or was_inexact(selector, targets)
+  }
+
+  // This comes first, since a caller with text off is never asked about a text.
+  has_banned_clue = selector.has_clue(clue => {
+    unstable.forbids(clue) or is_huge(clue) or (clue.is_text() and not use_text)
+  })
+
+  not has_banned_clue and is_exact(selector, targets) and not relies_on_typing(selector, targets)
+}
+
+// Whether it has a clue that's ruled out, or one that may be, depending on the pages and options.
+pub spec fn may_break_a_rule(selector: Selector, unstable: Unstable) -> Bool {
+  not unstable.allows(selector)
+    or not selector.is_readable()
+    or selector.uses_position()
+    or selector.uses_text()
+    or any clue: Clue { selector.mentions(clue) and is_about_value(clue) }
+}
+
+pub spec fn was_inexact(selector: Selector, targets: [Target]) -> Bool {
+  any target in targets {
+    any Pages.matches(snapshot, asked) returned matched {
+      snapshot == target.snapshot
+        and asked == selector
+        and not same_elements(matched, target.elements)
+    }
+  }
+}
+
 // Whether it takes a typed-in field's value or a private text for an exact selector to match one of
-// the chosen elements, or for one of its paths to match at all.
-pub fn relies_on_typing(selector: Selector, targets: [Target]) -> Bool {
+// the chosen elements, or for one of its paths to match at all. The spelling can't tell, since
+// `[value="on"]` is a clue to a radio button, and none to a text field.
+fn relies_on_typing(selector: Selector, targets: [Target]) -> Bool {
   if not selector.has_clue(clue => clue.is_text() or names_value(clue)) { return false }
 
   // The survey is a new one, so that nothing that's asked here can sway a search.
