@@ -1,8 +1,10 @@
 // Judges whether a previous selector, which comes from the caller, may be kept.
 
+import ./clues { is_huge }
 import ./pages { Pages, Place, Target, is_exact, same_elements }
 import ./selector { Clue, Path, Selector }
-import ./survey { Privacy, Survey, is_about_value, is_huge }
+import ./survey { Privacy, Survey }
+import ./typing { is_about_value, names_value }
 import ./unstable { Unstable }
 
 // Whether a selector from the caller is exact, and has no clue that's ruled out.
@@ -131,12 +133,4 @@ fn places_matching(selector: Selector, targets: [Target]) -> List<Place> {
     Pages.matches(target.snapshot, selector)
       .map(element => Place { snapshot: target.snapshot, element })
   })
-}
-
-fn names_value(clue: Clue) -> Bool {
-  match clue {
-    :attribute(attribute) => attribute.name.equals_no_case_ascii("value")
-    :has_attribute(name) => name.equals_no_case_ascii("value")
-    else => false
-  }
 }

@@ -1,9 +1,10 @@
 // Remembers what the caller has said about elements, so that each is asked about only once.
 
-import ./pages { Element, ElementId, Pages, Place, SnapshotId }
+import ./clues { Quotable, clues_of, value_clues_of }
+import ./pages { ElementId, Pages, Place, SnapshotId }
 import ./problem { Problem }
-import ./selector { Attribute, Clue, Selector, fits_length_limit, html_spaces, is_from_text }
-import ./texts { Quotable, is_private, max_text_bytes }
+import ./selector { Clue, Selector, fits_length_limit, is_from_text }
+import ./typing { is_private, is_typed_into }
 import ./unstable { Unstable }
 
 // A clue's number in a Survey. The search compares these, and not the text.
@@ -69,9 +70,8 @@ pub fn Survey.lineage(edit self, place: Place) -> Lineage {
   var lineage = nodes.map(node => node.profile)
   if not @use_text { return lineage }
 
-  last_private = nodes.find_last_where(node => node.is_private) else -1
   var is_large = false
-  for level in last_private + 1..nodes.size {
+  for level in first_plain_level(nodes)..nodes.size {
     node = nodes[level]
     var clues = List<Clue>()
     if node.text is some(text) { clues.push(:own_text(text)) }
@@ -163,12 +163,18 @@ pub fn Survey.privacy_to_root(edit self, place: Place) -> List<Privacy> {
   require @use_text
 
   nodes = @nodes_to_root(place)
-  last_private = nodes.find_last_where(node => node.is_private) else -1
+  first_plain = first_plain_level(nodes)
   List.filled_by(nodes.size, level => Privacy {
     place: nodes[level].place,
     has_typed_value: nodes[level].is_typed_in,
-    has_private_text: level <= last_private,
+    has_private_text: level < first_plain,
   })
+}
+
+// Whatever is inside a private element is private too, so the texts below this level all are.
+fn first_plain_level(nodes_to_root: [Node]) -> Size {
+  outermost = nodes_to_root.find_last_where(node => node.is_private) else return 0
+  outermost + 1
 }
 
 fn Survey.nodes_to_root(edit self, place: Place) -> List<Node> {
@@ -229,113 +235,4 @@ fn Survey.number(edit self, clues: [Clue]) -> List<ClueId> {
   }
 
   ids.into_list()
-}
-
-fn clues_of(element: Element) -> List<Clue> {
-  claim every clue in result { fits_length_limit(clue) and not is_from_text(clue) }
-  claim if is_typed_in_field(element) {
-    every clue in result { not is_about_value(clue) }
-  }
-
-  var clues = List<Clue>()
-  if not element.tag.has(0) { clues.push(:tag(element.tag)) }  // CSS has no way to write a NUL.
-  clues.push(:position(element.position))
-  if element.parent is none { clues.push(:root) }
-
-  is_typed_in = is_typed_into(element)
-  for attribute in element.attributes {
-    // It may be a password, and the field is empty when the test is replayed.
-    if is_typed_in and attribute.name.equals_no_case_ascii("value") { continue }
-    clues.append(attribute_clues(attribute))
-  }
-
-  clues
-}
-
-fn value_clues_of(element: Element) -> List<Clue> {
-  element.attributes
-    .filter(attribute => attribute.name.equals_no_case_ascii("value"))
-    .flat_map(attribute_clues)
-}
-
-// Nobody could read a selector with a longer class or value.
-const max_value_bytes = 200
-
-pub fn is_huge(clue: Clue) -> Bool {
-  claim result != fits_length_limit(clue)
-
-  match clue {
-    :class(name) => name.size > max_value_bytes
-    :attribute(attribute) => attribute.value.size > max_value_bytes
-    :own_text(text) | :contained_text(text) => text.size > max_text_bytes
-    :tag(_) | :has_attribute(_) | :root | :position(_) => false
-  }
-}
-
-fn attribute_clues(attribute: Attribute) -> List<Clue> {
-  claim every clue in result { fits_length_limit(clue) and not is_from_text(clue) }
-  claim every clue in result {
-    if is_about_value(clue) { attribute.name.equals_no_case_ascii("value") }
-  }
-
-  var clues = List<Clue>()
-  if attribute.name.has(0) or attribute.value.has(0) { return clues }
-
-  if attribute.name.equals_no_case_ascii("class") {
-    for name in attribute.value.split_in(html_spaces) {
-      if 0 < name.size <= max_value_bytes { clues.push(:class(name)) }
-    }
-  } else {
-    if attribute.value.size <= max_value_bytes { clues.push(:attribute(attribute)) }
-
-    // That an element has some id says nothing about what it is.
-    if attribute.name != "id" { clues.push(:has_attribute(attribute.name)) }
-  }
-
-  clues
-}
-
-const fixed_value_types: List<Text> = ["radio", "checkbox", "submit", "button", "reset"]
-
-fn is_typed_into(element: Element) -> Bool {
-  claim result == is_typed_in_field(element)
-
-  is_input = element.tag.equals_no_case_ascii("input")
-  var has_type = false
-  for attribute in element.attributes {
-    if not attribute.name.equals_no_case_ascii("type") { continue }
-
-    has_type = true
-    is_fixed = fixed_value_types.any(fixed => attribute.value.equals_no_case_ascii(fixed))
-    if attribute.value.equals_no_case_ascii("password") or (is_input and not is_fixed) {
-      return true
-    }
-  }
-
-  element.tag.equals_no_case_ascii("textarea") or (is_input and not has_type)
-}
-
-// What NOTES.md means by a typed-in field. Keep this apart from the code that it judges.
-spec fn is_typed_in_field(element: Element) -> Bool {
-  is_input = element.tag.equals_no_case_ascii("input")
-  element.tag.equals_no_case_ascii("textarea")
-    or (is_input and every own in element.attributes { not own.name.equals_no_case_ascii("type") })
-    or any own in element.attributes {
-      own.name.equals_no_case_ascii("type")
-        and (own.value.equals_no_case_ascii("password")
-          or (is_input and not has_fixed_value(own.value)))
-    }
-}
-
-spec fn has_fixed_value(input_type: Str) -> Bool {
-  input_type.equals_no_case_ascii("radio")
-    or input_type.equals_no_case_ascii("checkbox")
-    or input_type.equals_no_case_ascii("submit")
-    or input_type.equals_no_case_ascii("button")
-    or input_type.equals_no_case_ascii("reset")
-}
-
-pub spec fn is_about_value(clue: Clue) -> Bool {
-  (clue is :attribute(attribute) and attribute.name.equals_no_case_ascii("value"))
-    or (clue is :has_attribute(name) and name.equals_no_case_ascii("value"))
 }
