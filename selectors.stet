@@ -1,6 +1,7 @@
 // Finds short, durable selectors for chosen elements of a page. The caller keeps the pages, and
 // answers questions about them through `Pages`.
 
+import ./src/clues { has_nothing_huge }
 import ./src/css_text { to_css }
 import ./src/finder { Finder, any_search_was_cut_short, has_searched_in_vain }
 import ./src/pages { Pages, Target, is_exact, same_elements }
@@ -76,7 +77,7 @@ export fn find(targets: [Target], options: Options) -> Found fails Problem {
 
   // **Nothing huge.**
   claim if succeeds {
-    every choice in result.choices() { choice.selector.is_readable() }
+    every choice in result.choices() { has_nothing_huge(choice.selector) }
   }
 
   // **Position last.**
@@ -205,7 +206,7 @@ fn search_again(edit finder: Finder, max_attempts: Size) -> Selector? {
 
   claim if succeeds and result is some(selector) {
     finder.unstable().allows(selector)
-      and selector.is_readable()
+      and has_nothing_huge(selector)
       and (finder.may_use_text() or not selector.uses_text())
   }
 
@@ -244,7 +245,7 @@ fn without_position(
 
   claim if succeeds and result is some(selector) {
     finder.unstable().allows(selector)
-      and selector.is_readable()
+      and has_nothing_huge(selector)
       and (finder.may_use_text() or not selector.uses_text())
       and not selector.uses_position()
       and not (max_paths is some(most) and selector.paths.size > most)
@@ -271,7 +272,7 @@ fn find_backups(
   claim if succeeds {
     every at, backup in result {
       (old finder.unstable()).allows(backup)
-        and backup.is_readable()
+        and has_nothing_huge(backup)
         and (old finder.may_use_text() or not backup.uses_text())
         and not backup.uses_position()
         and backup.paths.size <= max_backup_paths

@@ -1,75 +1,99 @@
-// What may be a clue.
+// What may be a clue. Nothing that's huge is one, and nor is what someone typed (see typing.stet).
 
 import ./pages { Element }
-import ./selector { Attribute, Clue, fits_length_limit, html_spaces, is_from_text }
-import ./typing { is_about_value, is_typed_in_field, is_typed_into }
+import ./selector { Attribute, Clue, Name, Path, Selector, html_spaces, is_from_text }
+import ./typing { is_about_value, is_typed_in_field, is_typed_into, names_value }
 
-pub fn clues_of(element: Element) -> List<Clue> {
-  claim every clue in result { fits_length_limit(clue) and not is_from_text(clue) }
-  claim if is_typed_in_field(element) {
-    every clue in result { not is_about_value(clue) }
-  }
-
-  var clues = List<Clue>()
-  if not element.tag.has(0) { clues.push(:tag(element.tag)) }  // CSS has no way to write a NUL.
-  clues.push(:position(element.position))
-  if element.parent is none { clues.push(:root) }
-
-  is_typed_in = is_typed_into(element)
-  for attribute in element.attributes {
-    // It may be a password, and the field is empty when the test is replayed.
-    if is_typed_in and attribute.name.equals_no_case_ascii("value") { continue }
-    clues.append(attribute_clues(attribute))
-  }
-
-  clues
-}
-
-pub fn value_clues_of(element: Element) -> List<Clue> {
-  element.attributes
-    .filter(attribute => attribute.name.equals_no_case_ascii("value"))
-    .flat_map(attribute_clues)
-}
-
-// Nobody could read a selector with a longer class or value.
-const max_value_bytes = 200
-
-// Nobody could read a selector with a longer text.
-pub const max_text_bytes = 200
-
-// A text that a selector can hold. CSS has no way to write a NUL.
-pub type Quotable = Text where 0 < it.size <= max_text_bytes and not it.has(0)
+// Nobody could read a selector with a longer class, value or text.
+const max_clue_bytes = 200
 
 pub fn is_huge(clue: Clue) -> Bool {
-  claim result != fits_length_limit(clue)
+  claim result == counts_as_huge(clue)
 
+  size = match clue {
+    :class(name) => name.size
+    :attribute(attribute) => attribute.value.size
+    :own_text(text) | :contained_text(text) => text.size
+    :tag(_) | :has_attribute(_) | :root | :position(_) => return false
+  }
+
+  size > max_clue_bytes
+}
+
+// What NOTES.md means by huge. Keep this apart from the code that it judges.
+pub spec fn counts_as_huge(clue: Clue) -> Bool {
   match clue {
-    :class(name) => name.size > max_value_bytes
-    :attribute(attribute) => attribute.value.size > max_value_bytes
-    :own_text(text) | :contained_text(text) => text.size > max_text_bytes
+    :class(name) => name.size > 200
+    :attribute(attribute) => attribute.value.size > 200
+    :own_text(text) | :contained_text(text) => text.size > 200
     :tag(_) | :has_attribute(_) | :root | :position(_) => false
   }
 }
 
-fn attribute_clues(attribute: Attribute) -> List<Clue> {
-  claim every clue in result { fits_length_limit(clue) and not is_from_text(clue) }
-  claim every clue in result {
-    if is_about_value(clue) { attribute.name.equals_no_case_ascii("value") }
+pub spec fn path_has_nothing_huge(path: Path) -> Bool {
+  every step in path.steps {
+    every clue in step.clues { not counts_as_huge(clue) }
   }
+}
+
+pub spec fn has_nothing_huge(selector: Selector) -> Bool {
+  every path in selector.paths { path_has_nothing_huge(path) }
+}
+
+// A text that may be a clue, unless it's private. CSS has no way to write a NUL.
+pub type Quotable = Text where not it.is_empty() and not is_huge(:own_text(it)) and not it.has(0)
+
+// The clues from an element's tag, position and attributes.
+pub data MarkupClues {
+  usable: List<Clue>,
+  is_typed_in: Bool,
+  // What a typed-in field's value makes it match, though it's no clue to the field.
+  typed: List<Clue> = [],
+}
+
+pub fn clues_of(take element: Element) -> MarkupClues {
+  claim every clue in result.usable { not counts_as_huge(clue) and not is_from_text(clue) }
+  claim every clue in result.typed { not counts_as_huge(clue) and is_about_value(clue) }
+  claim if is_typed_in_field(old element) {
+    every clue in result.usable { not is_about_value(clue) }
+  }
+
+  is_typed_in = is_typed_into(element)
+  var usable = all_markup_clues(element)
+  usable.retain(clue => not is_huge(clue))
+  if not is_typed_in { return MarkupClues { usable, is_typed_in } }
+
+  typed = usable.filter(names_value)
+  usable.retain(clue => not names_value(clue))
+  MarkupClues { usable, is_typed_in, typed }
+}
+
+// Returns those that CSS can write, even the huge and the typed.
+fn all_markup_clues(take element: Element) -> List<Clue> {
+  claim every clue in result { not is_from_text(clue) }
 
   var clues = List<Clue>()
-  if attribute.name.has(0) or attribute.value.has(0) { return clues }
+  if not element.tag.has(0) { clues.push(:tag(take element.tag)) }
+  clues.push(:position(element.position))
+  if element.parent is none { clues.push(:root) }
+  for attribute in take element.attributes { clues.append(attribute_clues(attribute)) }
+  clues
+}
 
-  if attribute.name.equals_no_case_ascii("class") {
-    for name in attribute.value.split_in(html_spaces) {
-      if 0 < name.size <= max_value_bytes { clues.push(:class(name)) }
-    }
-  } else {
-    if attribute.value.size <= max_value_bytes { clues.push(:attribute(attribute)) }
-
-    // That an element has some id says nothing about what it is.
-    if attribute.name != "id" { clues.push(:has_attribute(attribute.name)) }
+fn attribute_clues(take attribute: Attribute) -> List<Clue> {
+  claim every clue in result { not is_from_text(clue) }
+  claim every clue in result {
+    if is_about_value(clue) { (old attribute).name.equals_no_case_ascii("value") }
   }
 
-  clues
+  if attribute.name.has(0) or attribute.value.has(0) { return [] }
+  if attribute.name.equals_no_case_ascii("class") {
+    return attribute.value.split_in(html_spaces).filter_map(word => Clue.class(try Name.of(word)))
+  }
+
+  // That an element has some id says nothing about what it is.
+  if attribute.name == "id" { return [:attribute(attribute)] }
+
+  presence = Clue.has_attribute(attribute.name)
+  [:attribute(attribute), presence]
 }

@@ -6,12 +6,12 @@ test "classes are split at any HTML space, and a value with a NUL is no clue" {
     Attribute { name: "class", value: " a\n\tb\u{c}c\u{a0}d " },
     Attribute { name: "title", value: "a\u{0}b" },
   ]
-  clues = clues_of(Element { tag: "p", attributes, parent: ElementId(0), position: 1 })
+  clues = clues_of(Element { tag: "p", attributes, parent: ElementId(0), position: 1 }).usable
   expect clues[2..] == [:class("a"), :class("b"), :class("c\u{a0}d")]
 }
 
 fn has_value_clue(line: Str) -> Bool {
-  clues_of(FakePages.new([line]).snapshots[0][0]).any(clue => match clue {
+  clues_of(FakePages.new([line]).snapshots[0][0]).usable.any(clue => match clue {
     :attribute(attribute) => attribute.name.lower_ascii() == "value"
     :has_attribute(name) => name.lower_ascii() == "value"
     else => false

@@ -1,5 +1,6 @@
 // Builds a whole selector from the paths that the search finds.
 
+import ./clues { has_nothing_huge }
 import ./description { Description }
 import ./job { Goal, Job }
 import ./pages { Target }
@@ -64,7 +65,7 @@ pub fn Finder.search(edit self, rules: Rules) -> Selector? {
 
   claim if succeeds and result is some(selector) {
     @unstable().allows(selector)
-      and selector.is_readable()
+      and has_nothing_huge(selector)
       and not rules.is_too_long(selector.paths.size)
       and (@may_use_text() or not selector.uses_text())
       and (rules.stability is :positional or not selector.uses_position())

@@ -180,10 +180,10 @@ pub fn clues_at(pages: FakePages, place: Place) -> List<Clue> {
     }
   }
 
-  clues.filter(is_readable)
+  clues.filter(is_short_and_writable)
 }
 
-fn is_readable(clue: Clue) -> Bool {
+fn is_short_and_writable(clue: Clue) -> Bool {
   match clue {
     :own_text(text) | :contained_text(text) => text.size <= 200 and not text.has(0)
     :class(name) => name.size <= 200
@@ -210,7 +210,9 @@ pub fn may_keep(pages: FakePages, selector: Selector, unstable: Unstable, use_te
       matched_places(pages, path).is_empty() == matched_places(replayed, path).is_empty()
     })
     and clues_in(selector).all(clue => {
-      not is_marked(clue, unstable) and is_readable(clue) and (use_text or text_of(clue) is none)
+      not is_marked(clue, unstable)
+        and is_short_and_writable(clue)
+        and (use_text or text_of(clue) is none)
     })
 }
 

@@ -1,6 +1,6 @@
 // Judges whether a previous selector, which comes from the caller, may be kept.
 
-import ./clues { is_huge }
+import ./clues { has_nothing_huge, is_huge }
 import ./pages { Pages, Place, Target, is_exact, same_elements }
 import ./selector { Clue, Path, Selector }
 import ./survey { Privacy, Survey }
@@ -15,7 +15,9 @@ pub fn still_works(
   use_text: Bool,
 ) -> Bool {
   claim if succeeds and result {
-    unstable.allows(selector) and selector.is_readable() and (use_text or not selector.uses_text())
+    unstable.allows(selector)
+      and has_nothing_huge(selector)
+      and (use_text or not selector.uses_text())
   }
 
   claim if succeeds and not result {
@@ -33,7 +35,7 @@ pub fn still_works(
 // Whether it has a clue that's ruled out, or one that may be, depending on the pages and options.
 pub spec fn may_break_a_rule(selector: Selector, unstable: Unstable) -> Bool {
   not unstable.allows(selector)
-    or not selector.is_readable()
+    or not has_nothing_huge(selector)
     or selector.uses_position()
     or selector.uses_text()
     or any clue: Clue { selector.mentions(clue) and is_about_value(clue) }

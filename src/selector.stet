@@ -170,24 +170,3 @@ pub spec fn Selector.relies_on(self, clue: Clue) -> Bool {
     }
   }
 }
-
-// NOTES.md's limit on a class, an attribute's value or a text. Keep this apart from the code that
-// it judges.
-pub spec fn fits_length_limit(clue: Clue) -> Bool {
-  match clue {
-    :class(name) => name.size <= 200
-    :attribute(attribute) => attribute.value.size <= 200
-    :own_text(text) | :contained_text(text) => text.size <= 200
-    :tag(_) | :has_attribute(_) | :root | :position(_) => true
-  }
-}
-
-pub spec fn Path.is_readable(self) -> Bool {
-  every step in @steps {
-    every clue in step.clues { fits_length_limit(clue) }
-  }
-}
-
-pub spec fn Selector.is_readable(self) -> Bool {
-  every path in @paths { path.is_readable() }
-}

@@ -1,10 +1,10 @@
 // Remembers what the caller has said about elements, so that each is asked about only once.
 
-import ./clues { Quotable, clues_of, value_clues_of }
+import ./clues { MarkupClues, Quotable, clues_of, counts_as_huge }
 import ./pages { ElementId, Pages, Place, SnapshotId }
 import ./problem { Problem }
-import ./selector { Clue, Selector, fits_length_limit, is_from_text }
-import ./typing { is_private, is_typed_into }
+import ./selector { Clue, Selector, is_from_text }
+import ./typing { is_private }
 import ./unstable { Unstable }
 
 // A clue's number in a Survey. The search compares these, and not the text.
@@ -27,7 +27,6 @@ type Node {
   // This has no clue from text.
   profile: Frozen<Profile>,
   is_typed_in: Bool,
-  // What a typed-in field's value makes it match, though it's no clue to the field.
   typed: List<Clue>,
   // An ancestor may still make this private. It's none with text off.
   text: Quotable?,
@@ -50,7 +49,7 @@ pub type Survey {
   // For each contained text that has been located, all the elements that it matches.
   containers: Map<ClueId, Set<Place>> = Map(),
 }
-  claim every clue in @clues { not @unstable.marks(clue) and fits_length_limit(clue) }
+  claim every clue in @clues { not @unstable.marks(clue) and not counts_as_huge(clue) }
   claim every clue in @clues { @use_text or not is_from_text(clue) }
 
 pub fn Survey.new(unstable: Unstable, use_text: Bool = false) -> Survey {
@@ -58,7 +57,7 @@ pub fn Survey.new(unstable: Unstable, use_text: Bool = false) -> Survey {
 }
 
 pub fn Survey.clue(self, id: ClueId) -> read Clue {
-  claim not @unstable.marks(result) and fits_length_limit(result)
+  claim not @unstable.marks(result) and not counts_as_huge(result)
   claim @use_text or not is_from_text(result)
 
   @clues.key_at(Int(id))
@@ -94,7 +93,7 @@ const max_descendants = 50
 // Returns none if it's too large to give any.
 fn Survey.contained_texts(edit self, place: Place) -> List<Clue>? {
   claim if succeeds and result is some(clues) {
-    every clue in clues { fits_length_limit(clue) }
+    every clue in clues { not counts_as_huge(clue) }
   }
 
   var clues = List<Clue>(), descendants = 0
@@ -206,17 +205,12 @@ fn Survey.node(edit self, place: Place) -> Node {
   if @nodes.get(place) is some(known) { return known }
 
   element = Pages.element(place.snapshot, place.element) else fail Problem.unknown_element(place)
-  is_typed_in = is_typed_into(element)
-  node = Node {
-    place,
-    profile: Frozen.of(Profile { clues: @number(clues_of(element)) }),
-    is_typed_in,
-    typed: if is_typed_in { value_clues_of(element) } else { [] },
-    text: if @use_text { Quotable.of(element.text) } else { none },
-    is_private: @use_text and is_private(element),
-    parent: element.parent,
-  }
-
+  text = if @use_text { Quotable.of(element.text) } else { none }
+  hides_text = @use_text and is_private(element)
+  parent = element.parent
+  MarkupClues { usable, is_typed_in, typed } = clues_of(element)
+  profile = Frozen.of(Profile { clues: @number(usable) })
+  node = Node { place, profile, is_typed_in, typed, text, is_private: hides_text, parent }
   @nodes[place] = node
   node
 }
@@ -224,7 +218,7 @@ fn Survey.node(edit self, place: Place) -> Node {
 // Returns the number of each clue that isn't forbidden, in order and without repeats.
 fn Survey.number(edit self, clues: [Clue]) -> List<ClueId> {
   proved require every clue in clues {
-    fits_length_limit(clue) and (@use_text or not is_from_text(clue))
+    not counts_as_huge(clue) and (@use_text or not is_from_text(clue))
   }
 
   var ids = Set<ClueId>()

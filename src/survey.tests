@@ -1,5 +1,6 @@
 import ./fake_pages { FakePages }
 import ./pages { SnapshotId }
+import ./selector { Attribute }
 
 fn place(element: u64) -> Place {
   Place { snapshot: SnapshotId(0), element: ElementId(element) }
@@ -17,8 +18,8 @@ const form = """
 
 test "a lineage has each allowed clue once" with Pages = FakePages.new([form]) {
   var survey = Survey.new(Unstable { attributes: ["data-*"], classes: ["x-*"] })
-  submit = selector.Attribute { name: "type", value: "submit" }
-  login = selector.Attribute { name: "id", value: "login" }
+  submit = Attribute { name: "type", value: "submit" }
+  login = Attribute { name: "id", value: "login" }
   expect survey.clues_by_level(2) == [
     [:tag("button"), :position(2), :attribute(submit), :has_attribute("type"), :class("big")],
     [:tag("form"), :position(1), :root, :attribute(login)],
