@@ -1,7 +1,7 @@
 // Finds short, durable selectors for chosen elements of a page. The caller keeps the pages, and
 // answers questions about them through `Pages`.
 
-import ./src/clues { has_nothing_huge }
+import ./src/clues { CluePolicy, has_nothing_huge }
 import ./src/css_text { to_css }
 import ./src/finder { Finder, any_search_was_cut_short, has_searched_in_vain }
 import ./src/pages { Pages, Target, is_exact, same_elements }
@@ -149,9 +149,9 @@ export fn find(targets: [Target], options: Options) -> Found fails Problem {
     may_break_a_rule(given, options.unstable) or was_inexact(given, targets)
   }
 
-  var finder = Finder.new(targets, options.unstable, options.use_text)
-  previous = if options.previous is some(given)
-      and still_works(given, targets, options.unstable, options.use_text) {
+  policy = CluePolicy { unstable: options.unstable, use_text: options.use_text }
+  var finder = Finder.new(targets, policy)
+  previous = if options.previous is some(given) and still_works(given, targets, policy) {
     options.previous
   } else {
     none
@@ -198,17 +198,12 @@ fn find_best(edit finder: Finder, take previous: Selector?, max_attempts: Size) 
 // more attempts. This makes the very searches that a call would with the default limit, or with
 // `class` marked, so it finds whatever those find.
 fn search_again(edit finder: Finder, max_attempts: Size) -> Selector? {
-  claim finder.unstable() == old finder.unstable()
-  claim finder.may_use_text() == old finder.may_use_text()
+  claim finder.policy() == old finder.policy()
   claim if succeeds {
     finder.was_cut_short == (old finder.was_cut_short or any_search_was_cut_short())
   }
 
-  claim if succeeds and result is some(selector) {
-    finder.unstable().allows(selector)
-      and has_nothing_huge(selector)
-      and (finder.may_use_text() or not selector.uses_text())
-  }
+  claim if succeeds and result is some(selector) { finder.policy().allows(selector) }
 
   is_raised = max_attempts > default_attempts
   if is_raised and in_any_round(edit finder, [], default_attempts) is some(selector) {
@@ -233,8 +228,7 @@ fn without_position(
   max_attempts: Size,
   max_paths: PathLimit? = none,
 ) -> Selector? {
-  claim finder.unstable() == old finder.unstable()
-  claim finder.may_use_text() == old finder.may_use_text()
+  claim finder.policy() == old finder.policy()
   claim if succeeds {
     finder.was_cut_short == (old finder.was_cut_short or any_search_was_cut_short())
   }
@@ -244,9 +238,7 @@ fn without_position(
   }
 
   claim if succeeds and result is some(selector) {
-    finder.unstable().allows(selector)
-      and has_nothing_huge(selector)
-      and (finder.may_use_text() or not selector.uses_text())
+    finder.policy().allows(selector)
       and not selector.uses_position()
       and not (max_paths is some(most) and selector.paths.size > most)
       and every clue in spent { not selector.relies_on(clue) }
@@ -271,9 +263,7 @@ fn find_backups(
 
   claim if succeeds {
     every at, backup in result {
-      (old finder.unstable()).allows(backup)
-        and has_nothing_huge(backup)
-        and (old finder.may_use_text() or not backup.uses_text())
+      (old finder.policy()).allows(backup)
         and not backup.uses_position()
         and backup.paths.size <= max_backup_paths
         and are_independent(best, backup)

@@ -1,8 +1,35 @@
-// What may be a clue. Nothing that's huge is one, and nor is what someone typed (see typing.stet).
+// What may be a clue. `CluePolicy` bans some clues wherever they come from. Others are ruled out
+// only on an element where someone may have typed them, as typing.stet defines.
 
 import ./pages { Element }
 import ./selector { Attribute, Clue, Name, Path, Selector, html_spaces, is_from_text }
 import ./typing { is_about_value, is_typed_in_field, is_typed_into, names_value }
+import ./unstable { Unstable }
+
+// Which clues the selectors of one call may have, whether they're found or kept. Each has to be
+// unmarked and not huge, and can be a text only on request.
+pub data CluePolicy { unstable: Unstable = Unstable {}, use_text: Bool = false }
+
+pub fn CluePolicy.bans(self, clue: Clue) -> Bool {
+  claim result != @allows_clue(clue)
+
+  @unstable.forbids(clue) or is_huge(clue) or (clue.is_text() and not @use_text)
+}
+
+// What the policy means. Keep this apart from the code that it judges.
+pub spec fn CluePolicy.allows_clue(self, clue: Clue) -> Bool {
+  not @unstable.marks(clue) and not counts_as_huge(clue) and (@use_text or not is_from_text(clue))
+}
+
+pub spec fn CluePolicy.allows_path(self, path: Path) -> Bool {
+  every step in path.steps {
+    every clue in step.clues { @allows_clue(clue) }
+  }
+}
+
+pub spec fn CluePolicy.allows(self, selector: Selector) -> Bool {
+  every path in selector.paths { @allows_path(path) }
+}
 
 // Nobody could read a selector with a longer class, value or text.
 const max_clue_bytes = 200
@@ -30,14 +57,12 @@ pub spec fn counts_as_huge(clue: Clue) -> Bool {
   }
 }
 
-pub spec fn path_has_nothing_huge(path: Path) -> Bool {
-  every step in path.steps {
-    every clue in step.clues { not counts_as_huge(clue) }
-  }
-}
-
 pub spec fn has_nothing_huge(selector: Selector) -> Bool {
-  every path in selector.paths { path_has_nothing_huge(path) }
+  every path in selector.paths {
+    every step in path.steps {
+      every clue in step.clues { not counts_as_huge(clue) }
+    }
+  }
 }
 
 // A text that may be a clue, unless it's private. CSS has no way to write a NUL.

@@ -1,7 +1,6 @@
 // The search's own form of a path, which is a set of facts about one element and its ancestors.
 // Adding a fact never makes a description match more, and the whole search rests on that.
 
-import ./clues { path_has_nothing_huge }
 import ./selector { Clue, Path, Step }
 import ./survey { ClueId, Lineage, Profile, Survey }
 
@@ -128,8 +127,7 @@ fn place_run(run: [Fact], lineage: Lineage, first_free: Int, survey: Survey) -> 
 
 pub fn Description.path(self, survey: Survey) -> Path {
   require @unnamed_level(survey) is none
-  claim survey.unstable.allows_path(result) and path_has_nothing_huge(result)
-  claim survey.use_text or not result.uses_text()
+  claim survey.policy.allows_path(result)
 
   var steps = List<Step>(), is_child = false
   for facts in reverse @facts.chunks_by(fact => fact.level).list() {

@@ -3,7 +3,6 @@ import ./css_text { to_css }
 import ./fake_pages { FakePages, random_outline, select_all }
 import ./pages { ElementId, Pages, Place, SnapshotId }
 import ./selector { Selector }
-import ./unstable { Unstable }
 
 fn place(element: Int) -> Place {
   Place { snapshot: SnapshotId(0), element: ElementId(u64(element)) }
@@ -15,7 +14,7 @@ fn tag(lineage: Lineage, level: Size) -> Fact {
 }
 
 test "each level becomes a step" with Pages = FakePages.new(["main\n div\n  ul\n   li"]) {
-  var survey = Survey.new(Unstable {}), description = Description()
+  var survey = Survey.new(), description = Description()
   lineage = survey.lineage(place(3))
   expect description.unnamed_level(survey) == 0
 
@@ -30,7 +29,7 @@ test "each level becomes a step" with Pages = FakePages.new(["main\n div\n  ul\n
 }
 
 test "a description fits what its path matches, and fits no more as it grows" (seed: u64) {
-  var rng = random.new(seed), survey = Survey.new(Unstable {}), description = Description()
+  var rng = random.new(seed), survey = Survey.new(), description = Description()
   pages = FakePages.new([random_outline(edit rng, 16)])
   with Pages = pages {
     lineages = List.filled_by(16, at => survey.lineage(place(at)))

@@ -1,6 +1,6 @@
 // Builds a whole selector from the paths that the search finds.
 
-import ./clues { has_nothing_huge }
+import ./clues { CluePolicy }
 import ./description { Description }
 import ./job { Goal, Job }
 import ./pages { Target }
@@ -9,23 +9,19 @@ import ./rules { Rules }
 import ./scoring { Stability }
 import ./selector { Clue, Selector }
 import ./survey { Survey }
-import ./unstable { Unstable }
 
 // What all the searches of one call share.
 pub type Finder { job: Job, survey: Survey, pub readonly was_cut_short: Bool = false }
 
-pub fn Finder.new(targets: [Target], unstable: Unstable, use_text: Bool) -> Finder {
-  claim if succeeds { result.unstable() == unstable and not result.was_cut_short }
-  claim if succeeds { result.may_use_text() == use_text }
+pub fn Finder.new(targets: [Target], policy: CluePolicy) -> Finder {
+  claim if succeeds { result.policy() == policy and not result.was_cut_short }
 
-  var survey = Survey.new(unstable, use_text)
+  var survey = Survey.new(policy)
   job = Job.new(targets, edit survey)
   Finder { job, survey }
 }
 
-pub spec fn Finder.unstable(self) -> Unstable { @survey.unstable }
-
-pub spec fn Finder.may_use_text(self) -> Bool { @survey.use_text }
+pub spec fn Finder.policy(self) -> CluePolicy { @survey.policy }
 
 // Whether `find_path` was given these rules and this limit, and came back with nothing, both for
 // one path to all the chosen elements and for a path of a list. It takes two elements to need a
@@ -53,8 +49,7 @@ pub spec fn any_search_was_cut_short() -> Bool {
 
 // Returns a selector for all the chosen elements that keeps to the rules, if it finds one.
 pub fn Finder.search(edit self, rules: Rules) -> Selector? {
-  claim @unstable() == old @unstable()
-  claim @may_use_text() == old @may_use_text()
+  claim @policy() == old @policy()
   claim if succeeds {
     @was_cut_short == (old @was_cut_short or any_search_was_cut_short())
   }
@@ -64,10 +59,8 @@ pub fn Finder.search(edit self, rules: Rules) -> Selector? {
   }
 
   claim if succeeds and result is some(selector) {
-    @unstable().allows(selector)
-      and has_nothing_huge(selector)
+    @policy().allows(selector)
       and not rules.is_too_long(selector.paths.size)
-      and (@may_use_text() or not selector.uses_text())
       and (rules.stability is :positional or not selector.uses_position())
       and every clue in rules.spent { not selector.relies_on(clue) }
   }

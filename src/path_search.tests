@@ -1,4 +1,5 @@
 import random
+import ./clues { CluePolicy }
 import ./css_reader { is_same_selector }
 import ./css_text { to_css }
 import ./fake_pages { FakePages, random_outline, select_all }
@@ -15,7 +16,7 @@ fn search(
   unstable: Unstable = Unstable {},
   use_text: Bool = false,
 ) -> Path? {
-  var survey = Survey.new(unstable, use_text)
+  var survey = Survey.new(CluePolicy { unstable, use_text })
   with Pages = pages {
     job = Job.new(pages.targets, edit survey)
     outcome = find_path(job, job.whole_goal(), Rules { stability, max_attempts }, edit survey)
@@ -94,7 +95,7 @@ test "unwanted matches guide the search past clues that don't help" {
   })
 
   pages = FakePages.new(["main .shop\n" + lines.join("\n")])
-  var survey = Survey.new(Unstable {})
+  var survey = Survey.new()
   with Pages = pages {
     job = Job.new(pages.targets, edit survey)
     rules = Rules { stability: :stable, max_attempts: 20 }
@@ -289,7 +290,7 @@ test "a typed-in field with the same value guides the search like any other unwa
   row = " div .row .wide .flat\n  p .cell .pad\n   input .big"
   outline = "form .shop\n{row} type=radio\n{row} value=on\n{row} type=radio value=on <-"
   pages = FakePages.new([outline])
-  var survey = Survey.new(Unstable { attributes: ["type"] })
+  var survey = Survey.new(CluePolicy { unstable: Unstable { attributes: ["type"] } })
   with Pages = pages {
     job = Job.new(pages.targets, edit survey)
     rules = Rules { stability: :fragile, max_attempts: 2_000 }
@@ -350,7 +351,7 @@ test "with text, no path is cheaper, or as cheap with an earlier text" (seed: u6
 test "a large wrapper that contains the text guides the search like any other unwanted match" {
   row = "\n  div .wide .flat\n   b | Ann\n   a .buy .big"
   pages = FakePages.new(["main\n div .wide .flat{row.repeat(30)}{row.replace("Ann", "Bob")} <-"])
-  var survey = Survey.new(Unstable {}, use_text: true)
+  var survey = Survey.new(CluePolicy { use_text: true })
   with Pages = pages {
     job = Job.new(pages.targets, edit survey)
     rules = Rules { stability: :stable, max_attempts: 2_000 }

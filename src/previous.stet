@@ -1,6 +1,6 @@
 // Judges whether a previous selector, which comes from the caller, may be kept.
 
-import ./clues { has_nothing_huge, is_huge }
+import ./clues { CluePolicy, has_nothing_huge }
 import ./pages { Pages, Place, Target, is_exact, same_elements }
 import ./selector { Clue, Path, Selector }
 import ./survey { Privacy, Survey }
@@ -8,28 +8,15 @@ import ./typing { is_about_value, names_value }
 import ./unstable { Unstable }
 
 // Whether a selector from the caller is exact, and has no clue that's ruled out.
-pub fn still_works(
-  selector: Selector,
-  targets: [Target],
-  unstable: Unstable,
-  use_text: Bool,
-) -> Bool {
-  claim if succeeds and result {
-    unstable.allows(selector)
-      and has_nothing_huge(selector)
-      and (use_text or not selector.uses_text())
-  }
-
+pub fn still_works(selector: Selector, targets: [Target], policy: CluePolicy) -> Bool {
+  claim if succeeds and result { policy.allows(selector) }
   claim if succeeds and not result {
-    may_break_a_rule(selector, unstable) or was_inexact(selector, targets)
+    may_break_a_rule(selector, policy.unstable) or was_inexact(selector, targets)
   }
 
   // This comes first, since a caller with text off is never asked about a text.
-  has_banned_clue = selector.has_clue(clue => {
-    unstable.forbids(clue) or is_huge(clue) or (clue.is_text() and not use_text)
-  })
-
-  not has_banned_clue and is_exact(selector, targets) and not relies_on_typing(selector, targets)
+  if selector.has_clue(clue => policy.bans(clue)) { return false }
+  is_exact(selector, targets) and not relies_on_typing(selector, targets)
 }
 
 // Whether it has a clue that's ruled out, or one that may be, depending on the pages and options.
@@ -58,7 +45,7 @@ fn relies_on_typing(selector: Selector, targets: [Target]) -> Bool {
   if not selector.has_clue(clue => clue.is_text() or names_value(clue)) { return false }
 
   // The survey is a new one, so that nothing that's asked here can sway a search.
-  var matcher = Matcher { targets, survey: Survey.new(Unstable {}, use_text: true) }
+  var matcher = Matcher { targets, survey: Survey.new(CluePolicy { use_text: true }) }
   var reached = Set<Place>()
   for path in selector.paths {
     matched = places_matching(Selector { paths: [path] }, targets)

@@ -1,11 +1,11 @@
-// Remembers what the caller has said about elements, so that each is asked about only once.
+// Remembers what the caller has said about elements, so that each is asked about only once, and
+// numbers their clues for the search.
 
-import ./clues { MarkupClues, Quotable, clues_of, counts_as_huge }
+import ./clues { CluePolicy, MarkupClues, Quotable, clues_of, counts_as_huge }
 import ./pages { ElementId, Pages, Place, SnapshotId }
 import ./problem { Problem }
 import ./selector { Clue, Selector, is_from_text }
 import ./typing { is_private }
-import ./unstable { Unstable }
 
 // A clue's number in a Survey. The search compares these, and not the text.
 pub type ClueId = distinct Int
@@ -39,26 +39,21 @@ fn Node.profile_with(self, more: [ClueId], is_unread: Bool) -> Frozen<Profile> {
   Frozen.of(Profile { clues: @profile.clues + more, unread: if is_unread { @place } else { none } })
 }
 
-// A forbidden clue never gets a number, so the search has no way to mention one.
+// A banned clue never gets a number, so the search has no way to mention one.
 pub type Survey {
-  pub readonly unstable: Unstable,
-  pub readonly use_text: Bool,
+  pub readonly policy: CluePolicy,
   clues: Set<Clue> = Set(),
   nodes: Map<Place, Node> = Map(),
   children: Map<Place, Frozen<List<ElementId>>> = Map(),
   // For each contained text that has been located, all the elements that it matches.
   containers: Map<ClueId, Set<Place>> = Map(),
 }
-  claim every clue in @clues { not @unstable.marks(clue) and not counts_as_huge(clue) }
-  claim every clue in @clues { @use_text or not is_from_text(clue) }
+  claim every clue in @clues { @policy.allows_clue(clue) }
 
-pub fn Survey.new(unstable: Unstable, use_text: Bool = false) -> Survey {
-  Survey { unstable, use_text }
-}
+pub fn Survey.new(take policy: CluePolicy = CluePolicy {}) -> Survey { Survey { policy } }
 
 pub fn Survey.clue(self, id: ClueId) -> read Clue {
-  claim not @unstable.marks(result) and not counts_as_huge(result)
-  claim @use_text or not is_from_text(result)
+  claim @policy.allows_clue(result)
 
   @clues.key_at(Int(id))
 }
@@ -67,7 +62,7 @@ pub fn Survey.clue(self, id: ClueId) -> read Clue {
 pub fn Survey.lineage(edit self, place: Place) -> Lineage {
   nodes = @nodes_to_root(place)
   var lineage = nodes.map(node => node.profile)
-  if not @use_text { return lineage }
+  if not @policy.use_text { return lineage }
 
   var is_large = false
   for level in first_plain_level(nodes)..nodes.size {
@@ -150,7 +145,7 @@ pub fn Survey.rival_lineage(edit self, place: Place) -> Lineage {
     var others = copy node.typed
     if node.text is some(text) { others.push(:own_text(text)) }
     ids = others.filter_map(clue => @clues.position(clue)).map(at => ClueId(at))
-    node.profile_with(ids, is_unread: @use_text)
+    node.profile_with(ids, is_unread: @policy.use_text)
   })
 }
 
@@ -159,7 +154,7 @@ pub data Privacy { place: Place, has_typed_value: Bool, has_private_text: Bool }
 
 // Returns that of an element, then that of its parent, and so on up to the root.
 pub fn Survey.privacy_to_root(edit self, place: Place) -> List<Privacy> {
-  require @use_text
+  require @policy.use_text
 
   nodes = @nodes_to_root(place)
   first_plain = first_plain_level(nodes)
@@ -205,8 +200,8 @@ fn Survey.node(edit self, place: Place) -> Node {
   if @nodes.get(place) is some(known) { return known }
 
   element = Pages.element(place.snapshot, place.element) else fail Problem.unknown_element(place)
-  text = if @use_text { Quotable.of(element.text) } else { none }
-  hides_text = @use_text and is_private(element)
+  text = if @policy.use_text { Quotable.of(element.text) } else { none }
+  hides_text = @policy.use_text and is_private(element)
   parent = element.parent
   MarkupClues { usable, is_typed_in, typed } = clues_of(element)
   profile = Frozen.of(Profile { clues: @number(usable) })
@@ -215,15 +210,15 @@ fn Survey.node(edit self, place: Place) -> Node {
   node
 }
 
-// Returns the number of each clue that isn't forbidden, in order and without repeats.
+// Returns the number of each clue that isn't marked, in order and without repeats.
 fn Survey.number(edit self, clues: [Clue]) -> List<ClueId> {
   proved require every clue in clues {
-    not counts_as_huge(clue) and (@use_text or not is_from_text(clue))
+    not counts_as_huge(clue) and (@policy.use_text or not is_from_text(clue))
   }
 
   var ids = Set<ClueId>()
   for clue in clues {
-    if @unstable.forbids(clue) { continue }
+    if @policy.unstable.forbids(clue) { continue }
     @clues.add(clue)
     ids.add(ClueId(@clues.position(clue) else panic("the clue was just added")))
   }
