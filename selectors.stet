@@ -7,12 +7,11 @@ import ./src/finder { Finder, any_search_was_cut_short, has_searched_in_vain }
 import ./src/pages { Pages, Target, is_exact, same_elements }
 import ./src/previous { may_break_a_rule, still_works, was_inexact }
 import ./src/problem { Problem }
-import ./src/rules { PathLimit, Rules }
+import ./src/rules { full_round }
 import ./src/scoring { Stability, stability_of }
-import ./src/selector { Clue, Selector }
+import ./src/search_order { default_attempts, find_backups, find_best }
+import ./src/selector { Selector, are_independent }
 import ./src/unstable { Unstable }
-
-const default_attempts = 2_000
 
 pub data Options {
   unstable: Unstable = Unstable {},
@@ -80,15 +79,18 @@ export fn find(targets: [Target], options: Options) -> Found fails Problem {
     every choice in result.choices() { has_nothing_huge(choice.selector) }
   }
 
-  // **Position last.**
+  // **Position last.** The round before position ended with no selector. The next claim doesn't say
+  // how a round ended, but only that some of the searches for a path came back empty.
   claim if succeeds and result.best.selector.uses_position() {
     any Finder.search(_, rules) returned none {
-      rules.stability is :fragile and rules.spent.is_empty()
+      rules.stability is :fragile and rules.spent.is_empty() and rules.use_classes
     }
   }
 
+  // That round really looked, with all the attempts that were asked for. The claim above alone
+  // would let it return none at once.
   claim if succeeds and result.best.selector.uses_position() {
-    has_searched_in_vain(:fragile, [], options.max_attempts)
+    has_searched_in_vain(full_round(:fragile, options.max_attempts))
   }
 
   claim if succeeds {
@@ -175,120 +177,6 @@ export fn find(targets: [Target], options: Options) -> Found fails Problem {
   Found { best, backups, was_cut_short: finder.was_cut_short, was_previous_kept }
 }
 
-// A previous selector that still works beats any other, but position comes last even for that one.
-fn find_best(edit finder: Finder, take previous: Selector?, max_attempts: Size) -> Selector {
-  // However high the limit, it doesn't give up without the last search that the default would make.
-  claim if fails {
-    Finder.search failed _ or has_searched_in_vain(:positional, [], min(max_attempts, 2_000))
-  }
-
-  if previous is some(selector) and stability_of(selector) is not :positional { return selector }
-
-  first = without_position(edit finder, [], max_attempts)
-    else previous
-    else finder.search(Rules { stability: :positional, max_attempts })
-  if first is some(selector) { return selector }
-
-  // That a later search runs out of fewer attempts is no reason to ask for more.
-  problem = if finder.was_cut_short { Problem.gave_up } else { Problem.no_selector }
-  search_again(edit finder, max_attempts) else fail problem
-}
-
-// Classes that wrappers share can lead the greedy search astray, and so can what it learned from
-// more attempts. This makes the very searches that a call would with the default limit, or with
-// `class` marked, so it finds whatever those find.
-fn search_again(edit finder: Finder, max_attempts: Size) -> Selector? {
-  claim finder.policy() == old finder.policy()
-  claim if succeeds {
-    finder.was_cut_short == (old finder.was_cut_short or any_search_was_cut_short())
-  }
-
-  claim if succeeds and result is some(selector) { finder.policy().allows(selector) }
-
-  is_raised = max_attempts > default_attempts
-  if is_raised and in_any_round(edit finder, [], default_attempts) is some(selector) {
-    return selector
-  }
-
-  if not finder.was_cut_short { return none }
-
-  classes: List<Clue> = [:has_attribute("class")]  // That counts as the same clue as any class.
-  in_any_round(edit finder, classes, max_attempts)
-    else if is_raised { in_any_round(edit finder, classes, default_attempts) } else { none }
-}
-
-fn in_any_round(edit finder: Finder, spent: [Clue], max_attempts: Size) -> Selector? {
-  without_position(edit finder, spent, max_attempts)
-    else finder.search(Rules { stability: :positional, spent, max_attempts })
-}
-
-fn without_position(
-  edit finder: Finder,
-  spent: [Clue],
-  max_attempts: Size,
-  max_paths: PathLimit? = none,
-) -> Selector? {
-  claim finder.policy() == old finder.policy()
-  claim if succeeds {
-    finder.was_cut_short == (old finder.was_cut_short or any_search_was_cut_short())
-  }
-
-  claim if succeeds and result is none and max_paths is none {
-    has_searched_in_vain(:fragile, spent, max_attempts)
-  }
-
-  claim if succeeds and result is some(selector) {
-    finder.policy().allows(selector)
-      and not selector.uses_position()
-      and not (max_paths is some(most) and selector.paths.size > most)
-      and every clue in spent { not selector.relies_on(clue) }
-  }
-
-  finder.search(Rules { stability: :stable, spent, max_attempts, max_paths })
-    else finder.search(Rules { stability: :fragile, spent, max_attempts, max_paths })
-}
-
-// Nobody would commit a longer backup.
-const max_backup_paths = 20
-
-fn find_backups(
-  edit finder: Finder,
-  best: Selector,
-  count: Size,
-  max_attempts: Size,
-) -> List<Selector> {
-  claim if succeeds {
-    finder.was_cut_short == (old finder.was_cut_short or any_search_was_cut_short())
-  }
-
-  claim if succeeds {
-    every at, backup in result {
-      (old finder.policy()).allows(backup)
-        and not backup.uses_position()
-        and backup.paths.size <= max_backup_paths
-        and are_independent(best, backup)
-        and every earlier in 0..at { are_independent(result[earlier], backup) }
-    }
-  }
-
-  var backups = List<Selector>(), spent = best.clues()
-  for _ in 0..count {
-    invariant every earlier in backups { is_within(earlier, spent) }
-
-    // A new backup avoids all that's spent, and so is independent of those before it.
-    invariant every at, backup in backups {
-      every earlier in 0..at { are_independent(backups[earlier], backup) }
-    }
-
-    backup = without_position(edit finder, spent, max_attempts, max_backup_paths) else break
-    prove every earlier in backups { are_independent(earlier, backup) }
-    spent.append(backup.clues())
-    backups.push(backup)
-  }
-
-  backups
-}
-
 // The caller has the last word on what a selector matches, so nothing is returned without it.
 fn confirm(take selector: Selector, targets: [Target]) -> Choice {
   claim if succeeds {
@@ -315,13 +203,3 @@ fn confirm(take selector: Selector, targets: [Target]) -> Choice {
 }
 
 spec fn Found.choices(self) -> [Choice] { [@best] + @backups }
-
-spec fn are_independent(earlier: Selector, later: Selector) -> Bool {
-  every clue: Clue { not (earlier.mentions(clue) and later.relies_on(clue)) }
-}
-
-spec fn is_within(selector: Selector, clues: [Clue]) -> Bool {
-  every clue: Clue {
-    if selector.mentions(clue) { clues.has(clue) }
-  }
-}

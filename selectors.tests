@@ -4,7 +4,7 @@ import ./src/fake_pages { FakePages, children_in, random_outline, select_all }
 import ./src/made_up_site { Site, Theme, made_up_site, stability_in_site }
 import ./src/model
 import ./src/pages { Element, ElementId, SnapshotId }
-import ./src/selector { Attribute, Path, Step }
+import ./src/selector { Attribute, Clue, Path, Step }
 
 fn found(outlines: [Str], options: Options = Options {}) -> Found {
   pages = FakePages.new(outlines)

@@ -7,7 +7,7 @@ import ./pages { Target }
 import ./path_search { find_path }
 import ./rules { Rules }
 import ./scoring { Stability }
-import ./selector { Clue, Selector }
+import ./selector { Selector }
 import ./survey { Survey }
 
 // What all the searches of one call share.
@@ -23,22 +23,15 @@ pub fn Finder.new(targets: [Target], policy: CluePolicy) -> Finder {
 
 pub spec fn Finder.policy(self) -> CluePolicy { @survey.policy }
 
-// Whether `find_path` was given these rules and this limit, and came back with nothing, both for
-// one path to all the chosen elements and for a path of a list. It takes two elements to need a
-// list.
-pub spec fn has_searched_in_vain(stability: Stability, spent: [Clue], limit: Int) -> Bool {
-  (any find_path(job, goal, rules, _) returned outcome {
-    outcome.description is none
-      and rules.stability == stability
-      and rules.spent == spent
-      and rules.max_attempts == limit
-      and goal.is_whole(job)
+// Whether `find_path` was given these rules and came back with nothing, both for one path to all
+// the chosen elements and for a path of a list. It takes two elements to need a list.
+pub spec fn has_searched_in_vain(rules: Rules) -> Bool {
+  (any find_path(job, goal, given, _) returned outcome {
+    outcome.description is none and given == rules and goal.is_whole(job)
   })
-    and (any find_path(job, goal, rules, _) returned outcome {
+    and (any find_path(job, goal, given, _) returned outcome {
       outcome.description is none
-        and rules.stability == stability
-        and rules.spent == spent
-        and rules.max_attempts == limit
+        and given == rules
         and (job.has_one_per_snapshot() or not goal.is_whole(job))
     })
 }
@@ -54,15 +47,10 @@ pub fn Finder.search(edit self, rules: Rules) -> Selector? {
     @was_cut_short == (old @was_cut_short or any_search_was_cut_short())
   }
 
-  claim if succeeds and result is none and rules.max_paths is none {
-    has_searched_in_vain(rules.stability, rules.spent, rules.max_attempts)
-  }
+  claim if succeeds and result is none and rules.max_paths is none { has_searched_in_vain(rules) }
 
   claim if succeeds and result is some(selector) {
-    @policy().allows(selector)
-      and not rules.is_too_long(selector.paths.size)
-      and (rules.stability is :positional or not selector.uses_position())
-      and every clue in rules.spent { not selector.relies_on(clue) }
+    @policy().allows(selector) and rules.are_kept_by(selector)
   }
 
   descriptions = try @descriptions(rules)

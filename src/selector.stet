@@ -170,3 +170,7 @@ pub spec fn Selector.relies_on(self, clue: Clue) -> Bool {
     }
   }
 }
+
+pub spec fn are_independent(earlier: Selector, later: Selector) -> Bool {
+  every clue: Clue { not (earlier.mentions(clue) and later.relies_on(clue)) }
+}
