@@ -1,5 +1,6 @@
 // The chosen elements, in the form that the search needs.
 
+import ./description { Description }
 import ./pages { Place, SnapshotId, Target }
 import ./problem { Problem }
 import ./survey { Lineage, Survey }
@@ -40,6 +41,11 @@ pub data Goal {
   pending: List<Int>,
   // Whether it's the one that matches the most of them instead, and cost only breaks a tie.
   prefers_wide: Bool = false,
+}
+
+// Whether the description matches all that the goal asks for. It may match unwanted elements too.
+pub fn is_wide_enough(description: Description, job: Job, goal: Goal, survey: Survey) -> Bool {
+  goal.groups.all(group => group.any(at => description.fits(job.chosen[at].lineage, survey)))
 }
 
 // The element whose facts the path is made from.

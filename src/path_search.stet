@@ -1,20 +1,21 @@
-// Searches for the cheapest path that meets a goal.
+// Searches for the best path that meets a goal. That's the cheapest for each pending element that
+// it matches. If the goal `prefers_wide`, it's the one that matches most, and cost breaks a tie.
 //
 // A path is a set of the seed element's facts. When the caller says that one also matches an
 // unwanted element, a *rival*, the search works out a *conflict*: a few facts, at least one of
-// which any path needs in order to exclude that rival. It takes descriptions in cost order, and
-// only extends one by the facts of a conflict that it hasn't met yet. So the first description that
-// the caller confirms is the cheapest, and most never reach the caller at all.
+// which any path needs in order to exclude that rival. It takes descriptions best first, and only
+// extends one by the facts of a conflict that it hasn't met yet. So the first description that the
+// caller confirms is the best, and most never reach the caller at all.
 //
 // That can take exponential time, so after a set number of attempts it settles for a greedy answer.
 
-import ./description { Description, Fact, facts_of }
-import ./job { Chosen, Goal, Job }
+import ./description { Description, Fact }
+import ./job { Chosen, Goal, Job, is_wide_enough }
 import ./pages { ElementId, Pages, Place, SnapshotId }
 import ./rules { Rules }
-import ./scoring
 import ./selector { Selector }
 import ./survey { ClueId, Lineage, Profile, Survey }
+import ./usable_facts { UsableFacts, fact_cost }
 
 pub data Outcome {
   description: Description?,
@@ -25,10 +26,7 @@ pub data Outcome {
 type Search {
   job: read Job,
   goal: read Goal,
-  // The facts that may be used, cheapest first.
-  costs: Map<Fact, Int>,
-  // The tag that goes with each position, if the goal's elements share the pair.
-  tags: Map<Fact, Fact>,
+  usable: read UsableFacts,
   // The contained texts that may be used.
   texts: read List<ClueId>,
   rivals: List<Lineage> = [],
@@ -85,10 +83,9 @@ fn from_seed(job: Job, goal: Goal, rules: Rules, edit survey: Survey) -> Outcome
 
   var unmatched = Set<Fact>()
   loop {
-    costs = usable_facts(job, goal, rules, unmatched, survey)
-    tags = tags_by_position(costs.keys(), job, goal, survey)
-    var search = Search { job, goal, costs, tags, texts }
-    var outcome = search.cheapest(rules.max_attempts, edit survey)
+    usable = UsableFacts.new(job, goal, rules, unmatched, survey)
+    var search = Search { job, goal, usable, texts }
+    var outcome = search.run(rules.max_attempts, edit survey)
     if edit outcome.description is some(description) {
       search.tag_positions(edit description, edit survey)
       description = search.with_earliest_texts(description, rules, edit survey)
@@ -123,69 +120,7 @@ fn other_seeds(job: Job, goal: Goal, rules: Rules, survey: Survey) -> List<Int> 
   seeds.values()
 }
 
-fn usable_facts(
-  job: Job,
-  goal: Goal,
-  rules: Rules,
-  unmatched: Set<Fact>,
-  survey: Survey,
-) -> Map<Fact, Int> {
-  var priced = List<(Fact, Int)>(), is_shared = Map<Fact, Bool>()
-  for fact in facts_of(job.chosen[goal.seed()].lineage) {
-    if unmatched.has(fact) { continue }
-
-    cost = fact_cost(fact, rules, survey) else continue
-
-    // Alone, a fact means the same at every level above the parent, and wrappers repeat their
-    // clues.
-    alone = Fact { ..fact, level: min(fact.level, 2) }
-    if not is_shared.has(alone) {
-      is_shared[alone] = is_wide_enough(Description().plus(alone), job, goal, survey)
-    }
-
-    if is_shared[alone] { priced.push((fact, cost)) }
-  }
-
-  // A child step needs a clue on each side, and a contained text needs one beside it.
-  named = Set.of(priced.filter_map(((fact, _)) => if fact.names_step(survey) {
-    fact.level
-  } else {
-    none
-  }))
-
-  priced.retain(((fact, _)) => named.has(fact.level) and named.has(fact.lowest()))
-
-  priced.sort_by(((_, cost)) => cost)
-  Map.of_pairs(priced)
-}
-
-// Returns none if the rules don't allow the fact.
-fn fact_cost(fact: Fact, rules: Rules, survey: Survey) -> Int? {
-  clue = fact.clue(survey) else return scoring.child_cost
-  if not rules.allows(clue) { return none }
-  scoring.cost(clue) + if fact.level > 0 { scoring.ancestor_cost } else { 0 }
-}
-
-fn tags_by_position(facts: [Fact], job: Job, goal: Goal, survey: Survey) -> Map<Fact, Fact> {
-  var tags = Map<Fact, Fact>()
-  for position in facts.filter(fact => fact.clue(survey) is some(:position(_))) {
-    tag = facts.first_where(fact => {
-      fact.level == position.level and fact.clue(survey) is some(:tag(_))
-    }) else continue
-
-    if is_wide_enough(Description().plus(position).plus(tag), job, goal, survey) {
-      tags[position] = tag
-    }
-  }
-
-  tags
-}
-
-fn is_wide_enough(description: Description, job: Job, goal: Goal, survey: Survey) -> Bool {
-  goal.groups.all(group => group.any(at => description.fits(job.chosen[at].lineage, survey)))
-}
-
-fn Search.cheapest(edit self, max_attempts: Size, edit survey: Survey) -> Outcome {
+fn Search.run(edit self, max_attempts: Size, edit survey: Survey) -> Outcome {
   var queue = Heap<Candidate>(), seen = Set<Description>()
   order = comes_first(_, _, @goal.prefers_wide)
   queue.push(@candidate(Description(), @goal.pending.size), order)
@@ -210,9 +145,15 @@ fn Search.cheapest(edit self, max_attempts: Size, edit survey: Survey) -> Outcom
 
   if queue.is_empty() { return Outcome { description: none } }
 
-  outcome = @greedy(Description(), edit survey)
-  if outcome.description is not none or not outcome.was_cut_short { return outcome }
-  @greedy(@shared_shape(survey), edit survey)
+  // Getting stuck may only mean a wrong turn, which the shared shape can steer it past.
+  var ending = @greedy(Description(), edit survey)
+  if ending is :stuck { ending = @greedy(@shared_shape(survey), edit survey) }
+
+  match take ending {
+    :found(description) => Outcome { description, was_cut_short: true }
+    :stuck => Outcome { description: none, was_cut_short: true }
+    :impossible => Outcome { description: none }
+  }
 }
 
 fn Search.gain(self, description: Description, survey: Survey) -> Int {
@@ -226,10 +167,10 @@ fn Search.gain(self, description: Description, survey: Survey) -> Int {
 fn Search.candidate(self, take description: Description, gain: Int) -> Candidate {
   var cost = 0, height = 0
   for fact in description.facts {
-    cost += @cost(fact)
+    cost += @usable.cost(fact)
     height += fact.level
-    if @tags.get(fact) is some(tag) and not description.facts.has(tag) {
-      cost += @cost(tag)
+    if @usable.tags.get(fact) is some(tag) and not description.facts.has(tag) {
+      cost += @usable.cost(tag)
       height += tag.level
     }
   }
@@ -237,29 +178,34 @@ fn Search.candidate(self, take description: Description, gain: Int) -> Candidate
   Candidate { description, cost, gain, height }
 }
 
+type GreedyEnding =
+  | found(Description)
+  // It can't go on from the facts that it took, though there may be a path.
+  | stuck
+  // There's no path, so more attempts wouldn't help.
+  | impossible
+
 // Meets one conflict after another with its cheapest fact that's compatible with `frame`, and never
 // goes back. When only one element has to match, the only wrong turn is a fact that the caller
 // doesn't match, so this finds either such a fact, or a path if there is one.
-fn Search.greedy(edit self, take frame: Description, edit survey: Survey) -> Outcome {
+fn Search.greedy(edit self, take frame: Description, edit survey: Survey) -> GreedyEnding {
   var description = Description()
   loop {
     match @examine(description, edit survey) {
-      :exact => return Outcome { description: @trim(description, edit survey), was_cut_short: true }
-      :impossible => return Outcome { description: none }
+      :exact => return :found(@trim(description, edit survey))
+      :impossible => return :impossible
       :too_narrow => {
         @note_unmatched(description, survey)
-        break
+        return :stuck
       }
       :needs_one_of(facts) => {
         fact = facts.first_where(fact => is_wide_enough(frame.plus(fact), @job, @goal, survey))
-          else break
+          else return :stuck
         frame.add(fact)
         description.add(fact)
       }
     }
   }
-
-  Outcome { description: none, was_cut_short: true }
 }
 
 // Asks the caller whether each clue alone matches the element that it came from.
@@ -278,7 +224,7 @@ fn Search.note_unmatched(edit self, description: Description, survey: Survey) {
 // levels above those elements conflicts with these, and is the usual wrong turn.
 fn Search.shared_shape(self, survey: Survey) -> Description {
   var shape = Description()
-  for fact, _ in @costs {
+  for fact, _ in @usable.costs {
     is_shape = fact.clue(survey) is none | some(:root | :position(_))
     if is_shape and is_wide_enough(shape.plus(fact), @job, @goal, survey) { shape.add(fact) }
   }
@@ -292,8 +238,8 @@ fn Search.trim(edit self, exact: Description, edit survey: Survey) -> Descriptio
   @tag_positions(edit kept, edit survey)
   while has_shrunk {
     has_shrunk = false
-    for fact in reverse kept.facts.sorted_by(fact => @cost(fact)) {
-      if kept.facts.any(position => @tags.get(position) == fact) { continue }
+    for fact in reverse kept.facts.sorted_by(fact => @usable.cost(fact)) {
+      if kept.facts.any(position => @usable.tags.get(position) == fact) { continue }
 
       var shorter = copy kept
       shorter.remove(fact)
@@ -307,7 +253,7 @@ fn Search.trim(edit self, exact: Description, edit survey: Survey) -> Descriptio
 // Turns `:nth-child(2)` into `li:nth-child(2)`. It's easier to read, and if another kind of element
 // takes that place, the test finds nothing and doesn't act on the wrong one.
 fn Search.tag_positions(edit self, edit exact: Description, edit survey: Survey) {
-  for tag in exact.facts.filter_map(fact => copy @tags.get(fact)) {
+  for tag in exact.facts.filter_map(fact => copy @usable.tags.get(fact)) {
     if not exact.facts.has(tag) and @examine(exact.plus(tag), edit survey) is :exact {
       exact.add(tag)
     }
@@ -383,10 +329,6 @@ fn Search.can_replace(self, swapped: Description, exact: Description, survey: Su
     and @ask_caller(swapped, survey) is some([])
 }
 
-fn Search.cost(self, fact: Fact) -> Int {
-  @costs.get(fact) else panic("only usable facts are added")
-}
-
 // Judges a description, and asks the caller only if what's already known doesn't rule it out.
 fn Search.examine(edit self, description: Description, edit survey: Survey) -> Verdict {
   if not is_wide_enough(description, @job, @goal, survey) { return :too_narrow }
@@ -394,7 +336,7 @@ fn Search.examine(edit self, description: Description, edit survey: Survey) -> V
 
   if description.unnamed_level(survey) is some(level) {
     return :needs_one_of(
-      @costs.keys().filter(fact => fact.level == level and fact.names_step(survey))
+      @usable.costs.keys().filter(fact => fact.level == level and fact.names_step(survey))
     )
   }
 
@@ -424,7 +366,8 @@ fn Search.examine(edit self, description: Description, edit survey: Survey) -> V
 // it. The search would spend its attempts on that, unless it saw that those rows have nothing
 // usable that a rival lacks.
 fn Search.note_out_of_reach(edit self, rivals: [Lineage], survey: Survey) {
-  usable = Set.of(@costs.filter_map((fact, _) => if fact.detail is :clue(id) { id } else { none }))
+  usable =
+    Set.of(@usable.costs.filter_map((fact, _) => if fact.detail is :clue(id) { id } else { none }))
   for at, chosen in @job.chosen {
     if @out_of_reach.has(at) { continue }
     if rivals.any(rival => @has_all_of(rival, chosen.lineage, usable, survey)) {
@@ -472,7 +415,7 @@ fn Search.smallest_unmet_conflict(self, description: Description) -> List<Fact>?
 // over. That's little guidance, but it's still true.
 fn Search.conflict(self, description: Description, rival: Lineage, survey: Survey) -> Set<Fact> {
   var widest = copy description, left_over = Set<Fact>()
-  for fact, _ in @costs {
+  for fact, _ in @usable.costs {
     if description.facts.has(fact) { continue }
 
     widest.add(fact)
