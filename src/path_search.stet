@@ -1,15 +1,15 @@
 // Searches for the best path that meets a goal. That's the cheapest for each pending element that
 // it matches. If the goal `prefers_wide`, it's the one that matches most, and cost breaks a tie.
 //
-// A path is a set of the seed element's facts. When the caller says that one also matches an
-// unwanted element, a *rival*, the search works out a *conflict*: a few facts, at least one of
-// which any path needs in order to exclude that rival. It takes descriptions best first, and only
-// extends one by the facts of a conflict that it hasn't met yet. So the first description that the
-// caller confirms is the best, and most never reach the caller at all.
+// A path is a set of the seed element's facts. The search takes descriptions best first, and only
+// extends one by the facts that the examiner says it needs. So the first that the caller confirms
+// is the best, and most never reach the caller at all.
 //
 // That can take exponential time, so after a set number of attempts it settles for a greedy answer.
 
+import ./contained_text/reach { Reach }
 import ./description { Description, Fact }
+import ./examiner { Examiner }
 import ./job { Chosen, Goal, Job, is_wide_enough }
 import ./pages { ElementId, Pages, Place, SnapshotId }
 import ./rules { Rules }
@@ -27,25 +27,11 @@ type Search {
   job: read Job,
   goal: read Goal,
   usable: read UsableFacts,
-  // The contained texts that may be used.
-  texts: read List<ClueId>,
-  rivals: List<Lineage> = [],
-  // The chosen elements that no path can match without matching a rival too.
-  out_of_reach: Set<Int> = Set(),
-  conflicts: List<Set<Fact>> = [],
+  examiner: Examiner,
   // The facts that the caller has reported and turned out not to match, as a browser does with
   // SVG's `xlink:href`.
   unmatched: Set<Fact> = Set(),
 }
-
-type Verdict =
-  | exact
-  // Any exact extension of the description has one of these facts. The cheapest comes first.
-  | needs_one_of(List<Fact>)
-  // It misses an element that it has to match, and so would any extension.
-  | too_narrow
-  // No description can exclude one of the rivals.
-  | impossible
 
 type Candidate {
   description: Description,
@@ -84,7 +70,8 @@ fn from_seed(job: Job, goal: Goal, rules: Rules, edit survey: Survey) -> Outcome
   var unmatched = Set<Fact>()
   loop {
     usable = UsableFacts.new(job, goal, rules, unmatched, survey)
-    var search = Search { job, goal, usable, texts }
+    examiner = Examiner.new(job, goal, usable, Reach.new(texts, usable))
+    var search = Search { job, goal, usable, examiner }
     var outcome = search.run(rules.max_attempts, edit survey)
     if edit outcome.description is some(description) {
       search.tag_positions(edit description, edit survey)
@@ -126,13 +113,13 @@ fn Search.run(edit self, max_attempts: Size, edit survey: Survey) -> Outcome {
   queue.push(@candidate(Description(), @goal.pending.size), order)
   for _ in 0..max_attempts {
     candidate = queue.pop(order) else break
-    gain = @gain(candidate.description, survey)
+    gain = @examiner.gain(candidate.description, survey)
     if gain < candidate.gain {
       queue.push(Candidate { ..candidate, gain }, order)
       continue
     }
 
-    match @examine(candidate.description, edit survey) {
+    match @examiner.examine(candidate.description, edit survey) {
       :exact => return Outcome { description: candidate.description }
       :impossible => return Outcome { description: none }
       :too_narrow => {}
@@ -154,12 +141,6 @@ fn Search.run(edit self, max_attempts: Size, edit survey: Survey) -> Outcome {
     :stuck => Outcome { description: none, was_cut_short: true }
     :impossible => Outcome { description: none }
   }
-}
-
-fn Search.gain(self, description: Description, survey: Survey) -> Int {
-  @goal.pending.count(
-    at => description.fits(@job.chosen[at].lineage, survey) and not @out_of_reach.has(at)
-  )
 }
 
 // A position is charged for its tag at once, so the tag is free if a conflict then asks for it. The
@@ -191,7 +172,7 @@ type GreedyEnding =
 fn Search.greedy(edit self, take frame: Description, edit survey: Survey) -> GreedyEnding {
   var description = Description()
   loop {
-    match @examine(description, edit survey) {
+    match @examiner.examine(description, edit survey) {
       :exact => return :found(@trim(description, edit survey))
       :impossible => return :impossible
       :too_narrow => {
@@ -243,7 +224,7 @@ fn Search.trim(edit self, exact: Description, edit survey: Survey) -> Descriptio
 
       var shorter = copy kept
       shorter.remove(fact)
-      if @examine(shorter, edit survey) is :exact { (kept, has_shrunk) = (shorter, true) }
+      if @examiner.examine(shorter, edit survey) is :exact { (kept, has_shrunk) = (shorter, true) }
     }
   }
 
@@ -254,7 +235,7 @@ fn Search.trim(edit self, exact: Description, edit survey: Survey) -> Descriptio
 // takes that place, the test finds nothing and doesn't act on the wrong one.
 fn Search.tag_positions(edit self, edit exact: Description, edit survey: Survey) {
   for tag in exact.facts.filter_map(fact => copy @usable.tags.get(fact)) {
-    if not exact.facts.has(tag) and @examine(exact.plus(tag), edit survey) is :exact {
+    if not exact.facts.has(tag) and @examiner.examine(exact.plus(tag), edit survey) is :exact {
       exact.add(tag)
     }
   }
@@ -281,7 +262,7 @@ fn Search.with_earliest_texts(
         var swapped = best.plus(earlier)
         swapped.remove(fact)
         survey.locate(id, @job.snapshots)
-        if swapped.fits(giver, survey) and @can_replace(swapped, best, survey) {
+        if swapped.fits(giver, survey) and @examiner.can_replace(swapped, best, survey) {
           (best, has_changed) = (swapped, true)
           break
         }
@@ -319,153 +300,4 @@ fn texts_before(text: Fact, nested: [Frozen<Profile>], survey: Survey) -> List<C
   }
 
   before
-}
-
-// `examine` can't judge a swap, since the conflicts only know each text at the levels that give it.
-fn Search.can_replace(self, swapped: Description, exact: Description, survey: Survey) -> Bool {
-  is_wide_enough(swapped, @job, @goal, survey)
-    and @gain(swapped, survey) >= @gain(exact, survey)
-    and not @rivals.any(rival => swapped.fits(rival, survey))
-    and @ask_caller(swapped, survey) is some([])
-}
-
-// Judges a description, and asks the caller only if what's already known doesn't rule it out.
-fn Search.examine(edit self, description: Description, edit survey: Survey) -> Verdict {
-  if not is_wide_enough(description, @job, @goal, survey) { return :too_narrow }
-  if @smallest_unmet_conflict(description) is some(facts) { return :needs_one_of(facts) }
-
-  if description.unnamed_level(survey) is some(level) {
-    return :needs_one_of(
-      @usable.costs.keys().filter(fact => fact.level == level and fact.names_step(survey))
-    )
-  }
-
-  var rivals = List<Lineage>()
-  if @rivals.first_where(rival => description.fits(rival, survey)) is some(known) {
-    rivals.push(known)
-  } else {
-    unwanted = @ask_caller(description, survey) else return :too_narrow
-    rivals = unwanted.map(place => survey.rival_lineage(place))
-    @rivals.extend(rivals)
-    if not @texts.is_empty() {
-      @note_out_of_reach(rivals, survey)
-      if @goal.groups.any(group => group.all(at => @out_of_reach.has(at))) { return :impossible }
-    }
-  }
-
-  for rival in rivals {
-    conflict = @conflict(description, rival, survey)
-    if conflict.is_empty() { return :impossible }
-    @conflicts.push(conflict)
-  }
-
-  :needs_one_of(@smallest_unmet_conflict(description) else return :exact)
-}
-
-// One row's text seems to be shared by every chosen row, since the wrappers around them all contain
-// it. The search would spend its attempts on that, unless it saw that those rows have nothing
-// usable that a rival lacks.
-fn Search.note_out_of_reach(edit self, rivals: [Lineage], survey: Survey) {
-  usable =
-    Set.of(@usable.costs.filter_map((fact, _) => if fact.detail is :clue(id) { id } else { none }))
-  for at, chosen in @job.chosen {
-    if @out_of_reach.has(at) { continue }
-    if rivals.any(rival => @has_all_of(rival, chosen.lineage, usable, survey)) {
-      @out_of_reach.add(at)
-    }
-  }
-}
-
-// Whether each usable clue that's true in `own` is true at the same level of the rival.
-fn Search.has_all_of(
-  self,
-  rival: Lineage,
-  own: Lineage,
-  usable: Set<ClueId>,
-  survey: Survey,
-) -> Bool {
-  for level, profile in own {
-    other = rival.get(level) else return false
-
-    // From a common ancestor up, they're the same.
-    if profile.unread is some(place) and other.unread == place { break }
-    if profile.clues.any(id => not survey.is_true_of(id, other) and usable.has(id)) { return false }
-    if @texts.any(id => survey.is_true_of(id, profile) and not survey.is_true_of(id, other)) {
-      return false
-    }
-  }
-
-  true
-}
-
-fn Search.smallest_unmet_conflict(self, description: Description) -> List<Fact>? {
-  var smallest: read Set<Fact>? = none
-  for conflict in @conflicts {
-    if smallest is some(known) and known.size <= conflict.size { continue }
-    if not description.facts.any(fact => conflict.has(fact)) { smallest = conflict }
-  }
-
-  (try smallest).keys()
-}
-
-// Extends the description as far as it goes while still fitting the rival, and returns the facts
-// that are left over. A description with none of those is a part of that extension, so it fits too.
-//
-// If the caller matches more freely than `fits` does, as by ignoring case, every other fact is left
-// over. That's little guidance, but it's still true.
-fn Search.conflict(self, description: Description, rival: Lineage, survey: Survey) -> Set<Fact> {
-  var widest = copy description, left_over = Set<Fact>()
-  for fact, _ in @usable.costs {
-    if description.facts.has(fact) { continue }
-
-    widest.add(fact)
-    if not widest.fits(rival, survey) {
-      widest.remove(fact)
-      left_over.add(fact)
-    }
-  }
-
-  left_over
-}
-
-// Returns a few unwanted matches, which are empty only if there are no others. Returns none if the
-// caller leaves out a chosen element that the description should match.
-fn Search.ask_caller(self, description: Description, survey: Survey) -> List<Place>? {
-  selector = Selector { paths: [description.path(survey)] }
-  expected = @job.chosen.filter(chosen => description.fits(chosen.lineage, survey))
-  var unwanted = List<Place>()
-  for snapshot in @job.snapshots {
-    places = Pages.matches(snapshot, selector).map(element => Place { snapshot, element })
-    unwanted.append(@nearest_unwanted(places))
-    if not unwanted.is_empty() {
-      // `note_out_of_reach` needs rivals from every snapshot, since their wrappers may differ.
-      if @texts.is_empty() { break }
-      continue
-    }
-
-    matched = Set.of(places)
-    if expected.any(chosen => chosen.place.snapshot == snapshot and not matched.has(chosen.place)) {
-      return none
-    }
-  }
-
-  unwanted
-}
-
-// The unwanted matches on either side of a chosen element tend to be the most like it, so they give
-// the smallest conflicts.
-fn Search.nearest_unwanted(self, places: [Place]) -> List<Place> {
-  seed = @job.chosen[@goal.seed()].place
-  middle = places.find(seed) else places.find_where(place => @job.wants(place)) else 0
-
-  var nearest = List<Place>()
-  if places[..middle].last_where(place => not @job.wants(place)) is some(before) {
-    nearest.push(before)
-  }
-
-  if places[middle..].first_where(place => not @job.wants(place)) is some(after) {
-    nearest.push(after)
-  }
-
-  nearest
 }
