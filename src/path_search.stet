@@ -6,16 +6,21 @@
 // is the best, and most never reach the caller at all.
 //
 // That can take exponential time, so after a set number of attempts it settles for a greedy answer.
+//
+// A contained text is true of every wrapper around it, though only a small one gives it. So it
+// needs help before the search, during it and after it, from the three modules in contained_text/.
 
+import ./contained_text/earliest { with_earliest_texts }
 import ./contained_text/reach { Reach }
+import ./contained_text/seeds { locate_seed_texts, other_seeds }
 import ./description { Description, Fact }
 import ./examiner { Examiner }
-import ./job { Chosen, Goal, Job, is_wide_enough }
-import ./pages { ElementId, Pages, Place, SnapshotId }
+import ./job { Goal, Job, is_wide_enough }
+import ./pages { Pages }
 import ./rules { Rules }
 import ./selector { Selector }
-import ./survey { ClueId, Lineage, Profile, Survey }
-import ./usable_facts { UsableFacts, fact_cost }
+import ./survey { Survey }
+import ./usable_facts { UsableFacts }
 
 pub data Outcome {
   description: Description?,
@@ -63,10 +68,7 @@ pub fn find_path(job: Job, goal: Goal, rules: Rules, edit survey: Survey) -> Out
 }
 
 fn from_seed(job: Job, goal: Goal, rules: Rules, edit survey: Survey) -> Outcome {
-  // `fits` has to know all that these match, in rivals and in large ancestors.
-  texts = usable_texts(job.chosen[goal.seed()], rules, survey)
-  for id in texts { survey.locate(id, job.snapshots) }
-
+  texts = locate_seed_texts(job, goal, rules, edit survey)
   var unmatched = Set<Fact>()
   loop {
     usable = UsableFacts.new(job, goal, rules, unmatched, survey)
@@ -75,7 +77,7 @@ fn from_seed(job: Job, goal: Goal, rules: Rules, edit survey: Survey) -> Outcome
     var outcome = search.run(rules.max_attempts, edit survey)
     if edit outcome.description is some(description) {
       search.tag_positions(edit description, edit survey)
-      description = search.with_earliest_texts(description, rules, edit survey)
+      description = with_earliest_texts(description, job, rules, search.examiner, edit survey)
     }
 
     if outcome.description is not none or search.unmatched.is_empty() { return outcome }
@@ -83,28 +85,6 @@ fn from_seed(job: Job, goal: Goal, rules: Rules, edit survey: Survey) -> Outcome
     // Those facts led the greedy search astray, so start again without them.
     unmatched.add_all(search.unmatched)
   }
-}
-
-// The contained texts that a chosen element or its ancestors give, and that the rules allow.
-fn usable_texts(chosen: Chosen, rules: Rules, survey: Survey) -> List<ClueId> {
-  ids = Set.of(chosen.lineage.flat_map(profile => survey.contained_ids(profile)))
-  ids.keys().filter(id => rules.allows(survey.clue(id)))
-}
-
-// A row that's too large to give its name may be small enough in another snapshot, and the clue
-// from there matches both. Only one element of each snapshot is tried, since thousands may be
-// chosen, and each would need a search of its own.
-fn other_seeds(job: Job, goal: Goal, rules: Rules, survey: Survey) -> List<Int> {
-  if job.chosen[goal.seed()].lineage.all(profile => profile.unread is none) { return [] }
-
-  var seeds = Map<SnapshotId, Int>()
-  for at in goal.pending + goal.groups.flat_map(group => group) {
-    chosen = job.chosen[at]
-    if at == goal.seed() or seeds.has(chosen.place.snapshot) { continue }
-    if not usable_texts(chosen, rules, survey).is_empty() { seeds[chosen.place.snapshot] = at }
-  }
-
-  seeds.values()
 }
 
 fn Search.run(edit self, max_attempts: Size, edit survey: Survey) -> Outcome {
@@ -239,65 +219,4 @@ fn Search.tag_positions(edit self, edit exact: Description, edit survey: Survey)
       exact.add(tag)
     }
   }
-}
-
-// Swaps each contained text for the earliest in the page that's as good, since that's usually the
-// row's name. The queue's order can't do this, because `div:has(…) a` may get its earlier text from
-// a farther `div`, and the seed of a list needn't be in the first snapshot.
-fn Search.with_earliest_texts(
-  self,
-  exact: Description,
-  rules: Rules,
-  edit survey: Survey,
-) -> Description {
-  var best = copy exact, has_changed = true
-  while has_changed {
-    has_changed = false
-    for fact in best.facts.filter(fact => fact.is_contained_text(survey)) {
-      giver = @first_giver(exact, survey)
-      for id in texts_before(fact, exact.elements_for_step(fact.level, giver, survey), survey) {
-        earlier = Fact { ..fact, detail: :clue(id) }
-        if fact_cost(earlier, rules, survey) != fact_cost(fact, rules, survey) { continue }
-
-        var swapped = best.plus(earlier)
-        swapped.remove(fact)
-        survey.locate(id, @job.snapshots)
-        if swapped.fits(giver, survey) and @examiner.can_replace(swapped, best, survey) {
-          (best, has_changed) = (swapped, true)
-          break
-        }
-      }
-    }
-  }
-
-  best
-}
-
-// Returns the lineage of the first chosen element that gives all of the description's clues,
-// without the texts that its large ancestors only match.
-fn Search.first_giver(self, description: Description, survey: Survey) -> Lineage {
-  for chosen in @job.chosen {
-    if not description.fits(chosen.lineage, survey) { continue }
-
-    given = chosen.lineage.map(profile => Frozen.of(Profile { clues: profile.clues }))
-    if description.fits(given, survey) { return given }
-  }
-
-  panic("the seed gives them all")
-}
-
-// Returns the texts that come before this one in some nested elements, of which the innermost is
-// first. Each counts where it is in the innermost that has it, even if an earlier row has it too.
-fn texts_before(text: Fact, nested: [Frozen<Profile>], survey: Survey) -> List<ClueId> {
-  var before = List<ClueId>(), nearer = List<ClueId>()
-  for profile in nested {
-    inside = survey.contained_ids(profile)
-    if inside.find_where(id => text.detail == :clue(id)) is some(end) {
-      before = inside[..end].filter(id => not nearer.has(id)) + before
-    }
-
-    nearer = inside
-  }
-
-  before
 }

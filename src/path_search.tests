@@ -5,6 +5,7 @@ import ./css_text { to_css }
 import ./fake_pages { FakePages, random_outline, select_all }
 import ./made_up_site { made_up_site, stability_in_site }
 import ./model
+import ./pages { ElementId, Place }
 import ./scoring { Stability }
 import ./selector { Clue, Path, Step }
 import ./unstable { Unstable }
