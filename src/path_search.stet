@@ -72,7 +72,7 @@ fn from_seed(job: Job, goal: Goal, rules: Rules, edit survey: Survey) -> Outcome
   var unmatched = Set<Fact>()
   loop {
     usable = UsableFacts.new(job, goal, rules, unmatched, survey)
-    examiner = Examiner.new(job, goal, usable, Reach.new(texts, usable))
+    examiner = Examiner.new(job, goal, usable, Reach.new(texts, usable, job))
     var search = Search { job, goal, usable, examiner }
     var outcome = search.run(rules.max_attempts, edit survey)
     if edit outcome.description is some(description) {

@@ -13,20 +13,21 @@ pub type Reach {
   texts: read List<ClueId>,
   // The clues of its usable facts.
   clues: Set<ClueId> = Set(),
-  // These are indexes into `Job.chosen`.
-  out_of_reach: Set<Int> = Set(),
+  // There's one for each of `Job.chosen`.
+  is_in_reach: List<Bool>,
   // Whether the goal needs an element that's out of reach.
   pub readonly is_goal_lost: Bool = false,
 }
 
-pub fn Reach.new(texts: List<ClueId>, usable: UsableFacts) -> Reach {
-  if texts.is_empty() { return Reach { texts } }
+pub fn Reach.new(texts: List<ClueId>, usable: UsableFacts, job: Job) -> Reach {
+  is_in_reach = List.filled(job.chosen.size, true)
+  if texts.is_empty() { return Reach { texts, is_in_reach } }
 
   ids = usable.costs.filter_map((fact, _) => if fact.detail is :clue(id) { id } else { none })
-  Reach { texts, clues: Set.of(ids) }
+  Reach { texts, clues: Set.of(ids), is_in_reach }
 }
 
-pub fn Reach.includes(self, chosen: Int) -> Bool { not @out_of_reach.has(chosen) }
+pub fn Reach.includes(self, chosen: Int) -> Bool { @is_in_reach[chosen] }
 
 // Whether it needs rivals from every snapshot, whose wrappers may differ.
 pub fn Reach.needs_every_snapshot(self) -> Bool { not @texts.is_empty() }
@@ -36,11 +37,11 @@ pub fn Reach.learn_from(edit self, rivals: [Lineage], job: Job, goal: Goal, surv
 
   for at, chosen in job.chosen {
     if @includes(at) and rivals.any(rival => @has_all_of(rival, chosen.lineage, survey)) {
-      @out_of_reach.add(at)
+      @is_in_reach[at] = false
     }
   }
 
-  @is_goal_lost = goal.groups.any(group => group.all(at => @out_of_reach.has(at)))
+  @is_goal_lost = goal.groups.any(group => not group.any(at => @includes(at)))
 }
 
 // Whether each usable clue that's true in `own` is true at the same level of the rival.
