@@ -1,7 +1,7 @@
 import random
 import ./src/css_reader { is_same_selector, read_css }
-import ./src/fake_pages { FakePages, children_in, random_outline, select_all }
-import ./src/made_up_site { Site, Theme, made_up_site, stability_in_site }
+import ./src/fake_pages { FakePages, children_in, select_all }
+import ./src/made_up_site { Site, Theme, deep_pages, made_up_site, stability_in_site }
 import ./src/model
 import ./src/pages { Element, ElementId, SnapshotId }
 import ./src/selector { Attribute, Clue, Path, Step }
@@ -168,20 +168,9 @@ test "a backup may be fragile, but never uses position" {
   expect backups.map(choice => (choice.css, choice.stability)) == [(".active", :fragile)]
 }
 
-// Snapshots of one made-up page, which loses some classes in the second.
-fn random_pages(seed: u64) -> FakePages {
-  var rng = random.new(seed)
-  outline = random_outline(edit rng, 14)
-  later =
-    outline.lines().map(line => line.replace(if rng.below(4) == 0 { " .a " } else { "!" }, " "))
-  var pages = FakePages.new([outline[..], later.join("\n")[..]][..1 + rng.below(2)])
-  chosen = Set.of(List.filled_by(1 + rng.below(3), _ => u64(rng.below(14)))).keys().sorted()
-  for edit target in pages.targets { target.elements = chosen.map(id => ElementId(id)) }
-  pages
-}
-
+// On a made-up site with several snapshots, a hurried call may give up. Here it has to succeed.
 test "every rule holds on made-up pages" (seed: u64, marks_name: Bool, is_hurried: Bool) {
-  pages = random_pages(seed)
+  pages = deep_pages(seed)
   unstable = Unstable { attributes: if marks_name { ["name"] } else { [] }, classes: ["b"] }
   options = Options { unstable, max_attempts: if is_hurried { 3 } else { 2_000 } }
   result = with Pages = pages { find(pages.targets, options) }
@@ -201,34 +190,18 @@ test "every rule holds on made-up pages" (seed: u64, marks_name: Bool, is_hurrie
   expect result.backups.all(backup => backup.stability != :positional)
 }
 
-// The model: all that can be said of an element and its ancestors without position.
-fn full_path(elements: [Element], id: ElementId) -> Path {
-  element = elements[Int(u64(id))]
-  var clues: List<Clue> = [:tag(element.tag)]
-  for attribute in element.attributes {
-    if attribute.name == "class" {
-      clues.append(attribute.value.words().map(name => Clue.class(name)))
-    } else {
-      clues.push(:attribute(attribute))
-    }
-  }
-
-  parent = element.parent else return Path { steps: [Step { clues: clues + [Clue.root] }] }
-  Path { steps: full_path(elements, parent).steps + [Step { clues, is_child: true }] }
-}
-
+// A made-up site is too shallow to need the long chains of child steps that these pages can.
 test "in one snapshot, position is used only if nothing else would do" (
   seed: u64,
   is_hurried: Bool,
 ) {
-  var pages = random_pages(seed)
+  var pages = deep_pages(seed)
   pages.targets.truncate(1)
-  (elements, chosen) = (pages.snapshots[0], pages.targets[0].elements)
-  fullest = Selector { paths: chosen.map(id => full_path(elements, id)) }
+  is_position_needed = not model.has_selector(pages, clue => clue is not :position(_))
 
   options = Options { max_attempts: if is_hurried { 0 } else { 2_000 } }
   result = with Pages = pages { find(pages.targets, options) }
-  expect (result.best.stability == :positional) == (select_all(elements, fullest) != chosen)
+  expect (result.best.stability == :positional) == is_position_needed
 }
 
 test "giving up isn't reported as there being no selector" {
@@ -281,7 +254,7 @@ test "the caller's matching has the last word" {
 }
 
 test "the greedy search recovers from a clue that's at different levels in two snapshots" {
-  pages = random_pages(17345937333606793432)
+  pages = deep_pages(17345937333606793432)
   options = Options { unstable: Unstable { classes: ["b"] }, max_attempts: 3 }
   best = with Pages = pages { find(pages.targets, options).best }
   for at, target in pages.targets {

@@ -54,7 +54,8 @@ fn attributes(words: [Str]) -> List<Attribute> {
   all
 }
 
-// Makes up an outline from so few words that its elements are often hard to tell apart.
+// Makes up an outline from so few words that its elements are often hard to tell apart. Unlike a
+// made-up site, it may nest to any depth.
 pub fn random_outline(edit rng: random.Rng, size: Int) -> Text {
   var lines = List<Text>(), depth = 0
   for at in 0..size {

@@ -2,10 +2,11 @@
 // marks. It uses so few words that elements are often hard to tell apart.
 
 import random
-import ./fake_pages { FakePages }
+import ./fake_pages { FakePages, random_outline }
 import ./scoring { Stability }
 import ./selector { Clue }
 import ./unstable { Unstable }
+import ./pages
 
 pub data Site { pages: FakePages, unstable: Unstable, use_text: Bool }
 
@@ -211,4 +212,17 @@ fn line_text(line: Line) -> Text {
     + ([line.tag] + line.words).join(" ")
     + " | {line.text}"
     + if line.is_chosen { " <-" } else { "" }
+}
+
+// One or two snapshots of a page that's plainer than a site's, but larger and of any depth. The
+// second only loses some classes, so there's always a selector.
+pub fn deep_pages(seed: u64) -> FakePages {
+  var rng = random.new(seed)
+  outline = random_outline(edit rng, 14)
+  later =
+    outline.lines().map(line => line.replace(if rng.below(4) == 0 { " .a " } else { "!" }, " "))
+  var pages = FakePages.new([outline[..], later.join("\n")[..]][..1 + rng.below(2)])
+  chosen = Set.of(List.filled_by(1 + rng.below(3), _ => u64(rng.below(14)))).keys().sorted()
+  for edit target in pages.targets { target.elements = chosen.map(id => pages.ElementId(id)) }
+  pages
 }

@@ -216,7 +216,7 @@ pub fn may_keep(pages: FakePages, selector: Selector, unstable: Unstable, use_te
     })
 }
 
-fn matches_chosen(pages: FakePages, selector: Selector) -> Bool {
+pub fn matches_chosen(pages: FakePages, selector: Selector) -> Bool {
   pages.targets.all(target => {
     select_all(pages.snapshots[Int(u64(target.snapshot))], selector) == target.elements
   })

@@ -107,56 +107,14 @@ test "unwanted matches guide the search past clues that don't help" {
   }
 }
 
-// The model: every path of stable clues through the element's ancestors, tried one by one.
-fn all_paths(pages: FakePages, element: ElementId) -> List<Path> {
-  own = pages.snapshots[0][Int(u64(element))]
-  var clues: List<Clue> = [:tag(own.tag)]
-  if own.parent is none { clues.push(:root) }
-  for attribute in own.attributes {
-    if attribute.name == "class" {
-      for name in attribute.value.words() {
-        if name != "active" { clues.push(:class(name)) }
-      }
-    } else {
-      clues.append([:attribute(attribute), :has_attribute(attribute.name)])
-    }
-  }
-
-  var subsets: List<List<Clue>> = [[]]
-  for clue in clues { subsets.append(subsets.map(subset => subset + [clue])) }
-
-  var paths = List<Path>()
-  for subset in subsets[1..] {
-    paths.push(Path { steps: [Step { clues: subset }] })
-    var next = own.parent
-    while next is some(ancestor) {
-      for above in all_paths(pages, ancestor) {
-        paths.push(Path { steps: above.steps + [Step { clues: subset }] })
-        if next == own.parent {
-          paths.push(Path { steps: above.steps + [Step { clues: subset, is_child: true }] })
-        }
-      }
-
-      next = pages.snapshots[0][Int(u64(ancestor))].parent
-    }
-  }
-
-  paths
-}
-
 fn model_cost(path: Path) -> Int {
   path.steps.sum(step => step.clues.sum(scoring.cost))
     + path.steps[..path.steps.size - 1].sum(step => step.clues.size) * scoring.ancestor_cost
     + path.steps.count(step => step.is_child) * scoring.child_cost
 }
 
-fn is_exact(path: Path, pages: FakePages) -> Bool {
-  pages.targets.all(target => {
-    elements = pages.snapshots[Int(u64(target.snapshot))]
-    select_all(elements, Selector { paths: [path] }) == target.elements
-  })
-}
-
+// The tests on made-up sites take the model's budget from the path that was found, so they can't
+// tell when one is missed. This has no budget, and its snapshots are unrelated pages.
 test "it finds a path when one exists, and none is cheaper" (seed: u64) {
   var rng = random.new(seed)
   outlines = List.filled_by(1 + rng.below(2), _ => random_outline(edit rng, 7))
@@ -168,12 +126,15 @@ test "it finds a path when one exists, and none is cheaper" (seed: u64) {
     if rng.below(2) == 0 { target.elements.push(ElementId(u64(3 + rng.below(4)))) }
   }
 
-  exact = all_paths(pages, pages.targets[0].elements[0]).filter(path => is_exact(path, pages))
+  exact = exact_paths(pages, Int.max_value(), clue => stability_in_site(clue) is :stable)
   found = search(pages)
-  expect found.map(model_cost) == exact.map(model_cost).min()
-  if found is some(path) { expect is_exact(path, pages) }
+  expect found.map(model_cost) == exact.map(other => model_cost(other.path)).min()
+  if found is some(path) {
+    expect model.matches_chosen(pages, Selector { paths: [path] })
+  }
 }
 
+// This needs no model, so its page can be larger than any other drawn here.
 test "for one element, the greedy search finds a path whenever the full one does" (seed: u64) {
   var rng = random.new(seed)
   var pages = FakePages.new([random_outline(edit rng, 20)])
@@ -183,7 +144,9 @@ test "for one element, the greedy search finds a path whenever the full one does
   greedy = search(pages, stability, max_attempts: 0)
   expect (greedy is none) == (search(pages, stability) is none)
   expect greedy is not none or stability != :positional
-  if greedy is some(path) { expect is_exact(path, pages) }
+  if greedy is some(path) {
+    expect model.matches_chosen(pages, Selector { paths: [path] })
+  }
 }
 
 test "the greedy search drops the clues that it turns out not to need" {
@@ -228,7 +191,10 @@ fn exact_paths(pages: FakePages, budget: Int, is_allowed: fn(Clue) -> Bool) -> L
           var path = Path { steps: [Step { clues }] + below.path.steps }
           if links == 1 { path.steps[1].is_child = true }
           if not matches_all_chosen(path, pages) { continue }
-          if is_exact(path, pages) { exact.push(Ranked { path, rank }) }
+          if model.matches_chosen(pages, Selector { paths: [path] }) {
+            exact.push(Ranked { path, rank })
+          }
+
           longer.push((Ranked { path, rank }, level))
         }
       }
