@@ -2,32 +2,69 @@ import random
 import ./clues { CluePolicy }
 import ./css_reader { is_same_selector }
 import ./css_text { to_css }
-import ./fake_pages { FakePages, random_outline, select_all }
+import ./fake_pages { FakePages, random_outline }
 import ./made_up_site { made_up_site, stability_in_site }
 import ./model
-import ./pages { ElementId, Place }
+import ./pages { ElementId, Target }
+import ./path_model { exact_paths, matches_all_chosen, model_cost }
 import ./scoring { Stability }
-import ./selector { Clue, Path, Step }
+import ./selector { Path }
 import ./unstable { Unstable }
+
+type Searched { path: Path?, was_cut_short: Bool }
+
+// Searches for one path to all the chosen elements. A test that counts the questions calls this
+// under a `Pages` of its own.
+fn search_in(targets: [Target], rules: Rules, policy: CluePolicy = CluePolicy {}) -> Searched {
+  var survey = Survey.new(policy)
+  job = Job.new(targets, edit survey)
+  outcome = find_path(job, job.whole_goal(), rules, edit survey)
+  path = outcome.description.map(description => description.path(survey))
+  Searched { path, was_cut_short: outcome.was_cut_short }
+}
 
 fn search(
   pages: FakePages,
   stability: Stability = :stable,
   max_attempts: Size = 2_000,
-  unstable: Unstable = Unstable {},
-  use_text: Bool = false,
+  policy: CluePolicy = CluePolicy {},
 ) -> Path? {
-  var survey = Survey.new(CluePolicy { unstable, use_text })
   with Pages = pages {
-    job = Job.new(pages.targets, edit survey)
-    outcome = find_path(job, job.whole_goal(), Rules { stability, max_attempts }, edit survey)
-    (try outcome.description).path(survey)
+    search_in(pages.targets, Rules { stability, max_attempts }, policy).path
   }
 }
 
+fn css_of(path: Path?) -> Text { to_css(Selector { paths: [path else return "none"] }) }
+
 fn css(outline: Str, stability: Stability = :stable) -> Text {
-  to_css(Selector { paths: [search(FakePages.new([outline]), stability) else return "none"] })
+  css_of(search(FakePages.new([outline]), stability))
 }
+
+fn untagged_positions(path: Path) -> Int {
+  path.steps.count(step => {
+    step.clues.any(clue => clue is :position(_)) and not step.clues.any(clue => clue is :tag(_))
+  })
+}
+
+// Each contained text of the path, with the number of its step.
+fn contained_texts(path: Path) -> Set<(Int, Text)> {
+  var texts = Set<(Int, Text)>()
+  for at, step in path.steps {
+    for clue in step.clues {
+      if clue is :contained_text(text) { texts.put((at, text)) }
+    }
+  }
+
+  texts
+}
+
+fn without_contained_texts(take path: Path) -> Selector {
+  for edit step in path.steps { step.clues.retain(clue => clue is not :contained_text(_)) }
+  Selector { paths: [path] }
+}
+
+// The model takes exponential time in an element's clues, so these leave it few.
+const few_clues = Unstable { attributes: ["data-*", "@*", "id"], classes: ["css-*", "md:*"] }
 
 test "the most stable clue wins" {
   expect css("body\n a .pay #pay data-testid=pay <-\n a") == `[data-testid="pay"]`
@@ -59,15 +96,13 @@ test "a position goes without a tag only if the tag differs" {
 test "the tag beside a position makes other clues needless" {
   row = "\n tr\n  td\n  td\n   button .del"
   pages = FakePages.new(["table{row}{row} <-"])
-  path = search(pages, :positional, max_attempts: each(2_000, 0)) else panic("there is a path")
-  expect to_css(Selector { paths: [path] }) == "tr:nth-child(2) .del"
+  expect css_of(search(pages, :positional, max_attempts: each(2_000, 0))) == "tr:nth-child(2) .del"
 }
 
 test "a position isn't charged for a tag that differs" {
   page = "p\n p\n  a data-testid=x\n p\n  b\n  a data-testid=x <-"
   pages = FakePages.new([page, page.replace("\n p", "\n div")])
-  path = search(pages, :positional) else panic("there is a path")
-  expect to_css(Selector { paths: [path] }) == `:nth-child(2) [data-testid="x"]`
+  expect css_of(search(pages, :positional)) == `:nth-child(2) [data-testid="x"]`
 }
 
 test "a position's tag counts in the tie-break too" {
@@ -83,8 +118,12 @@ test "a position's tag counts in the tie-break too" {
 
   // `li:nth-child(2) .near a` costs the same, and is nearer only if its tag isn't counted.
   pages = FakePages.new(outlines.map(outline => outline[..]))
-  path = search(pages, :positional) else panic("there is a path")
-  expect to_css(Selector { paths: [path] }) == ".far p:nth-child(3) a"
+  expect css_of(search(pages, :positional)) == ".far p:nth-child(3) a"
+}
+
+test "the greedy search drops the clues that it turns out not to need" {
+  pages = FakePages.new(["p\n a .x .y lang=de <-\n a .y\n a .x .y"])
+  expect css_of(search(pages, max_attempts: 0)) == "[lang]"
 }
 
 test "unwanted matches guide the search past clues that don't help" {
@@ -96,21 +135,38 @@ test "unwanted matches guide the search past clues that don't help" {
   })
 
   pages = FakePages.new(["main .shop\n" + lines.join("\n")])
-  var survey = Survey.new()
   with Pages = pages {
-    job = Job.new(pages.targets, edit survey)
     rules = Rules { stability: :stable, max_attempts: 20 }
-    found = find_path(job, job.whole_goal(), rules, edit survey)
-    expect found.description?.facts.size == 2 and not found.was_cut_short
+    found = search_in(pages.targets, rules)
+    expect css_of(found.path) == "[lang] .buy" and not found.was_cut_short
     expect Pages.matches.calls.size == 2
     expect Pages.element.calls.size <= 10
   }
 }
 
-fn model_cost(path: Path) -> Int {
-  path.steps.sum(step => step.clues.sum(scoring.cost))
-    + path.steps[..path.steps.size - 1].sum(step => step.clues.size) * scoring.ancestor_cost
-    + path.steps.count(step => step.is_child) * scoring.child_cost
+test "a typed-in field with the same value guides the search like any other unwanted match" {
+  row = " div .row .wide .flat\n  p .cell .pad\n   input .big"
+  outline = "form .shop\n{row} type=radio\n{row} value=on\n{row} type=radio value=on <-"
+  pages = FakePages.new([outline])
+  policy = CluePolicy { unstable: Unstable { attributes: ["type"] } }
+  with Pages = pages {
+    rules = Rules { stability: :fragile, max_attempts: 2_000 }
+    found = search_in(pages.targets, rules, policy)
+    expect Pages.matches.calls.size <= 2
+    expect found.path is none and not found.was_cut_short
+  }
+}
+
+test "a large wrapper that contains the text guides the search like any other unwanted match" {
+  row = "\n  div .wide .flat\n   b | Ann\n   a .buy .big"
+  pages = FakePages.new(["main\n div .wide .flat{row.repeat(30)}{row.replace("Ann", "Bob")} <-"])
+  policy = CluePolicy { use_text: true }
+  with Pages = pages {
+    rules = Rules { stability: :stable, max_attempts: 2_000 }
+    found = search_in(pages.targets, rules, policy)
+    expect css_of(found.path).contains(`:has(:text-is("Bob")) > .`)
+    expect Pages.matches.calls.size <= 3
+  }
 }
 
 // The tests on made-up sites take the model's budget from the path that was found, so they can't
@@ -149,88 +205,10 @@ test "for one element, the greedy search finds a path whenever the full one does
   }
 }
 
-test "the greedy search drops the clues that it turns out not to need" {
-  pages = FakePages.new(["p\n a .x .y lang=de <-\n a .y\n a .x .y"])
-  path = search(pages, max_attempts: 0) else panic("there is a path")
-  expect to_css(Selector { paths: [path] }) == "[lang]"
-}
-
-// A path, with its cost and then how far up its clues are. The lowest rank is the best.
-type Ranked { path: Path, rank: (Int, Int) }
-
-// The model for any round: every exact path that costs no more than the budget. It grows paths from
-// the first chosen element upward, and drops those that already miss a chosen element.
-fn exact_paths(pages: FakePages, budget: Int, is_allowed: fn(Clue) -> Bool) -> List<Ranked> {
-  chosen = model.chosen_places(pages).flat_map(places => places)
-  var exact = List<Ranked>()
-
-  // Each is kept with the level of its outermost step.
-  var open: List<(Ranked, Int)> = [(Ranked { path: Path { steps: [] }, rank: (0, 0) }, -1)]
-  for level, place in [chosen[0]] + model.ancestors(pages, chosen[0]) {
-    var subsets: List<List<Clue>> = [[]]
-    for clue in model.clues_at(pages, place).filter(is_allowed) {
-      subsets.append(subsets.map(subset => subset + [clue]))
-    }
-
-    var longer = List<(Ranked, Int)>()
-    for clues in subsets[1..] {
-      if clues.all(clue => clue is :contained_text(_)) { continue }
-
-      charged = charged_clues(pages, place, level, clues)
-      cost = charged.sum(clue => scoring.cost(clue) + min(level, 1) * scoring.ancestor_cost)
-      for (below, top) in open {
-        if level > 0 and top < 0 { continue }
-
-        for links in 0..=if level > 0 and top == level - 1 { 1 } else { 0 } {
-          rank = (
-            below.rank.0 + cost + links * scoring.child_cost,
-            below.rank.1 + (charged.size + links) * level,
-          )
-          if rank.0 > budget { continue }
-
-          var path = Path { steps: [Step { clues }] + below.path.steps }
-          if links == 1 { path.steps[1].is_child = true }
-          if not matches_all_chosen(path, pages) { continue }
-          if model.matches_chosen(pages, Selector { paths: [path] }) {
-            exact.push(Ranked { path, rank })
-          }
-
-          longer.push((Ranked { path, rank }, level))
-        }
-      }
-    }
-
-    open.append(longer)
-  }
-
-  exact
-}
-
-// A position is charged for its tag too, unless the chosen elements don't all have that pair.
-fn charged_clues(pages: FakePages, place: Place, level: Int, clues: [Clue]) -> List<Clue> {
-  [tag, position, ..] = model.clues_at(pages, place) else panic("every element has those two")
-  var pair = Path { steps: [Step { clues: [tag, position] }] }
-  if level > 0 { pair.steps.push(Step { clues: [] }) }
-
-  var charged = copy clues
-  if clues.has(position) and matches_all_chosen(pair, pages) { charged.push_unique(tag) }
-  charged
-}
-
-fn matches_all_chosen(path: Path, pages: FakePages) -> Bool {
-  pages.targets.all(target => {
-    matched = select_all(pages.snapshots[Int(u64(target.snapshot))], Selector { paths: [path] })
-    target.elements.all(element => matched.has(element))
-  })
-}
-
-// The model takes exponential time in an element's clues, so these leave it few.
-const few_clues = Unstable { attributes: ["data-*", "@*", "id"], classes: ["css-*", "md:*"] }
-
 test "in every round, no path is cheaper, or as cheap with nearer ancestors" (seed: u64) {
   pages = made_up_site(seed, each(1..=3), 14).pages
   round = each(Stability.all)
-  found = search(pages, round, 1_000_000, few_clues) else return
+  found = search(pages, round, 1_000_000, CluePolicy { unstable: few_clues }) else return
 
   // That leaves room for a tag that's charged for and can't be written.
   budget = model_cost(found)
@@ -247,47 +225,10 @@ test "in every round, no path is cheaper, or as cheap with nearer ancestors" (se
   expect own.map(each => each.rank).min() == exact.map(each => each.rank).min()
 }
 
-fn untagged_positions(path: Path) -> Int {
-  path.steps.count(step => {
-    step.clues.any(clue => clue is :position(_)) and not step.clues.any(clue => clue is :tag(_))
-  })
-}
-
-test "a typed-in field with the same value guides the search like any other unwanted match" {
-  row = " div .row .wide .flat\n  p .cell .pad\n   input .big"
-  outline = "form .shop\n{row} type=radio\n{row} value=on\n{row} type=radio value=on <-"
-  pages = FakePages.new([outline])
-  var survey = Survey.new(CluePolicy { unstable: Unstable { attributes: ["type"] } })
-  with Pages = pages {
-    job = Job.new(pages.targets, edit survey)
-    rules = Rules { stability: :fragile, max_attempts: 2_000 }
-    found = find_path(job, job.whole_goal(), rules, edit survey)
-    expect Pages.matches.calls.size <= 2
-    expect found.description is none and not found.was_cut_short
-  }
-}
-
-// Each contained text of the path, with the number of its step.
-fn contained_texts(path: Path) -> Set<(Int, Text)> {
-  var texts = Set<(Int, Text)>()
-  for at, step in path.steps {
-    for clue in step.clues {
-      if clue is :contained_text(text) { texts.put((at, text)) }
-    }
-  }
-
-  texts
-}
-
-fn without_contained_texts(take path: Path) -> Selector {
-  for edit step in path.steps { step.clues.retain(clue => clue is not :contained_text(_)) }
-  Selector { paths: [path] }
-}
-
 test "with text, no path is cheaper, or as cheap with an earlier text" (seed: u64) {
   pages = made_up_site(seed, each(1..=3), 12, :inbox).pages
   round = each(Stability.stable, Stability.fragile)
-  found = search(pages, round, 1_000_000, use_text: true) else return
+  found = search(pages, round, 1_000_000, CluePolicy { use_text: true }) else return
 
   // A text that's plain on the first chosen element may be private on another.
   replayed = model.before_typing(pages)
@@ -312,19 +253,5 @@ test "with text, no path is cheaper, or as cheap with an earlier text" (seed: u6
     // A text may be written more than once.
     first = written.find(winner) else panic("it's in the page")
     expect written[first..].has(loser)
-  }
-}
-
-test "a large wrapper that contains the text guides the search like any other unwanted match" {
-  row = "\n  div .wide .flat\n   b | Ann\n   a .buy .big"
-  pages = FakePages.new(["main\n div .wide .flat{row.repeat(30)}{row.replace("Ann", "Bob")} <-"])
-  var survey = Survey.new(CluePolicy { use_text: true })
-  with Pages = pages {
-    job = Job.new(pages.targets, edit survey)
-    rules = Rules { stability: :stable, max_attempts: 2_000 }
-    found = find_path(job, job.whole_goal(), rules, edit survey)
-    path = (found.description else panic("there is a path")).path(survey)
-    expect to_css(Selector { paths: [path] }).contains(`:has(:text-is("Bob")) > .`)
-    expect Pages.matches.calls.size <= 3
   }
 }
