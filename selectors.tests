@@ -11,55 +11,68 @@ fn found(outlines: [Str], options: Options = Options {}) -> Found {
   with Pages = pages { find(pages.targets, options) }
 }
 
-fn best(outlines: [Str], options: Options = Options {}) -> (Text, Stability) {
-  choice = found(outlines, options).best
-  (choice.css, choice.stability)
+// Shows all of a result, best first, as in `kept: .active (fragile); #pay`.
+fn summary(result: Found) -> Text {
+  choices = ([result.best] + result.backups).map(choice => {
+    label = if choice.stability is :stable { "" } else { " ({choice.stability.name})" }
+    choice.css + label + if choice.uses_text { " (text)" } else { "" }
+  })
+
+  kept = if result.was_previous_kept { "kept: " } else { "" }
+  cut_short = if result.was_cut_short { "cut short: " } else { "" }
+  kept + cut_short + choices.join("; ")
 }
+
+fn shown(outlines: [Str], options: Options = Options {}) -> Text {
+  summary(found(outlines, options))
+}
+
+fn with_text(unstable: Unstable = Unstable {}) -> Options { Options { unstable, use_text: true } }
 
 test "a generated class loses to any stable clues" {
   page = "body\n div .cart\n  a .css-1x9fq2 <-\n  p\n a"
-  expect best([page]) == (".cart a", :stable)
+  expect shown([page]) == ".cart a; .css-1x9fq2 (fragile)"
 }
 
 test "a fragile clue comes before position, and the result says which was used" {
   page = "ul\n li\n li .css-1x9fq2 <-"
-  expect best([page]) == (".css-1x9fq2", :fragile)
+  expect shown([page]) == ".css-1x9fq2 (fragile)"
 
   options = Options { unstable: Unstable { classes: ["css-*"] } }
-  expect best([page], options) == ("li:nth-child(2)", :positional)
+  expect shown([page], options) == "li:nth-child(2) (positional)"
 }
 
 test "a marked attribute is left out, however good it looks" {
   options = Options { unstable: Unstable { attributes: ["id", "data-*"] } }
-  expect best(["p\n a #pay data-testid=pay .pay <-\n a"], options) == (".pay", :stable)
+  expect shown(["p\n a #pay data-testid=pay .pay <-\n a"], options) == ".pay"
 }
 
 test "a clue that changes between snapshots isn't used" {
-  expect best(["p\n a #one .pay <-\n a", "p\n a\n a #two .pay <-"]) == (".pay", :stable)
+  expect shown(["p\n a #one .pay <-\n a", "p\n a\n a #two .pay <-"]) == ".pay"
 }
 
 test "a look-alike in a later snapshot is excluded" {
   before = "body\n main\n  a .pay <-"
-  expect best([before]).0 == ".pay"
-  expect best([before, "body\n main\n  div\n   a .pay <-\n a .pay"]).0 == "main .pay"
+  expect shown([before]) == ".pay; a"
+  expect shown([before, "body\n main\n  div\n   a .pay <-\n a .pay"]) == "main .pay"
 }
 
 test "a snapshot with nothing chosen has no matches" {
-  expect best(["p\n a #pay .cart <-", "p\n a #pay"]).0 == ".cart"
+  expect shown(["p\n a #pay .cart <-", "p\n a #pay"]) == ".cart"
 }
 
 test "several elements are picked out by what they share" {
-  expect best(["p\n a data-sku=a <-\n a data-sku=b <-\n a"]).0 == "[data-sku]"
+  expect shown(["p\n a data-sku=a <-\n a data-sku=b <-\n a"]) == "[data-sku]"
 }
 
 test "snapshots that contradict each other have no selector" {
-  expect best(["ul\n li <-\n li", "ul\n li\n li <-"]) fails :no_selector
+  expect shown(["ul\n li <-\n li", "ul\n li\n li <-"]) fails :no_selector
 }
 
 test "names that CSS would misread are escaped" {
-  expect best(["p\n a .md:flex <-\n a"]).0 == `.md\:flex`
-  expect best(["p\n a #user.email <-\n a #user .email"]).0 == `#user\.email`
-  expect best(["p\n a @click=go <-\n a @click=stop"]).0 == `[\@click="go"]`
+  expect shown(["p\n a .md:flex <-\n a"]) == `.md\:flex`
+  expect shown(["p\n a #user.email <-\n a #user .email"]) == `#user\.email`
+  expect shown(["p\n a @click=go <-\n a @click=stop"]) == `[\@click="go"]`
 }
 
 test "a tag that CSS can't write isn't used" {
@@ -91,81 +104,74 @@ test "the result says when a search was cut short" {
 }
 
 test "elements with nothing in common get a list of paths, and not position" {
-  expect best(["ul\n li #tea <-\n li #jam\n li #oil <-"]) == ("#tea, #oil", :stable)
+  expect shown(["ul\n li #tea <-\n li #jam\n li #oil <-"]) == "#tea, #oil"
 }
 
 test "a list prefers a path that matches several elements" {
   page = "ul\n li #a .sale <-\n li #b .sale <-\n li #c .sale <-\n li #d\n li #e <-"
-  expect best([page]).0 == ".sale, #e"
+  expect shown([page]) == ".sale, #e"
 }
 
 test "a list has no path that the others make needless" {
   page = "ul\n li data-testid=a .sale <-\n li .sale <-\n li\n li #e <-"
-  expect best([page]).0 == ".sale, #e"
+  expect shown([page]) == ".sale, #e"
 }
 
 test "in a list, only the elements that need position get it" {
   page = "ul\n li .css-1x9fq2 <-\n li\n li <-"
-  expect best([page]) == (".css-1x9fq2, li:nth-child(3)", :positional)
+  expect shown([page]) == ".css-1x9fq2, li:nth-child(3) (positional)"
 }
 
 test "a list may have an element that some snapshots lack" {
-  expect best(["p\n a #tea <-\n a\n a #oil <-", "p\n a\n a #tea <-"]).0 == "#tea, #oil"
+  expect shown(["p\n a #tea <-\n a\n a #oil <-", "p\n a\n a #tea <-"]) == "#tea, #oil"
 }
 
 test "fragile clues and lists come before position, however many snapshots there are" {
   count = each(1..=5)
   for (page, expected) in [
-    ("ul\n li\n li .active <-", (".active", Stability.fragile)),
-    ("ul\n li\n li #tea <-\n li #oil <-", ("#tea, #oil", :stable)),
-    ("ul\n li\n li #tea <-\n li .active <-", ("#tea, .active", :fragile)),
+    ("ul\n li\n li .active <-", ".active (fragile)"),
+    ("ul\n li\n li #tea <-\n li #oil <-", "#tea, #oil"),
+    ("ul\n li\n li #tea <-\n li .active <-", "#tea, .active (fragile)"),
   ] {
-    (css, stability) = best(List.filled(count, page))
-    expect css == expected.0 and stability == expected.1
+    expect shown(List.filled(count, page)) == expected
   }
 }
 
 test "one path comes before a cheaper list, however many snapshots there are" {
   page = "ul\n li #tea .m-4 <-\n li\n li #oil .m-4 <-"
-  expect best(List.filled(each(1..=5), page)).0 == ".m-4"
+  expect shown(List.filled(each(1..=5), page)) == ".m-4; #tea, #oil"
 }
 
 test "a list doesn't paper over an id that changes" {
-  expect best(["p\n a\n a #old <-", "p\n a\n a #new <-"]).1 == :positional
+  expect shown(["p\n a\n a #old <-", "p\n a\n a #new <-"]) == "a:nth-child(2) (positional)"
 
   before = "p\n a #old .tea <-\n a\n a #oil <-"
-  expect best([before, before.replace("#old", "#new")]).0 == ".tea, #oil"
-}
-
-fn all_css(outline: Str, options: Options = Options {}) -> List<Text> {
-  result = found([outline], options)
-  ([result.best] + result.backups).map(choice => choice.css)
+  expect shown([before, before.replace("#old", "#new")]) == ".tea, #oil"
 }
 
 test "backups rely on other clues, up to the number asked for" {
   page = "p\n a #pay .pay name=pay <-\n a name=back"
-  expect all_css(page) == ["#pay", `[name="pay"]`, ".pay"]
-  expect all_css(page, Options { max_backups: 0 }) == ["#pay"]
-  expect all_css(page, Options { max_backups: 1_000_000 }).size == 3
+  expect shown([page]) == `#pay; [name="pay"]; .pay`
+  expect shown([page], Options { max_backups: 0 }) == "#pay"
+  expect shown([page], Options { max_backups: 1_000_000 }) == `#pay; [name="pay"]; .pay`
 }
 
 test "a backup doesn't reuse an ancestor's clue, or a tag" {
   page = "body\n div #cart .basket\n  a href=/pay <-\n  p\n a href=/pay"
-  expect all_css(page) == ["#cart a", `.basket [href="/pay"]`]
+  expect shown([page]) == `#cart a; .basket [href="/pay"]`
 }
 
 test "a backup doesn't use an attribute whose value is already relied on" {
-  expect all_css("p\n a name=pay <-\n a") == [`[name="pay"]`]
+  expect shown(["p\n a name=pay <-\n a"]) == `[name="pay"]`
 }
 
 test "a backup doesn't use a value of an attribute that's already relied on" {
   // `[name="a"], [name="b"]` is exact too.
-  expect all_css("p\n a name=a <-\n a name=b <-\n a") == ["[name]"]
+  expect shown(["p\n a name=a <-\n a name=b <-\n a"]) == "[name]"
 }
 
 test "a backup may be fragile, but never uses position" {
-  backups = found(["ul\n li\n li #tea .active <-"]).backups
-  expect backups.map(choice => (choice.css, choice.stability)) == [(".active", :fragile)]
+  expect shown(["ul\n li\n li #tea .active <-"]) == "#tea; .active (fragile)"
 }
 
 // On a made-up site with several snapshots, a hurried call may give up. Here it has to succeed.
@@ -452,28 +458,22 @@ test "clues that the caller can't match are as good as absent" (seed: u64) {
   if not (result.was_cut_short and may_miss) { expect_nothing_missed(site, result, unmatched) }
 }
 
-// Returns the best selector and then each backup, as in `#pay stable`.
-fn labeled(outline: Str, options: Options = Options {}) -> List<Text> {
-  result = found([outline], options)
-  ([result.best] + result.backups).map(choice => "{choice.css} {choice.stability.name}")
-}
-
 test "what was typed into a login form is in no selector" {
   user = "\n input type=email name=user value=ann@example.com"
   password = "\n input type=password name=pw value=hunter2"
-  expect labeled("form{user}{password} <-") == [`[name="pw"] stable`, `[type="password"] stable`]
-  expect labeled("form{user} <-{password}") == [`[name="user"] stable`, `[type="email"] stable`]
+  expect shown(["form{user}{password} <-"]) == `[name="pw"]; [type="password"]`
+  expect shown(["form{user} <-{password}"]) == `[name="user"]; [type="email"]`
 }
 
 test "position takes the place of a typed value, and of there being one" {
   first = each("input value=Ann", "input")
-  expect labeled("form\n {first}\n input value=Lee <-") == ["input:nth-child(2) positional"]
+  expect shown(["form\n {first}\n input value=Lee <-"]) == "input:nth-child(2) (positional)"
 }
 
 test "a radio button's value is a fragile clue" {
   radio = "\n input type=radio name=ship"
   page = "form{radio} value=standard{radio} value=express <-"
-  expect labeled(page) == [`[value="express"] fragile`]
+  expect shown([page]) == `[value="express"] (fragile)`
 }
 
 test "every selector still works before anything has been typed" (seed: u64) {
@@ -493,7 +493,7 @@ test "every selector still works before anything has been typed" (seed: u64) {
 
 test "an ancestor's typed value is no clue" {
   page = "form\n x-field type=password value=a\n  b\n x-field type=password value=hunter2\n  b <-"
-  expect labeled(page) == ["x-field:nth-child(2) b positional"]
+  expect shown([page]) == "x-field:nth-child(2) b (positional)"
 }
 
 test "a typed value can't stand in for a radio button's that's the same" {
@@ -503,123 +503,110 @@ test "a typed value can't stand in for a radio button's that's the same" {
 
 test "an image isn't picked out by a huge URL" {
   image = "\n img src=data:image/png,{"a".repeat(300_000)}"
-  choices = labeled("div{image}b{image}c <-")
-  expect choices.all(choice => choice.size < 100)  // This keeps the report of a failure short.
-  expect choices == ["img:nth-child(2) positional"]
+  result = shown(["div{image}b{image}c <-"])
+  expect result.size < 100  // This keeps the report of a failure short.
+  expect result == "img:nth-child(2) (positional)"
 }
 
 test "a value may have 200 bytes" {
   href = "/" + "b".repeat(199)
-  expect labeled("div\n a href=/a\n a href={href} <-") == [`[href="` + href + `"] stable`]
+  expect shown(["div\n a href=/a\n a href={href} <-"]) == `[href="` + href + `"]`
 }
 
 test "a longer value is no clue, but that there is one still is" {
   href = "/" + each("b".repeat(200), "é".repeat(100))
-  expect labeled("div\n a href=/a\n a href={href} <-") == ["a:nth-child(2) positional"]
-  expect labeled("div\n a\n a href={href} <-") == ["[href] stable"]
+  expect shown(["div\n a href=/a\n a href={href} <-"]) == "a:nth-child(2) (positional)"
+  expect shown(["div\n a\n a href={href} <-"]) == "[href]"
 }
 
 test "an id or a class may have 200 bytes, and no more" {
   name = each("#", ".") + "é".repeat(100)
-  expect labeled("div\n a\n a {name} <-") == ["{name} stable"]
-  expect labeled("div\n a\n a {name}b <-") == ["a:nth-child(2) positional"]
+  expect shown(["div\n a\n a {name} <-"]) == "{name}"
+  expect shown(["div\n a\n a {name}b <-"]) == "a:nth-child(2) (positional)"
 }
 
 test "the limit is on each class, and not on them all" {
   classes = List.filled_by(100, at => ".c{at + 1}").join(" ")
-  expect labeled("div\n a {classes}\n a {classes} .pay <-") == [".pay stable"]
+  expect shown(["div\n a {classes}\n a {classes} .pay <-"]) == ".pay"
 }
 
 test "a class that a build made up comes after the button's type" {
   (shared, cancel, save) =
     each((".sc-bdVaJa", ".iHZvIS", ".gzVnrw"), ("", ".Button_cancel__aBcde", ".Button_save__xKqwe"))
   page = "div\n button {shared} {cancel} type=button\n button {shared} {save} type=submit <-"
-  expect labeled(page) == [`[type="submit"] stable`, "{save} fragile"]
+  expect shown([page]) == `[type="submit"]; ` + "{save} (fragile)"
 }
 
 test "an id that a framework counted out comes after the field's name" {
   id = each("#mat-input-1", "#mui-2", "#_r_2_", "#ember12")
   page = "form\n input name=a\n input {id} name=b <-"
-  expect labeled(page) == [`[name="b"] stable`, "{id} fragile"]
+  expect shown([page]) == `[name="b"]; ` + "{id} (fragile)"
 }
 
 test "a handwritten id comes before the field's name" {
   id = each("#mat-header", "#step-2", "#myForm")
   page = "form\n input name=a\n input {id} name=b <-"
-  expect labeled(page) == ["{id} stable", `[name="b"] stable`]
+  expect shown([page]) == id + `; [name="b"]`
 }
 
 test "a handwritten class is stable, unless it's spelled like a generated one" {
-  for (class, label) in [
-    (".card__title", "stable"),
-    (".addToCart", "stable"),
-    (".Header", "stable"),
-    (".navBar", "fragile"),
-    (".jss13", "fragile"),
-  ] {
-    expect labeled("div\n a\n a {class} <-") == ["{class} {label}"]
-  }
-}
+  class = each(".card__title", ".addToCart", ".Header")
+  expect shown(["div\n a\n a {class} <-"]) == class
 
-// Returns each selector that's found with text on, as in `:text-is("Pay") stable`.
-fn by_text(outlines: [Str], unstable: Unstable = Unstable {}) -> List<Text> {
-  result = found(outlines, Options { unstable, use_text: true })
-  choices = [result.best] + result.backups
-  expect not result.was_cut_short
-  expect choices.all(choice => choice.uses_text == choice.css.contains(":text-is("))
-  choices.map(choice => "{choice.css} {choice.stability.name}")
+  look_alike = each(".navBar", ".jss13")
+  expect shown(["div\n a\n a {look_alike} <-"]) == "{look_alike} (fragile)"
 }
 
 test "a button is picked by its text wherever it moves, but only if text is on" {
   page = "div\n button | Cancel\n button | Save draft <-"
   swapped = "div\n button | Save draft <-\n button | Cancel"
-  expect by_text([page]) == [`:text-is("Save draft") stable`]
-  expect by_text([page, swapped]) == [`:text-is("Save draft") stable`]
-  expect labeled(page) == ["button:nth-child(2) positional"]
+  expect shown([page], with_text()) == `:text-is("Save draft") (text)`
+  expect shown([page, swapped], with_text()) == `:text-is("Save draft") (text)`
+  expect shown([page]) == "button:nth-child(2) (positional)"
   expect found([page, swapped]) fails :no_selector
 }
 
 test "text is a backup for cheaper clues" {
   page = "form\n button type=button | Cancel\n button #save type=submit | Save <-"
-  expect by_text([page]) == ["#save stable", `[type="submit"] stable`, `:text-is("Save") stable`]
+  expect shown([page], with_text()) == `#save; [type="submit"]; :text-is("Save") (text)`
 }
 
 test "each path of a list may have a text" {
   page = "ul\n li | Tea <-\n li | Jam\n li | Oil <-"
-  expect by_text([page]) == [`:text-is("Tea"), :text-is("Oil") stable`]
+  expect shown([page], with_text()) == `:text-is("Tea"), :text-is("Oil") (text)`
 }
 
 test "once a selector uses text, no later backup does" {
   // `:text-is("Oil") a` is exact too.
   page = "ul\n li | Tea\n  a | Brew\n li | Oil\n  a .active | Fry <-"
-  expect by_text([page]) == [`:text-is("Fry") stable`, ".active fragile"]
-  expect by_text([page.replace(".active", "#fry")]) == ["#fry stable", `:text-is("Fry") stable`]
+  expect shown([page], with_text()) == `:text-is("Fry") (text); .active (fragile)`
+  expect shown([page.replace(".active", "#fry")], with_text()) == `#fry; :text-is("Fry") (text)`
 }
 
 fn links(second: Str) -> Text { "div\n a | Home\n a | {second} <-" }
 
 test "a text with a digit is fragile, and one that changes isn't used" {
-  expect by_text([links("Cart (3)")]) == [`:text-is("Cart (3)") fragile`]
-  expect by_text([links("Cart (3)"), links("Cart (4)")]) == ["a:nth-child(2) positional"]
+  expect shown([links("Cart (3)")], with_text()) == `:text-is("Cart (3)") (fragile) (text)`
+  expect shown([links("Cart (3)"), links("Cart (4)")], with_text()) == "a:nth-child(2) (positional)"
 }
 
 test "a text is quoted like a value, and compared exactly" {
-  expect by_text([links(`Say "hi"`)]) == [`:text-is("Say \"hi\"") stable`]
-  expect by_text([links("home")]) == [`:text-is("home") stable`]
+  expect shown([links(`Say "hi"`)], with_text()) == `:text-is("Say \"hi\"") (text)`
+  expect shown([links("home")], with_text()) == `:text-is("home") (text)`
 }
 
 test "a text may have 200 bytes, and is no clue if it's longer or empty, or has a NUL" {
   longest = "b".repeat(200)
-  expect by_text([links(longest)]) == [`:text-is("` + longest + `") stable`]
+  expect shown([links(longest)], with_text()) == `:text-is("` + longest + `") (text)`
 
   text = each(longest + "b", "é".repeat(101), "", "a\u{0}b")
-  expect by_text([links(text)]) == ["a:nth-child(2) positional"]
+  expect shown([links(text)], with_text()) == "a:nth-child(2) (positional)"
 }
 
 test "a private text is no clue to its element" {
   tag = each("textarea", "TextArea", "script", "SCRIPT", "style", "Style")
   page = "form\n {tag} | hello\n {tag} | my secret <-"
-  expect by_text([page]) == ["{tag}:nth-child(2) positional"]
+  expect shown([page], with_text()) == "{tag}:nth-child(2) (positional)"
 }
 
 test "what's inside an editor is no clue to itself or to its row" {
@@ -627,21 +614,22 @@ test "what's inside an editor is no clue to itself or to its row" {
   row = "\n li\n  div {editor}\n   p | hello\n  button | Send"
   page = "ul{row}" + row.replace("hello", "my secret")
   marks = each(Unstable {}, Unstable { attributes: ["contenteditable"] })
-  expect by_text([page + " <-"], marks) == ["li:nth-child(2) button positional"]
-  expect by_text([page.replace("secret", "secret <-")], marks) == ["li:nth-child(2) p positional"]
+  expect shown([page + " <-"], with_text(marks)) == "li:nth-child(2) button (positional)"
+  expect shown([page.replace("secret", "secret <-")], with_text(marks))
+    == "li:nth-child(2) p (positional)"
 }
 
 test "a private text can't stand in for a plain one that's the same" {
   pages = ["div\n p\n p | hello <-", "div contenteditable\n p | hello <-\n p"]
-  expect by_text(pages) fails :no_selector
+  expect shown(pages, with_text()) fails :no_selector
 }
 
 test "a label in a child is a contained text, which needs another clue beside it" {
   page = "div\n button\n  span | Cancel\n button <-\n  span | Save draft"
-  expect by_text([page]) == [`button:has(:text-is("Save draft")) stable`]
+  expect shown([page], with_text()) == `button:has(:text-is("Save draft")) (text)`
 
   // `:has(:text-is("Hi"))` would be exact, and cheaper.
-  expect by_text(["div <-\n p | Hi"]) == ["div stable", ":root stable"]
+  expect shown(["div <-\n p | Hi"], with_text()) == "div; :root"
 }
 
 fn row(name: Str, role: Str) -> Text {
@@ -650,77 +638,79 @@ fn row(name: Str, role: Str) -> Text {
 
 test "a button is picked by a text of its row that isn't marked" {
   page = "table{row("Ann Lee", "Editor")}{row("Bob Fitzgerald", "Admin")} <-"
-  expect by_text([page], Unstable { texts: ["bob*"] }) == [`tr:has(:text-is("Admin")) .del stable`]
-  expect by_text([page], Unstable { texts: ["*"] }) == ["tr:nth-child(2) .del positional"]
+  expect shown([page], with_text(Unstable { texts: ["bob*"] }))
+    == `tr:has(:text-is("Admin")) .del (text)`
+  expect shown([page], with_text(Unstable { texts: ["*"] })) == "tr:nth-child(2) .del (positional)"
 }
 
 test "a link is picked by the name beside it" {
   page = "ul\n li\n  b | Ann\n  a | Edit\n li\n  b | Bob\n  a | Edit <-"
-  expect by_text([page]) == [`li:has(:text-is("Bob")) a stable`]
+  expect shown([page], with_text()) == `li:has(:text-is("Bob")) a (text)`
 }
 
 fn section(heading: Str, mark: Str, padding: Size) -> Text {
   "\n section\n  h2 | {heading}\n  button | Buy {mark}" + "\n  i".repeat(padding)
 }
 
-const by_oil = `section:has(:text-is("Oil")) button stable`
+const by_oil = `section:has(:text-is("Oil")) button (text)`
 
 test "only an element with at most 50 descendants gives a contained text" {
   tea = "div" + section("Tea", "", 48)
-  expect by_text([tea + section("Oil", "<-", 48)]) == [by_oil]
+  expect shown([tea + section("Oil", "<-", 48)], with_text()) == by_oil
 
   larger = each(section("Oil", "<-", 49), section("Oil", "<-", 48) + "\n   i")
-  expect by_text([tea + larger]) == ["section:nth-child(2) button positional"]
+  expect shown([tea + larger], with_text()) == "section:nth-child(2) button (positional)"
 }
 
 test "a contained text matches an unwanted element that doesn't give it" {
   tea = each(section("Tea", "", 48) + "\n  b | Oil", section("Tea", "", 0) + "\n  textarea | Oil")
-  expect by_text(["div{tea}{section("Oil", "<-", 48)}"])
-    == ["section:nth-child(2) button positional"]
+  expect shown(["div{tea}{section("Oil", "<-", 48)}"], with_text())
+    == "section:nth-child(2) button (positional)"
 }
 
 test "a contained text still matches a row that has grown, or that was larger before" {
   small = "div{section("Tea", "", 48)}{section("Oil", "<-", 48)}"
   grown = "div{section("Oil", "<-", 49)}{section("Tea", "", 48)}"
-  expect by_text([small, grown]) == [by_oil]
-  expect by_text([grown, grown, small]) == [by_oil]
+  expect shown([small, grown], with_text()) == by_oil
+  expect shown([grown, grown, small], with_text()) == by_oil
 }
 
-const by_bob = `tr:has(:text-is("Bob Fitzgerald")) .del stable`
+const by_bob = `tr:has(:text-is("Bob Fitzgerald")) .del (text)`
 
 test "the row's first distinguishing text wins, however long it is" {
   page = "table{row("Ann Lee", "Editor")}{row("Bob Fitzgerald", "Admin")} <-"
-  expect by_text([page]) == [by_bob]
-  expect by_text([page.replace("table", "table\n caption | Admin")]) == [by_bob]
+  expect shown([page], with_text()) == by_bob
+  expect shown([page.replace("table", "table\n caption | Admin")], with_text()) == by_bob
 }
 
 test "the first snapshot with a chosen element gives the order of texts" {
   others = "table{row("Ann Lee", "Editor")}"
   by_name = "{others}{row("Bob Fitzgerald", "Admin")} <-"
   by_role = "{others}{row("Admin", "Bob Fitzgerald")} <-"
-  expect by_text([others, by_name, by_role]) == [by_bob]
-  expect by_text([others, by_role, by_name]) == [`tr:has(:text-is("Admin")) .del stable`]
+  expect shown([others, by_name, by_role], with_text()) == by_bob
+  expect shown([others, by_role, by_name], with_text()) == `tr:has(:text-is("Admin")) .del (text)`
 }
 
 test "the first snapshot gives a list's order too, though another has fewer chosen" {
   others = "table{row("Ann Lee", "Editor")}"
   first = "{others}{row("Bob Fitzgerald", "Admin")} <-{row("Cy", "Editor")} <-"
   later = "{others}\n tr\n  td | Admin\n  td | Bob Fitzgerald\n  button .del | Delete <-"
-  expect by_text([first, later])
-    == [`tr:has(:text-is("Bob Fitzgerald")) .del, tr:has(:text-is("Cy")) .del stable`]
+  expect shown([first, later], with_text())
+    == `tr:has(:text-is("Bob Fitzgerald")) .del, tr:has(:text-is("Cy")) .del (text)`
 }
 
 test "an earlier text beats a nearer ancestor only if the paths differ in nothing else" {
   card = "\n div\n  b | Ann\n  div\n   i | Editor\n   a"
   page = "main{card}{card.replace("Ann", "Bob").replace("Editor", "Admin")} <-"
   headed = page.replace("main", "main\n h1 | Lee").replace("Bob", "Bob\n  b | Lee")
-  expect by_text([each(page, headed)]) == [`div:has(:text-is("Bob")) a stable`]
-  expect by_text([page.replace("\n  div", "\n  span")]) == [`span:has(:text-is("Admin")) a stable`]
+  expect shown([each(page, headed)], with_text()) == `div:has(:text-is("Bob")) a (text)`
+  expect shown([page.replace("\n  div", "\n  span")], with_text())
+    == `span:has(:text-is("Admin")) a (text)`
 }
 
 test "an earlier text doesn't win if it's fragile" {
   page = "table{row("17", "Ann Lee")}{row("18", "Bob Fitzgerald")} <-"
-  expect by_text([page]) == [by_bob]
+  expect shown([page], with_text()) == by_bob
 }
 
 type Answer = found(Found) | refused(Problem)
@@ -788,9 +778,9 @@ test "the large wrappers around several chosen rows don't use up the attempts" {
 
   lines.append(List.filled(50, " ".repeat(6) + "li"))
   (page, wrapped) = (lines.join("\n"), "div\n " + lines.join("\n "))
-  expected: List<Text> = [`li:has(:text-is("Ann")) a, li:has(:text-is("Cy")) a stable`]
-  expect by_text([page]) == expected
-  expect by_text([page, wrapped]) == expected
+  expected = `li:has(:text-is("Ann")) a, li:has(:text-is("Cy")) a (text)`
+  expect shown([page], with_text()) == expected
+  expect shown([page, wrapped], with_text()) == expected
 }
 
 // Returns all that a call with this previous selector gives, as in `kept: .active (fragile); #pay`.
@@ -801,15 +791,6 @@ fn again(previous: Str, outlines: [Str], options: Options = Options {}) -> Text 
   summary(result)
 }
 
-fn summary(result: Found) -> Text {
-  choices = ([result.best] + result.backups).map(choice => {
-    label = if choice.stability is :stable { "" } else { " ({choice.stability.name})" }
-    choice.css + label + if choice.uses_text { " (text)" } else { "" }
-  })
-
-  (if result.was_previous_kept { "kept: " } else { "new: " }) + choices.join("; ")
-}
-
 const checkout = """
   form #checkout
    button type=button | Cancel
@@ -818,7 +799,7 @@ const checkout = """
 
 test "one result's best is kept by the next call" {
   first = found([checkout])
-  expect summary(first) == `new: #pay; .primary; [type="submit"]`
+  expect summary(first) == `#pay; .primary; [type="submit"]`
 
   second = found([checkout], Options { previous: first.best.selector })
   expect summary(second) == `kept: #pay; .primary; [type="submit"]`
@@ -833,7 +814,7 @@ test "a previous selector beats a cheaper one, and gets backups of its own" {
 
 test "a previous selector that isn't exact is passed over" {
   previous = each("#buy", "button", `[type="button"]`)
-  expect again(previous, [checkout]) == `new: #pay; .primary; [type="submit"]`
+  expect again(previous, [checkout]) == `#pay; .primary; [type="submit"]`
 }
 
 test "a previous selector doesn't excuse bad targets" with Pages = FakePages.new([checkout]) {
@@ -845,9 +826,9 @@ test "a previous selector doesn't excuse bad targets" with Pages = FakePages.new
 
 test "a previous selector has to be exact in every snapshot" {
   both_primary = checkout.replace("type=button", ".primary type=button")
-  expect again(".primary", [checkout, both_primary]) == `new: #pay; [type="submit"]`
+  expect again(".primary", [checkout, both_primary]) == `#pay; [type="submit"]`
   expect again(".primary", [checkout, "form #checkout\n a .primary"])
-    == `new: #pay; [type="submit"]; button.primary`
+    == `#pay; [type="submit"]; button.primary`
 }
 
 test "a fragile previous selector beats stable ones" {
@@ -864,7 +845,7 @@ test "a previous selector with text is the only one that has any" {
 test "a previous list is kept whole and in its order, or not at all" {
   page = "ul\n li #tea .sale <-\n li #jam\n li #oil .sale"
   expect again("#oil, #tea", [page + " <-"]) == "kept: #oil, #tea; .sale"
-  expect again("#oil, #tea", [page]) == "new: #tea"
+  expect again("#oil, #tea", [page]) == "#tea"
   expect again("#gone, #tea, #tea", [page]) == "kept: #gone, #tea, #tea"
 }
 
@@ -880,16 +861,16 @@ const two_rows = """
   """
 
 test "a previous selector with position is kept while position is needed" {
-  expect summary(found([two_rows])) == "new: tr:nth-child(2) .del (positional)"
+  expect summary(found([two_rows])) == "tr:nth-child(2) .del (positional)"
   expect again("tr:nth-child(2) button", [two_rows]) == "kept: tr:nth-child(2) button (positional)"
 }
 
 test "a previous selector with position loses to any without" {
   previous = "li:nth-child(2)"
-  expect again(previous, ["ul\n li\n li #oil <-"]) == "new: #oil"
-  expect again(previous, ["ul\n li\n li .active <-"]) == "new: .active (fragile)"
+  expect again(previous, ["ul\n li\n li #oil <-"]) == "#oil"
+  expect again(previous, ["ul\n li\n li .active <-"]) == ".active (fragile)"
   expect again(previous, ["ul\n li\n li | Oil <-"], Options { use_text: true })
-    == `new: :text-is("Oil") (text)`
+    == `:text-is("Oil") (text)`
 }
 
 test "a previous list keeps all its positions while one is needed" {
@@ -907,14 +888,13 @@ test "a previous selector with a marked clue isn't kept" {
     `:text-is("Pay")`,
     "#pay, .prime",
   )
-  expect again(previous, [checkout], Options { unstable, use_text: true }) == "new: #pay"
+  expect again(previous, [checkout], Options { unstable, use_text: true }) == "#pay"
 }
 
 test "with text off, a previous selector's text isn't kept or asked about"
     with Pages = FakePages.new([checkout]) {
   previous = read_css(each(`:text-is("Pay")`, `form:has(:text-is("Pay")) #pay`))
-  expect summary(find(Pages.targets, Options { previous }))
-    == `new: #pay; .primary; [type="submit"]`
+  expect summary(find(Pages.targets, Options { previous })) == `#pay; .primary; [type="submit"]`
   expect not Pages.matches.calls.any(call => call.args.selector.has_clue(clue => clue.is_text()))
 }
 
@@ -927,7 +907,7 @@ test "a previous selector's clue may have 200 bytes, and no more" {
   )
   for (name, expected) in [
     ("é".repeat(100), "kept: "),
-    ("é".repeat(100) + "b", "new: a:nth-child(2) "),
+    ("é".repeat(100) + "b", "a:nth-child(2) "),
   ] {
     page = "div\n a\n a {markup.replace("X", name)}"
     expect again(css.replace("X", name), [page], Options { use_text: true }).starts_with(expected)
@@ -937,13 +917,13 @@ test "a previous selector's clue may have 200 bytes, and no more" {
 test "a previous selector isn't kept once its value is typed in" {
   page = "form\n input\n input type=radio value=on <-"
   expect again(`[value="on"]`, [page]) == `kept: [value="on"] (fragile); [type="radio"]`
-  expect again(`[value="on"]`, [page.replace("radio", "text")]) == `new: [type="text"]`
+  expect again(`[value="on"]`, [page.replace("radio", "text")]) == `[type="text"]`
 }
 
 test "a previous selector isn't kept once its text is private" {
   page = "div contenteditable\n p\n p | hello <-"
   expect again(`:text-is("hello")`, [page], Options { use_text: true })
-    == "new: p:nth-child(2) (positional)"
+    == "p:nth-child(2) (positional)"
 }
 
 test "a previous selector is kept though the search wouldn't make it" {
@@ -999,7 +979,7 @@ test "a text that's private in a large row is kept only if the search finds it a
   edited = "div{section("Oil", "<-", 49).replace("h2", "textarea")}{section("Tea", "", 0)}"
   (previous, options) = (`section:has(:text-is("Oil")) button`, Options { use_text: true })
   expect again(previous, [small, edited], options) == "kept: {previous} (text)"
-  expect again("div {previous}", [small, edited], options) == "new: {previous} (text)"
+  expect again("div {previous}", [small, edited], options) == "{previous} (text)"
 }
 
 // Makes up a selector that matches at least the chosen elements, with no regard for the rules.
@@ -1082,15 +1062,15 @@ fn paths(count: Size, path: Str) -> Text {
 test "a backup may have 20 paths, and a longer one is passed over for the next" {
   item = "li\n  a .name .css-1x9fq2 href=/u/L <-\n  a .edit href=/e/L"
   addresses = paths(20, `[href="/u/L"]`)
-  expect summary(found([items(20, item)])) == "new: .name; {addresses}; .css-1x9fq2 (fragile)"
-  expect summary(found([items(21, item)])) == "new: .name; .css-1x9fq2 (fragile)"
+  expect summary(found([items(20, item)])) == ".name; {addresses}; .css-1x9fq2 (fragile)"
+  expect summary(found([items(21, item)])) == ".name; .css-1x9fq2 (fragile)"
 }
 
 test "the best has no limit on its paths, whether it's found or kept" {
   (ids, on_sale) = (paths(21, "#L"), items(21, "li #L .sale <-") + "\n li")
-  expect summary(found([on_sale.replace(" .sale", "")])) == "new: {ids}"
+  expect summary(found([on_sale.replace(" .sale", "")])) == "{ids}"
   expect again(ids, [on_sale]) == "kept: {ids}; .sale"
-  expect summary(found([on_sale])) == "new: .sale"
+  expect summary(found([on_sale])) == ".sale"
 }
 
 test "there's a backup exactly when 20 paths are enough for one" (seed: u64) {
@@ -1112,7 +1092,7 @@ test "a backup that's passed over uses up no clues" {
   // The list is `[href="/a"] .go`, `[href="/b"] .go` and so on.
   item = "p href=/L\n  a .name .go .active <-\n  a .active"
   page = items(21, item) + "\n p href=/z\n  a .go"
-  expect summary(found([page])) == "new: .name; .go.active (fragile)"
+  expect summary(found([page])) == ".name; .go.active (fragile)"
 }
 
 test "needless paths don't count toward a backup's 20" {

@@ -6,7 +6,7 @@ import ./fake_pages { FakePages, random_outline }
 import ./scoring { Stability }
 import ./selector { Clue }
 import ./unstable { Unstable }
-import ./pages
+import ./pages { ElementId }
 
 pub data Site { pages: FakePages, unstable: Unstable, use_text: Bool }
 
@@ -223,6 +223,6 @@ pub fn deep_pages(seed: u64) -> FakePages {
     outline.lines().map(line => line.replace(if rng.below(4) == 0 { " .a " } else { "!" }, " "))
   var pages = FakePages.new([outline[..], later.join("\n")[..]][..1 + rng.below(2)])
   chosen = Set.of(List.filled_by(1 + rng.below(3), _ => u64(rng.below(14)))).keys().sorted()
-  for edit target in pages.targets { target.elements = chosen.map(id => pages.ElementId(id)) }
+  for edit target in pages.targets { target.elements = chosen.map(id => ElementId(id)) }
   pages
 }
