@@ -5,6 +5,7 @@ import ./src/made_up_site { Site, Theme, deep_pages, made_up_site, stability_in_
 import ./src/model
 import ./src/pages { Element, ElementId, SnapshotId }
 import ./src/selector { Attribute, Clue, Path, Step }
+import ./tests/quirky_pages { Quirks, QuirkyPages }
 
 fn found(outlines: [Str], options: Options = Options {}) -> Found {
   pages = FakePages.new(outlines)
@@ -216,47 +217,22 @@ test "giving up isn't reported as there being no selector" {
   expect found(pages, Options { max_attempts: 0 }) fails :gave_up
 }
 
-// A caller whose matching isn't quite what its descriptions imply.
-type Quirk = ignores_case | hides_ids | breaks_lists
-type QuirkyPages { elements: List<Element>, quirk: Quirk }
-
-QuirkyPages is Pages {
-  fn element(self, _snapshot: SnapshotId, element: ElementId) -> Element? {
-    @elements.get(Int(u64(element)))
-  }
-
-  fn children(self, _snapshot: SnapshotId, element: ElementId) -> List<ElementId> {
-    children_in(@elements, element)
-  }
-
-  fn matches(self, _snapshot: SnapshotId, selector: Selector) -> List<ElementId> {
-    var elements = copy @elements
-    for edit element in elements {
-      if @quirk == :hides_ids {
-        element.attributes.retain(attribute => attribute.name != "id")
-      }
-
-      for edit attribute in element.attributes {
-        if @quirk == :ignores_case { attribute.value = attribute.value.lower_ascii() }
-      }
-    }
-
-    if @quirk == :breaks_lists and selector.paths.size > 1 { return [] }
-    select_all(elements, selector)
-  }
-}
-
-fn with_quirk(outline: Str, quirk: Quirk) -> Text {
+fn shown_with(quirks: Quirks, outline: Str, max_attempts: Size = 2_000) -> Text {
   pages = FakePages.new([outline])
-  with Pages = QuirkyPages { elements: pages.snapshots[0], quirk } {
-    find(pages.targets, Options {}).best.css
+  with Pages = QuirkyPages { pages, quirks } {
+    summary(find(pages.targets, Options { max_attempts }))
   }
 }
 
 test "the caller's matching has the last word" {
-  expect with_quirk("p\n a type=go lang=de <-\n a type=GO", :ignores_case) == "[lang]"
-  expect with_quirk("p\n a #pay .pay <-\n a", :hides_ids) == ".pay"
-  expect with_quirk("p\n a #tea <-\n a\n a #oil <-", :breaks_lists) fails :inconsistent_matches
+  expect shown_with(Quirks { ignores_case: true }, "p\n a type=go lang=de <-\n a type=GO")
+    == "[lang]"
+
+  hides_id = Quirks { unmatched: [:attribute(Attribute { name: "id", value: "pay" })] }
+  expect shown_with(hides_id, "p\n a #pay .pay <-\n a") == ".pay"
+
+  two_chosen = "p\n a #tea <-\n a\n a #oil <-"
+  expect shown_with(Quirks { breaks_lists: true }, two_chosen) fails :inconsistent_matches
 }
 
 test "the greedy search recovers from a clue that's at different levels in two snapshots" {
@@ -282,7 +258,9 @@ fn find_in(
     previous,
   }
 
-  with Pages = StrictPages { pages: site.pages, unmatched } { find(site.pages.targets, options) }
+  with Pages = QuirkyPages { pages: site.pages, quirks: Quirks { unmatched } } {
+    find(site.pages.targets, options)
+  }
 }
 
 test "the CSS text keeps every rule, as a made-up site changes" (seed: u64) {
@@ -394,46 +372,19 @@ test "each path is needed, fits the fullest snapshots, and has position only if 
   }
 }
 
-// A caller that reports some clues and then matches nothing by them. A browser does that with SVG's
-// `xlink:href`, and with a tag such as `linearGradient` if the caller reports it in lower case.
-type StrictPages { pages: FakePages, unmatched: List<Clue> }
-
-StrictPages is Pages {
-  fn element(self, snapshot: SnapshotId, element: ElementId) -> Element? {
-    @pages.snapshots[Int(u64(snapshot))].get(Int(u64(element)))
-  }
-
-  fn children(self, snapshot: SnapshotId, element: ElementId) -> List<ElementId> {
-    children_in(@pages.snapshots[Int(u64(snapshot))], element)
-  }
-
-  fn matches(self, snapshot: SnapshotId, selector: Selector) -> List<ElementId> {
-    paths = selector.paths.filter(path => {
-      not path.steps.any(step => step.clues.any(clue => @unmatched.has(clue)))
-    })
-
-    if paths.is_empty() { return [] }
-    select_all(@pages.snapshots[Int(u64(snapshot))], Selector { paths })
-  }
-}
-
-fn best_without(unmatched: [Clue], outline: Str, max_attempts: Size) -> Text {
-  pages = FakePages.new([outline])
-  with Pages = StrictPages { pages, unmatched } {
-    find(pages.targets, Options { max_attempts }).best.css
-  }
-}
-
 test "a position goes without a tag that the caller can't match" {
   page = "svg\n lineargradient\n lineargradient <-"
-  expect best_without([:tag("lineargradient")], page, each(2_000, 0)) == ":nth-child(2)"
+  quirks = Quirks { unmatched: [:tag("lineargradient")] }
+  expect shown_with(quirks, page) == ":nth-child(2) (positional)"
+  expect shown_with(quirks, page, 0) == "cut short: :nth-child(2) (positional)"
 }
 
 test "a search that's cut short gets past an attribute that the caller can't match" {
   page = "svg\n use xlink:href=#up\n use xlink:href=#down <-"
   link = Attribute { name: "xlink:href", value: "#down" }
-  unmatched: List<Clue> = [:attribute(link), :has_attribute(link.name)]
-  expect best_without(unmatched, page, each(2_000, 3, 0)) == "use:nth-child(2)"
+  quirks = Quirks { unmatched: [:attribute(link), :has_attribute(link.name)] }
+  expect shown_with(quirks, page) == "use:nth-child(2) (positional)"
+  expect shown_with(quirks, page, each(3, 0)) == "cut short: use:nth-child(2) (positional)"
 }
 
 test "clues that the caller can't match are as good as absent" (seed: u64) {
