@@ -1,34 +1,16 @@
 import random
 import ./src/css_reader { is_same_selector, read_css }
-import ./src/fake_pages { FakePages, children_in, select_all }
-import ./src/made_up_site { Site, Theme, deep_pages, made_up_site, stability_in_site }
+import ./src/fake_pages { FakePages, select_all }
+import ./src/made_up_site { Site, Theme, deep_pages, made_up_selector, made_up_site, padded_inbox }
 import ./src/model
-import ./src/pages { Element, ElementId, SnapshotId }
+import ./src/pages { ElementId, SnapshotId }
 import ./src/selector { Attribute, Clue, Path, Step }
-import ./tests/quirky_pages { Quirks, QuirkyPages }
-
-fn found(outlines: [Str], options: Options = Options {}) -> Found {
-  pages = FakePages.new(outlines)
-  with Pages = pages { find(pages.targets, options) }
+import ./tests/helpers/calls { again, answer, find_in, found, shown, summary, with_text }
+import ./tests/helpers/nothing_missed {
+  expect_no_backup_missed, expect_nothing_missed, first_round,
 }
-
-// Shows all of a result, best first, as in `kept: .active (fragile); #pay`.
-fn summary(result: Found) -> Text {
-  choices = ([result.best] + result.backups).map(choice => {
-    label = if choice.stability is :stable { "" } else { " ({choice.stability.name})" }
-    choice.css + label + if choice.uses_text { " (text)" } else { "" }
-  })
-
-  kept = if result.was_previous_kept { "kept: " } else { "" }
-  cut_short = if result.was_cut_short { "cut short: " } else { "" }
-  kept + cut_short + choices.join("; ")
-}
-
-fn shown(outlines: [Str], options: Options = Options {}) -> Text {
-  summary(found(outlines, options))
-}
-
-fn with_text(unstable: Unstable = Unstable {}) -> Options { Options { unstable, use_text: true } }
+import ./tests/helpers/outlines { links, row, section }
+import ./tests/helpers/quirky_pages { Quirks, QuirkyPages }
 
 test "a generated class loses to any stable clues" {
   page = "body\n div .cart\n  a .css-1x9fq2 <-\n  p\n a"
@@ -244,25 +226,6 @@ test "the greedy search recovers from a clue that's at different levels in two s
   }
 }
 
-fn find_in(
-  site: Site,
-  max_attempts: Size,
-  unmatched: [Clue] = [],
-  previous: Selector? = none,
-) -> Found {
-  options = Options {
-    unstable: copy site.unstable,
-    max_backups: 3,
-    max_attempts,
-    use_text: site.use_text,
-    previous,
-  }
-
-  with Pages = QuirkyPages { pages: site.pages, quirks: Quirks { unmatched } } {
-    find(site.pages.targets, options)
-  }
-}
-
 test "the CSS text keeps every rule, as a made-up site changes" (seed: u64) {
   site = made_up_site(seed, each(1..=4), 10, each(Theme.all))
   result = find_in(site, each(2_000, 3)) catch :no_selector | :gave_up { return }
@@ -288,32 +251,6 @@ test "the CSS text keeps every rule, as a made-up site changes" (seed: u64) {
   }
 
   expect result.backups.size <= 3 and result.backups.all(backup => backup.stability != :positional)
-}
-
-// The first round in which the model has a selector that's independent of the spent clues.
-fn first_round(site: Site, spent: [Clue], unmatched: [Clue] = []) -> Stability? {
-  Stability.all.first_where(round => model.has_selector(site.pages, clue => {
-    Int(stability_in_site(clue)) <= Int(round)
-      and not model.is_marked(clue, site.unstable)
-      and not unmatched.has(clue)
-      and not spent.any(earlier => model.is_same_clue(earlier, clue))
-  }))
-}
-
-// Expects each selector to be as stable as any could be, and none to be missing.
-fn expect_nothing_missed(site: Site, result: Found, unmatched: [Clue] = []) {
-  expect result.best.stability == first_round(site, [], unmatched)
-  expect_no_backup_missed(site, result, unmatched)
-}
-
-fn expect_no_backup_missed(site: Site, result: Found, unmatched: [Clue] = []) {
-  var spent = model.clues_in(result.best.selector)
-  for choice in result.backups {
-    expect choice.stability == first_round(site, spent, unmatched)
-    spent.extend(model.clues_in(choice.selector))
-  }
-
-  expect result.backups.size == 3 or first_round(site, spent, unmatched) is none | some(:positional)
 }
 
 test "position, fragile clues and failure are each a last resort" (seed: u64) {
@@ -534,8 +471,6 @@ test "once a selector uses text, no later backup does" {
   expect shown([page.replace(".active", "#fry")], with_text()) == `#fry; :text-is("Fry") (text)`
 }
 
-fn links(second: Str) -> Text { "div\n a | Home\n a | {second} <-" }
-
 test "a text with a digit is fragile, and one that changes isn't used" {
   expect shown([links("Cart (3)")], with_text()) == `:text-is("Cart (3)") (fragile) (text)`
   expect shown([links("Cart (3)"), links("Cart (4)")], with_text()) == "a:nth-child(2) (positional)"
@@ -583,10 +518,6 @@ test "a label in a child is a contained text, which needs another clue beside it
   expect shown(["div <-\n p | Hi"], with_text()) == "div; :root"
 }
 
-fn row(name: Str, role: Str) -> Text {
-  "\n tr\n  td | {name}\n  td | {role}\n  td\n   button .del | Delete"
-}
-
 test "a button is picked by a text of its row that isn't marked" {
   page = "table{row("Ann Lee", "Editor")}{row("Bob Fitzgerald", "Admin")} <-"
   expect shown([page], with_text(Unstable { texts: ["bob*"] }))
@@ -597,10 +528,6 @@ test "a button is picked by a text of its row that isn't marked" {
 test "a link is picked by the name beside it" {
   page = "ul\n li\n  b | Ann\n  a | Edit\n li\n  b | Bob\n  a | Edit <-"
   expect shown([page], with_text()) == `li:has(:text-is("Bob")) a (text)`
-}
-
-fn section(heading: Str, mark: Str, padding: Size) -> Text {
-  "\n section\n  h2 | {heading}\n  button | Buy {mark}" + "\n  i".repeat(padding)
 }
 
 const by_oil = `section:has(:text-is("Oil")) button (text)`
@@ -664,12 +591,6 @@ test "an earlier text doesn't win if it's fragile" {
   expect shown([page], with_text()) == by_bob
 }
 
-type Answer = found(Found) | refused(Problem)
-
-fn answer(site: Site, max_attempts: Size = 2_000, previous: Selector? = none) -> Answer {
-  Answer.found(find_in(site, max_attempts, previous: previous)) catch e { Answer.refused(e) }
-}
-
 test "with text off, a page's texts make no difference" (seed: u64) {
   site = Site { ..made_up_site(seed, each(1..=3), 10, :inbox), use_text: false }
   var blank = copy site
@@ -678,20 +599,6 @@ test "with text off, a page's texts make no difference" (seed: u64) {
   }
 
   expect answer(site) == answer(blank)
-}
-
-// An inbox in which some elements are on either side of the limit on descendants.
-fn padded_inbox(seed: u64, snapshot_count: Int) -> Site {
-  var site = made_up_site(seed, snapshot_count, 10, :inbox), rng = random.new(seed)
-  for edit elements in site.pages.snapshots {
-    parent = ElementId(u64(rng.below(elements.size)))
-    for _ in 0..42 + rng.below(9) {
-      position = children_in(elements, parent).size + 1
-      elements.push(Element { tag: "i", attributes: [], parent, position })
-    }
-  }
-
-  site
 }
 
 test "every text in a selector is one that a chosen element or an ancestor may give" (seed: u64) {
@@ -732,14 +639,6 @@ test "the large wrappers around several chosen rows don't use up the attempts" {
   expected = `li:has(:text-is("Ann")) a, li:has(:text-is("Cy")) a (text)`
   expect shown([page], with_text()) == expected
   expect shown([page, wrapped], with_text()) == expected
-}
-
-// Returns all that a call with this previous selector gives, as in `kept: .active (fragile); #pay`.
-fn again(previous: Str, outlines: [Str], options: Options = Options {}) -> Text {
-  selector = read_css(previous)
-  result = found(outlines, Options { ..options, previous: selector })
-  expect result.was_previous_kept == (result.best.selector == selector)
-  summary(result)
 }
 
 const checkout = """
@@ -931,29 +830,6 @@ test "a text that's private in a large row is kept only if the search finds it a
   (previous, options) = (`section:has(:text-is("Oil")) button`, Options { use_text: true })
   expect again(previous, [small, edited], options) == "kept: {previous} (text)"
   expect again("div {previous}", [small, edited], options) == "{previous} (text)"
-}
-
-// Makes up a selector that matches at least the chosen elements, with no regard for the rules.
-fn made_up_selector(seed: u64, pages: FakePages) -> Selector {
-  var rng = random.new(seed), paths = List<Path>()
-  may_use_position = rng.below(3) == 0
-  for place in model.chosen_places(pages).flat_map(places => places) {
-    is_covered = paths.any(path => model.matched_places(pages, path).has(place))
-    if is_covered and rng.below(4) > 0 { continue }
-
-    var steps = List<Step>(), is_child = false
-    for above in reverse [place] + model.ancestors(pages, place) {
-      var clues = model.all_true_of(pages, above)
-      clues.retain(clue => if clue is :position(_) { may_use_position } else { rng.below(2) == 0 })
-      is_used = above == place or rng.below(2) == 0
-      if is_used { steps.push(Step { clues, is_child }) }
-      is_child = is_used
-    }
-
-    paths.push(Path { steps })
-  }
-
-  Selector { paths }
 }
 
 test "a previous selector is kept if the rules allow, and otherwise makes no difference" (

@@ -2,11 +2,12 @@
 // marks. It uses so few words that elements are often hard to tell apart.
 
 import random
-import ./fake_pages { FakePages, random_outline }
+import ./fake_pages { FakePages, children_in, random_outline }
+import ./model
+import ./pages { Element, ElementId }
 import ./scoring { Stability }
-import ./selector { Clue }
+import ./selector { Clue, Path, Selector, Step }
 import ./unstable { Unstable }
-import ./pages { ElementId }
 
 pub data Site { pages: FakePages, unstable: Unstable, use_text: Bool }
 
@@ -225,4 +226,41 @@ pub fn deep_pages(seed: u64) -> FakePages {
   chosen = Set.of(List.filled_by(1 + rng.below(3), _ => u64(rng.below(14)))).keys().sorted()
   for edit target in pages.targets { target.elements = chosen.map(id => ElementId(id)) }
   pages
+}
+
+// An inbox in which some elements are on either side of the limit on descendants.
+pub fn padded_inbox(seed: u64, snapshot_count: Int) -> Site {
+  var site = made_up_site(seed, snapshot_count, 10, :inbox), rng = random.new(seed)
+  for edit elements in site.pages.snapshots {
+    parent = ElementId(u64(rng.below(elements.size)))
+    for _ in 0..42 + rng.below(9) {
+      position = children_in(elements, parent).size + 1
+      elements.push(Element { tag: "i", attributes: [], parent, position })
+    }
+  }
+
+  site
+}
+
+// Makes up a selector that matches at least the chosen elements, with no regard for the rules.
+pub fn made_up_selector(seed: u64, pages: FakePages) -> Selector {
+  var rng = random.new(seed), paths = List<Path>()
+  may_use_position = rng.below(3) == 0
+  for place in model.chosen_places(pages).flat_map(places => places) {
+    is_covered = paths.any(path => model.matched_places(pages, path).has(place))
+    if is_covered and rng.below(4) > 0 { continue }
+
+    var steps = List<Step>(), is_child = false
+    for above in reverse [place] + model.ancestors(pages, place) {
+      var clues = model.all_true_of(pages, above)
+      clues.retain(clue => if clue is :position(_) { may_use_position } else { rng.below(2) == 0 })
+      is_used = above == place or rng.below(2) == 0
+      if is_used { steps.push(Step { clues, is_child }) }
+      is_child = is_used
+    }
+
+    paths.push(Path { steps })
+  }
+
+  Selector { paths }
 }
