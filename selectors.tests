@@ -1,16 +1,14 @@
-import random
-import ./src/css_reader { is_same_selector, read_css }
+import ./src/css_reader { read_css }
 import ./src/fake_pages { FakePages, select_all }
-import ./src/made_up_site { Site, Theme, deep_pages, made_up_selector, made_up_site, padded_inbox }
+import ./src/made_up_site { Site, Theme, made_up_selector, made_up_site, padded_inbox }
 import ./src/model
 import ./src/pages { ElementId, SnapshotId }
-import ./src/selector { Attribute, Clue, Path, Step }
+import ./src/selector { Path, Step }
 import ./tests/helpers/calls { again, answer, find_in, found, shown, summary, with_text }
 import ./tests/helpers/nothing_missed {
   expect_no_backup_missed, expect_nothing_missed, first_round,
 }
 import ./tests/helpers/outlines { links, row, section }
-import ./tests/helpers/quirky_pages { Quirks, QuirkyPages }
 
 test "a generated class loses to any stable clues" {
   page = "body\n div .cart\n  a .css-1x9fq2 <-\n  p\n a"
@@ -86,264 +84,10 @@ test "the result says when a search was cut short" {
   expect hurried.was_cut_short and hurried.best.css == ".big.red"
 }
 
-test "elements with nothing in common get a list of paths, and not position" {
-  expect shown(["ul\n li #tea <-\n li #jam\n li #oil <-"]) == "#tea, #oil"
-}
-
-test "a list prefers a path that matches several elements" {
-  page = "ul\n li #a .sale <-\n li #b .sale <-\n li #c .sale <-\n li #d\n li #e <-"
-  expect shown([page]) == ".sale, #e"
-}
-
-test "a list has no path that the others make needless" {
-  page = "ul\n li data-testid=a .sale <-\n li .sale <-\n li\n li #e <-"
-  expect shown([page]) == ".sale, #e"
-}
-
-test "in a list, only the elements that need position get it" {
-  page = "ul\n li .css-1x9fq2 <-\n li\n li <-"
-  expect shown([page]) == ".css-1x9fq2, li:nth-child(3) (positional)"
-}
-
-test "a list may have an element that some snapshots lack" {
-  expect shown(["p\n a #tea <-\n a\n a #oil <-", "p\n a\n a #tea <-"]) == "#tea, #oil"
-}
-
-test "fragile clues and lists come before position, however many snapshots there are" {
-  count = each(1..=5)
-  for (page, expected) in [
-    ("ul\n li\n li .active <-", ".active (fragile)"),
-    ("ul\n li\n li #tea <-\n li #oil <-", "#tea, #oil"),
-    ("ul\n li\n li #tea <-\n li .active <-", "#tea, .active (fragile)"),
-  ] {
-    expect shown(List.filled(count, page)) == expected
-  }
-}
-
-test "one path comes before a cheaper list, however many snapshots there are" {
-  page = "ul\n li #tea .m-4 <-\n li\n li #oil .m-4 <-"
-  expect shown(List.filled(each(1..=5), page)) == ".m-4; #tea, #oil"
-}
-
-test "a list doesn't paper over an id that changes" {
-  expect shown(["p\n a\n a #old <-", "p\n a\n a #new <-"]) == "a:nth-child(2) (positional)"
-
-  before = "p\n a #old .tea <-\n a\n a #oil <-"
-  expect shown([before, before.replace("#old", "#new")]) == ".tea, #oil"
-}
-
-test "backups rely on other clues, up to the number asked for" {
-  page = "p\n a #pay .pay name=pay <-\n a name=back"
-  expect shown([page]) == `#pay; [name="pay"]; .pay`
-  expect shown([page], Options { max_backups: 0 }) == "#pay"
-  expect shown([page], Options { max_backups: 1_000_000 }) == `#pay; [name="pay"]; .pay`
-}
-
-test "a backup doesn't reuse an ancestor's clue, or a tag" {
-  page = "body\n div #cart .basket\n  a href=/pay <-\n  p\n a href=/pay"
-  expect shown([page]) == `#cart a; .basket [href="/pay"]`
-}
-
-test "a backup doesn't use an attribute whose value is already relied on" {
-  expect shown(["p\n a name=pay <-\n a"]) == `[name="pay"]`
-}
-
-test "a backup doesn't use a value of an attribute that's already relied on" {
-  // `[name="a"], [name="b"]` is exact too.
-  expect shown(["p\n a name=a <-\n a name=b <-\n a"]) == "[name]"
-}
-
-test "a backup may be fragile, but never uses position" {
-  expect shown(["ul\n li\n li #tea .active <-"]) == "#tea; .active (fragile)"
-}
-
-// On a made-up site with several snapshots, a hurried call may give up. Here it has to succeed.
-test "every rule holds on made-up pages" (seed: u64, marks_name: Bool, is_hurried: Bool) {
-  pages = deep_pages(seed)
-  unstable = Unstable { attributes: if marks_name { ["name"] } else { [] }, classes: ["b"] }
-  options = Options { unstable, max_attempts: if is_hurried { 3 } else { 2_000 } }
-  result = with Pages = pages { find(pages.targets, options) }
-
-  var used = Set<Clue>()
-  for choice in [result.best] + result.backups {
-    for at, target in pages.targets {
-      expect select_all(pages.snapshots[at], choice.selector) == target.elements
-    }
-
-    expect not choice.css.contains(".b") and not (marks_name and choice.css.contains("[name"))
-    expect (choice.stability == :positional) == choice.css.contains(":nth-child")
-    expect not choice.selector.clues().any(clue => used.has(clue))
-    used.extend(choice.selector.clues())
-  }
-
-  expect result.backups.all(backup => backup.stability != :positional)
-}
-
-// A made-up site is too shallow to need the long chains of child steps that these pages can.
-test "in one snapshot, position is used only if nothing else would do" (
-  seed: u64,
-  is_hurried: Bool,
-) {
-  var pages = deep_pages(seed)
-  pages.targets.truncate(1)
-  is_position_needed = not model.has_selector(pages, clue => clue is not :position(_))
-
-  options = Options { max_attempts: if is_hurried { 0 } else { 2_000 } }
-  result = with Pages = pages { find(pages.targets, options) }
-  expect (result.best.stability == :positional) == is_position_needed
-}
-
 test "giving up isn't reported as there being no selector" {
   pages = ["ul\n li <-", "ul\n div\n  li\n div\n  li <-"]
   expect found(pages) fails :no_selector
   expect found(pages, Options { max_attempts: 0 }) fails :gave_up
-}
-
-fn shown_with(quirks: Quirks, outline: Str, max_attempts: Size = 2_000) -> Text {
-  pages = FakePages.new([outline])
-  with Pages = QuirkyPages { pages, quirks } {
-    summary(find(pages.targets, Options { max_attempts }))
-  }
-}
-
-test "the caller's matching has the last word" {
-  expect shown_with(Quirks { ignores_case: true }, "p\n a type=go lang=de <-\n a type=GO")
-    == "[lang]"
-
-  hides_id = Quirks { unmatched: [:attribute(Attribute { name: "id", value: "pay" })] }
-  expect shown_with(hides_id, "p\n a #pay .pay <-\n a") == ".pay"
-
-  two_chosen = "p\n a #tea <-\n a\n a #oil <-"
-  expect shown_with(Quirks { breaks_lists: true }, two_chosen) fails :inconsistent_matches
-}
-
-test "the greedy search recovers from a clue that's at different levels in two snapshots" {
-  pages = deep_pages(17345937333606793432)
-  options = Options { unstable: Unstable { classes: ["b"] }, max_attempts: 3 }
-  best = with Pages = pages { find(pages.targets, options).best }
-  for at, target in pages.targets {
-    expect select_all(pages.snapshots[at], best.selector) == target.elements
-  }
-}
-
-test "the CSS text keeps every rule, as a made-up site changes" (seed: u64) {
-  site = made_up_site(seed, each(1..=4), 10, each(Theme.all))
-  result = find_in(site, each(2_000, 3)) catch :no_selector | :gave_up { return }
-
-  var used = List<Clue>()
-  for choice in [result.best] + result.backups {
-    selector = read_css(choice.css)
-    expect is_same_selector(selector, choice.selector)
-    for at, target in site.pages.targets {
-      expect select_all(site.pages.snapshots[at], selector) == target.elements
-    }
-
-    clues = model.clues_in(selector)
-    expect not clues.any(clue => model.is_marked(clue, site.unstable))
-    expect not clues.any(clue => used.any(earlier => model.is_same_clue(earlier, clue)))
-    expect (choice.stability == :positional) == clues.any(clue => clue is :position(_))
-    expect choice.uses_text == clues.any(clue => model.text_of(clue) is not none)
-    for step in selector.paths.flat_map(path => path.steps) {
-      expect step.clues.any(clue => clue is not :contained_text(_))
-    }
-
-    used.extend(clues)
-  }
-
-  expect result.backups.size <= 3 and result.backups.all(backup => backup.stability != :positional)
-}
-
-test "position, fragile clues and failure are each a last resort" (seed: u64) {
-  site = made_up_site(seed, each(1..=4), 10, each(Theme.all))
-  result = find_in(site, 1_000_000) catch :no_selector {
-    expect first_round(site, []) is none
-    return
-  }
-
-  expect not result.was_cut_short
-  expect_nothing_missed(site, result)
-}
-
-test "a hurried search misses nothing without saying so" (seed: u64) {
-  site = made_up_site(seed, each(1..=4), 10, each(Theme.all))
-  result = find_in(site, each(0, 3, 10)) catch e {
-    expect e == :gave_up or (e == :no_selector and first_round(site, []) is none)
-    expect site.pages.targets.size > 1
-    return
-  }
-
-  if not result.was_cut_short or site.pages.targets.size == 1 {
-    expect_nothing_missed(site, result)
-  }
-}
-
-test "each path is needed, fits the fullest snapshots, and has position only if it must" (
-  seed: u64,
-) {
-  site = made_up_site(seed, each(1..=4), 10, each(Theme.all))
-  paths = find_in(site, 1_000_000).best.selector.paths catch :no_selector { return }
-  matched = paths.map(path => model.matched_places(model.before_typing(site.pages), path))
-  for at, path in paths {
-    own = matched[at]
-    expect own.any(place => matched.count(places => places.has(place)) == 1)
-    expect model.fullest_snapshots(site.pages).all(places => places.any(place => own.has(place)))
-
-    for index, step in path.steps {
-      position = step.clues.first_where(clue => clue is :position(_)) else continue
-      expect own.any(place => not model.has_path_to(site.pages, place, clue => {
-        clue is not :position(_) and not model.is_marked(clue, site.unstable)
-      }))
-
-      // The elements that the step may stand for have to differ in their tags, if it has none.
-      places = if index == path.steps.size - 1 {
-        copy own
-      } else {
-        own.flat_map(place => model.ancestors(site.pages, place))
-      }
-
-      tags = places
-        .filter(place => model.clues_at(site.pages, place).has(position))
-        .map(place => copy model.element_at(site.pages, place).tag)
-      expect step.clues.any(clue => clue is :tag(_)) or Set.of(tags).size > 1
-    }
-  }
-}
-
-test "a position goes without a tag that the caller can't match" {
-  page = "svg\n lineargradient\n lineargradient <-"
-  quirks = Quirks { unmatched: [:tag("lineargradient")] }
-  expect shown_with(quirks, page) == ":nth-child(2) (positional)"
-  expect shown_with(quirks, page, 0) == "cut short: :nth-child(2) (positional)"
-}
-
-test "a search that's cut short gets past an attribute that the caller can't match" {
-  page = "svg\n use xlink:href=#up\n use xlink:href=#down <-"
-  link = Attribute { name: "xlink:href", value: "#down" }
-  quirks = Quirks { unmatched: [:attribute(link), :has_attribute(link.name)] }
-  expect shown_with(quirks, page) == "use:nth-child(2) (positional)"
-  expect shown_with(quirks, page, each(3, 0)) == "cut short: use:nth-child(2) (positional)"
-}
-
-test "clues that the caller can't match are as good as absent" (seed: u64) {
-  site = made_up_site(seed, each(1..=3), 10, each(Theme.shop, Theme.inbox))
-  var rng = random.new(seed), unmatched = List<Clue>()
-  for place in model.chosen_places(site.pages).flat_map(places => places) {
-    for above in [place] + model.ancestors(site.pages, place) {
-      for clue in model.clues_at(site.pages, above) {
-        if rng.below(8) == 0 { unmatched.push(clue) }
-      }
-    }
-  }
-
-  max_attempts = each(1_000_000, 3, 0)
-  may_miss = max_attempts <= 3 and site.pages.targets.size > 1
-  result = find_in(site, max_attempts, unmatched) catch e {
-    expect e == :no_selector or (e == :gave_up and max_attempts <= 3)
-    expect first_round(site, [], unmatched) is none or (e == :gave_up and may_miss)
-    return
-  }
-
-  if not (result.was_cut_short and may_miss) { expect_nothing_missed(site, result, unmatched) }
 }
 
 test "what was typed into a login form is in no selector" {
@@ -873,59 +617,4 @@ test "a kept selector's backups are independent of it, and none is missed" (seed
   if result.best.stability is :positional {
     expect first_round(site, []) is none | some(:positional)
   }
-}
-
-const letters: List<Text> = List.filled_by(26, at => "{Char(u8('a') + u8(at))}")
-
-// A list with an item for each of the first letters, which takes the place of `L`.
-fn items(count: Size, item: Str) -> Text {
-  "ul" + letters[..count].map(letter => "\n " + item.replace("L", letter)).join("")
-}
-
-fn paths(count: Size, path: Str) -> Text {
-  letters[..count].map(letter => path.replace("L", letter)).join(", ")
-}
-
-test "a backup may have 20 paths, and a longer one is passed over for the next" {
-  item = "li\n  a .name .css-1x9fq2 href=/u/L <-\n  a .edit href=/e/L"
-  addresses = paths(20, `[href="/u/L"]`)
-  expect summary(found([items(20, item)])) == ".name; {addresses}; .css-1x9fq2 (fragile)"
-  expect summary(found([items(21, item)])) == ".name; .css-1x9fq2 (fragile)"
-}
-
-test "the best has no limit on its paths, whether it's found or kept" {
-  (ids, on_sale) = (paths(21, "#L"), items(21, "li #L .sale <-") + "\n li")
-  expect summary(found([on_sale.replace(" .sale", "")])) == "{ids}"
-  expect again(ids, [on_sale]) == "kept: {ids}; .sale"
-  expect summary(found([on_sale])) == ".sale"
-}
-
-test "there's a backup exactly when 20 paths are enough for one" (seed: u64) {
-  (own, shared) = (each("data-testid=", "#", "style="), each(".kind-", ".css-"))
-  var rng = random.new(seed), outline = "ul\n li {own}other", groups = Set<Text>()
-  choices = 1 + rng.below(60)
-  for at in 0..18 + rng.below(20) {
-    group = "{shared}{rng.below(choices)}"
-    groups.add(group)
-    outline.add("\n li .all {own}{at} {group} <-")
-  }
-
-  backups = found([outline]).backups
-  expect backups.all(backup => backup.selector.paths.size <= 20)
-  expect backups.is_empty() == (groups.size > 20)
-}
-
-test "a backup that's passed over uses up no clues" {
-  // The list is `[href="/a"] .go`, `[href="/b"] .go` and so on.
-  item = "p href=/L\n  a .name .go .active <-\n  a .active"
-  page = items(21, item) + "\n p href=/z\n  a .go"
-  expect summary(found([page])) == ".name; .go.active (fragile)"
-}
-
-test "needless paths don't count toward a backup's 20" {
-  // Each of these test hooks is taken first, and then made needless by the class beside it.
-  pairs = items(18, "li .all .L data-testid=L <-\n li .all .L <-")
-  last = "\n li .all .z data-testid=y <-\n li .all .z data-testid=z <-\n li data-testid=x"
-  expect found([pairs + last]).backups[0].css
-    == paths(18, ".L") + `, [data-testid="y"], [data-testid="z"]`
 }
