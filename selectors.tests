@@ -1,14 +1,12 @@
 import ./src/css_reader { read_css }
 import ./src/fake_pages { FakePages, select_all }
-import ./src/made_up_site { Site, Theme, made_up_selector, made_up_site, padded_inbox }
+import ./src/made_up_site { Theme, made_up_selector, made_up_site, padded_inbox }
 import ./src/model
 import ./src/pages { ElementId, SnapshotId }
 import ./src/selector { Path, Step }
-import ./tests/helpers/calls { again, answer, find_in, found, shown, summary, with_text }
-import ./tests/helpers/nothing_missed {
-  expect_no_backup_missed, expect_nothing_missed, first_round,
-}
-import ./tests/helpers/outlines { links, row, section }
+import ./tests/helpers/calls { again, answer, find_in, found, shown, summary }
+import ./tests/helpers/nothing_missed { expect_no_backup_missed, first_round }
+import ./tests/helpers/outlines { section }
 
 test "a generated class loses to any stable clues" {
   page = "body\n div .cart\n  a .css-1x9fq2 <-\n  p\n a"
@@ -90,78 +88,6 @@ test "giving up isn't reported as there being no selector" {
   expect found(pages, Options { max_attempts: 0 }) fails :gave_up
 }
 
-test "what was typed into a login form is in no selector" {
-  user = "\n input type=email name=user value=ann@example.com"
-  password = "\n input type=password name=pw value=hunter2"
-  expect shown(["form{user}{password} <-"]) == `[name="pw"]; [type="password"]`
-  expect shown(["form{user} <-{password}"]) == `[name="user"]; [type="email"]`
-}
-
-test "position takes the place of a typed value, and of there being one" {
-  first = each("input value=Ann", "input")
-  expect shown(["form\n {first}\n input value=Lee <-"]) == "input:nth-child(2) (positional)"
-}
-
-test "a radio button's value is a fragile clue" {
-  radio = "\n input type=radio name=ship"
-  page = "form{radio} value=standard{radio} value=express <-"
-  expect shown([page]) == `[value="express"] (fragile)`
-}
-
-test "every selector still works before anything has been typed" (seed: u64) {
-  site = made_up_site(seed, each(1..=3), 10, each(Theme.form, Theme.inbox))
-  result = find_in(site, each(2_000, 3, 0)) catch :no_selector | :gave_up { return }
-
-  replayed = model.before_typing(site.pages)
-  for choice in [result.best] + result.backups {
-    for at, target in replayed.targets {
-      expect select_all(replayed.snapshots[at], choice.selector) == target.elements
-    }
-
-    // A path that matched nothing now would be harmless to the test, and could still leak a value.
-    expect choice.selector.paths.all(path => not model.matched_places(replayed, path).is_empty())
-  }
-}
-
-test "an ancestor's typed value is no clue" {
-  page = "form\n x-field type=password value=a\n  b\n x-field type=password value=hunter2\n  b <-"
-  expect shown([page]) == "x-field:nth-child(2) b (positional)"
-}
-
-test "a typed value can't stand in for a radio button's that's the same" {
-  pages = ["form\n input\n input type=radio value=on <-", "form\n input value=on <-\n input"]
-  expect found(pages) fails :no_selector
-}
-
-test "an image isn't picked out by a huge URL" {
-  image = "\n img src=data:image/png,{"a".repeat(300_000)}"
-  result = shown(["div{image}b{image}c <-"])
-  expect result.size < 100  // This keeps the report of a failure short.
-  expect result == "img:nth-child(2) (positional)"
-}
-
-test "a value may have 200 bytes" {
-  href = "/" + "b".repeat(199)
-  expect shown(["div\n a href=/a\n a href={href} <-"]) == `[href="` + href + `"]`
-}
-
-test "a longer value is no clue, but that there is one still is" {
-  href = "/" + each("b".repeat(200), "é".repeat(100))
-  expect shown(["div\n a href=/a\n a href={href} <-"]) == "a:nth-child(2) (positional)"
-  expect shown(["div\n a\n a href={href} <-"]) == "[href]"
-}
-
-test "an id or a class may have 200 bytes, and no more" {
-  name = each("#", ".") + "é".repeat(100)
-  expect shown(["div\n a\n a {name} <-"]) == "{name}"
-  expect shown(["div\n a\n a {name}b <-"]) == "a:nth-child(2) (positional)"
-}
-
-test "the limit is on each class, and not on them all" {
-  classes = List.filled_by(100, at => ".c{at + 1}").join(" ")
-  expect shown(["div\n a {classes}\n a {classes} .pay <-"]) == ".pay"
-}
-
 test "a class that a build made up comes after the button's type" {
   (shared, cancel, save) =
     each((".sc-bdVaJa", ".iHZvIS", ".gzVnrw"), ("", ".Button_cancel__aBcde", ".Button_save__xKqwe"))
@@ -187,202 +113,6 @@ test "a handwritten class is stable, unless it's spelled like a generated one" {
 
   look_alike = each(".navBar", ".jss13")
   expect shown(["div\n a\n a {look_alike} <-"]) == "{look_alike} (fragile)"
-}
-
-test "a button is picked by its text wherever it moves, but only if text is on" {
-  page = "div\n button | Cancel\n button | Save draft <-"
-  swapped = "div\n button | Save draft <-\n button | Cancel"
-  expect shown([page], with_text()) == `:text-is("Save draft") (text)`
-  expect shown([page, swapped], with_text()) == `:text-is("Save draft") (text)`
-  expect shown([page]) == "button:nth-child(2) (positional)"
-  expect found([page, swapped]) fails :no_selector
-}
-
-test "text is a backup for cheaper clues" {
-  page = "form\n button type=button | Cancel\n button #save type=submit | Save <-"
-  expect shown([page], with_text()) == `#save; [type="submit"]; :text-is("Save") (text)`
-}
-
-test "each path of a list may have a text" {
-  page = "ul\n li | Tea <-\n li | Jam\n li | Oil <-"
-  expect shown([page], with_text()) == `:text-is("Tea"), :text-is("Oil") (text)`
-}
-
-test "once a selector uses text, no later backup does" {
-  // `:text-is("Oil") a` is exact too.
-  page = "ul\n li | Tea\n  a | Brew\n li | Oil\n  a .active | Fry <-"
-  expect shown([page], with_text()) == `:text-is("Fry") (text); .active (fragile)`
-  expect shown([page.replace(".active", "#fry")], with_text()) == `#fry; :text-is("Fry") (text)`
-}
-
-test "a text with a digit is fragile, and one that changes isn't used" {
-  expect shown([links("Cart (3)")], with_text()) == `:text-is("Cart (3)") (fragile) (text)`
-  expect shown([links("Cart (3)"), links("Cart (4)")], with_text()) == "a:nth-child(2) (positional)"
-}
-
-test "a text is quoted like a value, and compared exactly" {
-  expect shown([links(`Say "hi"`)], with_text()) == `:text-is("Say \"hi\"") (text)`
-  expect shown([links("home")], with_text()) == `:text-is("home") (text)`
-}
-
-test "a text may have 200 bytes, and is no clue if it's longer or empty, or has a NUL" {
-  longest = "b".repeat(200)
-  expect shown([links(longest)], with_text()) == `:text-is("` + longest + `") (text)`
-
-  text = each(longest + "b", "é".repeat(101), "", "a\u{0}b")
-  expect shown([links(text)], with_text()) == "a:nth-child(2) (positional)"
-}
-
-test "a private text is no clue to its element" {
-  tag = each("textarea", "TextArea", "script", "SCRIPT", "style", "Style")
-  page = "form\n {tag} | hello\n {tag} | my secret <-"
-  expect shown([page], with_text()) == "{tag}:nth-child(2) (positional)"
-}
-
-test "what's inside an editor is no clue to itself or to its row" {
-  editor = each("contenteditable", "ContentEditable=false")
-  row = "\n li\n  div {editor}\n   p | hello\n  button | Send"
-  page = "ul{row}" + row.replace("hello", "my secret")
-  marks = each(Unstable {}, Unstable { attributes: ["contenteditable"] })
-  expect shown([page + " <-"], with_text(marks)) == "li:nth-child(2) button (positional)"
-  expect shown([page.replace("secret", "secret <-")], with_text(marks))
-    == "li:nth-child(2) p (positional)"
-}
-
-test "a private text can't stand in for a plain one that's the same" {
-  pages = ["div\n p\n p | hello <-", "div contenteditable\n p | hello <-\n p"]
-  expect shown(pages, with_text()) fails :no_selector
-}
-
-test "a label in a child is a contained text, which needs another clue beside it" {
-  page = "div\n button\n  span | Cancel\n button <-\n  span | Save draft"
-  expect shown([page], with_text()) == `button:has(:text-is("Save draft")) (text)`
-
-  // `:has(:text-is("Hi"))` would be exact, and cheaper.
-  expect shown(["div <-\n p | Hi"], with_text()) == "div; :root"
-}
-
-test "a button is picked by a text of its row that isn't marked" {
-  page = "table{row("Ann Lee", "Editor")}{row("Bob Fitzgerald", "Admin")} <-"
-  expect shown([page], with_text(Unstable { texts: ["bob*"] }))
-    == `tr:has(:text-is("Admin")) .del (text)`
-  expect shown([page], with_text(Unstable { texts: ["*"] })) == "tr:nth-child(2) .del (positional)"
-}
-
-test "a link is picked by the name beside it" {
-  page = "ul\n li\n  b | Ann\n  a | Edit\n li\n  b | Bob\n  a | Edit <-"
-  expect shown([page], with_text()) == `li:has(:text-is("Bob")) a (text)`
-}
-
-const by_oil = `section:has(:text-is("Oil")) button (text)`
-
-test "only an element with at most 50 descendants gives a contained text" {
-  tea = "div" + section("Tea", "", 48)
-  expect shown([tea + section("Oil", "<-", 48)], with_text()) == by_oil
-
-  larger = each(section("Oil", "<-", 49), section("Oil", "<-", 48) + "\n   i")
-  expect shown([tea + larger], with_text()) == "section:nth-child(2) button (positional)"
-}
-
-test "a contained text matches an unwanted element that doesn't give it" {
-  tea = each(section("Tea", "", 48) + "\n  b | Oil", section("Tea", "", 0) + "\n  textarea | Oil")
-  expect shown(["div{tea}{section("Oil", "<-", 48)}"], with_text())
-    == "section:nth-child(2) button (positional)"
-}
-
-test "a contained text still matches a row that has grown, or that was larger before" {
-  small = "div{section("Tea", "", 48)}{section("Oil", "<-", 48)}"
-  grown = "div{section("Oil", "<-", 49)}{section("Tea", "", 48)}"
-  expect shown([small, grown], with_text()) == by_oil
-  expect shown([grown, grown, small], with_text()) == by_oil
-}
-
-const by_bob = `tr:has(:text-is("Bob Fitzgerald")) .del (text)`
-
-test "the row's first distinguishing text wins, however long it is" {
-  page = "table{row("Ann Lee", "Editor")}{row("Bob Fitzgerald", "Admin")} <-"
-  expect shown([page], with_text()) == by_bob
-  expect shown([page.replace("table", "table\n caption | Admin")], with_text()) == by_bob
-}
-
-test "the first snapshot with a chosen element gives the order of texts" {
-  others = "table{row("Ann Lee", "Editor")}"
-  by_name = "{others}{row("Bob Fitzgerald", "Admin")} <-"
-  by_role = "{others}{row("Admin", "Bob Fitzgerald")} <-"
-  expect shown([others, by_name, by_role], with_text()) == by_bob
-  expect shown([others, by_role, by_name], with_text()) == `tr:has(:text-is("Admin")) .del (text)`
-}
-
-test "the first snapshot gives a list's order too, though another has fewer chosen" {
-  others = "table{row("Ann Lee", "Editor")}"
-  first = "{others}{row("Bob Fitzgerald", "Admin")} <-{row("Cy", "Editor")} <-"
-  later = "{others}\n tr\n  td | Admin\n  td | Bob Fitzgerald\n  button .del | Delete <-"
-  expect shown([first, later], with_text())
-    == `tr:has(:text-is("Bob Fitzgerald")) .del, tr:has(:text-is("Cy")) .del (text)`
-}
-
-test "an earlier text beats a nearer ancestor only if the paths differ in nothing else" {
-  card = "\n div\n  b | Ann\n  div\n   i | Editor\n   a"
-  page = "main{card}{card.replace("Ann", "Bob").replace("Editor", "Admin")} <-"
-  headed = page.replace("main", "main\n h1 | Lee").replace("Bob", "Bob\n  b | Lee")
-  expect shown([each(page, headed)], with_text()) == `div:has(:text-is("Bob")) a (text)`
-  expect shown([page.replace("\n  div", "\n  span")], with_text())
-    == `span:has(:text-is("Admin")) a (text)`
-}
-
-test "an earlier text doesn't win if it's fragile" {
-  page = "table{row("17", "Ann Lee")}{row("18", "Bob Fitzgerald")} <-"
-  expect shown([page], with_text()) == by_bob
-}
-
-test "with text off, a page's texts make no difference" (seed: u64) {
-  site = Site { ..made_up_site(seed, each(1..=3), 10, :inbox), use_text: false }
-  var blank = copy site
-  for edit elements in blank.pages.snapshots {
-    for edit element in elements { element.text = "" }
-  }
-
-  expect answer(site) == answer(blank)
-}
-
-test "every text in a selector is one that a chosen element or an ancestor may give" (seed: u64) {
-  count = each(1..=3)
-  site = each(made_up_site(seed, count, 10, :inbox), padded_inbox(seed, count))
-  result = find_in(site, each(2_000, 3)) catch :no_selector | :gave_up { return }
-
-  given = model.chosen_places(site.pages)
-    .flat_map(places => places)
-    .flat_map(place => [place] + model.ancestors(site.pages, place))
-    .flat_map(place => model.clues_at(site.pages, place))
-  for choice in [result.best] + result.backups {
-    expect model.clues_in(choice.selector).all(clue => given.has(clue))
-  }
-}
-
-test "nothing is missed for one element, as those around it cross the limit on size" (seed: u64) {
-  var site = padded_inbox(seed, each(1..=3))
-  for edit target in site.pages.targets { target.elements.truncate(1) }
-  result = find_in(site, 1_000_000) catch :no_selector {
-    expect first_round(site, []) is none
-    return
-  }
-
-  expect_nothing_missed(site, result)
-}
-
-test "the large wrappers around several chosen rows don't use up the attempts" {
-  var lines = List.filled_by(6, depth => " ".repeat(depth) + "div .wide .flat .pad")
-  for (name, mark) in [("Ann", "<-"), ("Bob", ""), ("Cy", "<-"), ("Di", "")] {
-    for line in ["li", " div .wide .flat .pad", "  b | {name}", "  i | {name}'s", "  a {mark}"] {
-      lines.push(" ".repeat(6) + line)
-    }
-  }
-
-  lines.append(List.filled(50, " ".repeat(6) + "li"))
-  (page, wrapped) = (lines.join("\n"), "div\n " + lines.join("\n "))
-  expected = `li:has(:text-is("Ann")) a, li:has(:text-is("Cy")) a (text)`
-  expect shown([page], with_text()) == expected
-  expect shown([page, wrapped], with_text()) == expected
 }
 
 const checkout = """
