@@ -130,3 +130,8 @@ fn has_clue(element: &Element, clue: &Clue) -> bool {
         Clue::ContainedText(_) => true, // `match_steps` tests this for the whole page at once.
     }
 }
+
+/// Has `cargo test` run the program in README.md.
+#[cfg(doctest)]
+#[doc = include_str!("../../../README.md")]
+struct Readme;
