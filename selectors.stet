@@ -109,6 +109,16 @@ export fn find(targets: [Target], options: Options) -> Found fails Problem {
     }
   }
 
+  // All texts count as one clue.
+  claim if succeeds {
+    every at, backup in result.backups {
+      if backup.selector.uses_text() {
+        not result.best.selector.uses_text()
+          and every earlier in 0..at { not result.backups[earlier].selector.uses_text() }
+      }
+    }
+  }
+
   // **Short backups.**
   claim if succeeds {
     every backup in result.backups { backup.selector.paths.size <= 20 }
@@ -118,16 +128,6 @@ export fn find(targets: [Target], options: Options) -> Found fails Problem {
   claim if succeeds {
     every choice in result.choices() {
       (choice.stability is :positional) == choice.selector.uses_position()
-    }
-  }
-
-  // **Text once.**
-  claim if succeeds {
-    every at, backup in result.backups {
-      if backup.selector.uses_text() {
-        not result.best.selector.uses_text()
-          and every earlier in 0..at { not result.backups[earlier].selector.uses_text() }
-      }
     }
   }
 
@@ -141,7 +141,7 @@ export fn find(targets: [Target], options: Options) -> Found fails Problem {
     every choice in result.choices() { not choice.selector.uses_text() }
   }
 
-  // **Kept means the same,** and **Kept on request.**
+  // **Kept means the same.**
   claim if succeeds {
     result.was_previous_kept == (options.previous is some(given) and result.best.selector == given)
   }
