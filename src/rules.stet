@@ -21,6 +21,7 @@ pub fn Rules.is_too_long(self, paths: Size) -> Bool { @max_paths is some(most) a
 
 pub fn Rules.allows(self, clue: Clue) -> Bool {
   claim if result and clue is :position(_) { @stability is :positional }
+  claim if result and clue is :class(_) { @use_classes }
   claim if result {
     every spent in @spent { not count_as_one(spent, clue) }
   }
@@ -38,9 +39,11 @@ pub fn Rules.allows(self, clue: Clue) -> Bool {
     and not @spent.any(spent => overlap(spent, clue))
 }
 
+// What a search with these rules promises of its selector.
 pub spec fn Rules.are_kept_by(self, selector: Selector) -> Bool {
   not (@max_paths is some(most) and selector.paths.size > most)
     and (@stability is :positional or not selector.uses_position())
+    and (@use_classes or not selector.uses_class())
     and every clue in @spent { not selector.relies_on(clue) }
 }
 

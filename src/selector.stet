@@ -103,6 +103,14 @@ pub spec fn Selector.uses_position(self) -> Bool {
   }
 }
 
+pub spec fn Selector.uses_class(self) -> Bool {
+  any path in @paths {
+    any step in path.steps {
+      any clue in step.clues { clue is :class(_) }
+    }
+  }
+}
+
 pub spec fn Path.uses_text(self) -> Bool {
   any step in @steps {
     any clue in step.clues { is_from_text(clue) }
