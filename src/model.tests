@@ -1,4 +1,5 @@
-// The rules in NOTES.md, in the plainest form that a test can run. Nothing here calls the library.
+// The rules in README.md and NOTES.md, in the plainest form that a test can run. Nothing here calls
+// the library.
 
 import ./fake_pages { FakePages, children_in, select_all }
 import ./pages { Element, ElementId, Place, SnapshotId }

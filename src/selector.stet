@@ -145,7 +145,7 @@ pub fn overlap(a: Clue, b: Clue) -> Bool {
   }
 }
 
-// What NOTES.md means by "the same clue". Keep this apart from `overlap`, which it judges.
+// What the rules mean by "the same clue". Keep this apart from `overlap`, which it judges.
 pub spec fn count_as_one(a: Clue, b: Clue) -> Bool {
   a == b
     or gives_value(a, b)
@@ -155,7 +155,7 @@ pub spec fn count_as_one(a: Clue, b: Clue) -> Bool {
     or (is_from_text(a) and is_from_text(b))
 }
 
-// What NOTES.md means by text. Keep this apart from `Clue.is_text`, which it judges.
+// What the rules mean by text. Keep this apart from `Clue.is_text`, which it judges.
 pub spec fn is_from_text(clue: Clue) -> Bool { clue is :own_text(_) or clue is :contained_text(_) }
 
 // Whether `full` is the attribute that `bare` names, with a value.

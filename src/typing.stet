@@ -25,8 +25,7 @@ pub fn is_typed_into(element: Element) -> Bool {
   element.tag.equals_no_case_ascii("textarea") or (is_input and not has_type)
 }
 
-// What README.md and NOTES.md mean by a typed-in field. Keep this apart from the code that it
-// judges.
+// What the rules mean by a typed-in field. Keep this apart from the code that it judges.
 pub spec fn is_typed_in_field(element: Element) -> Bool {
   is_input = element.tag.equals_no_case_ascii("input")
   element.tag.equals_no_case_ascii("textarea")

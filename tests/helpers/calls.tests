@@ -35,7 +35,7 @@ pub fn with_text(unstable: Unstable = Unstable {}) -> Options {
   Options { unstable, use_text: true }
 }
 
-// Returns all that a call with this previous selector gives, as in `kept: .active (fragile); #pay`.
+// The same as `shown`, but with this CSS as the previous selector.
 pub fn again(previous: Str, outlines: [Str], options: Options = Options {}) -> Text {
   selector = read_css(previous)
   result = found(outlines, Options { ..options, previous: selector })
